@@ -1,0 +1,96 @@
+// Which items are in which lane, whether a lane has room, and how a drop rearranges them.
+part proofs/lanes
+
+import ./geometry { Frame, max_length }
+
+pub type ItemSize = Int where 1 <= it <= max_length
+
+// `size` is the item's height in a vertical lane, and its width in a horizontal one.
+pub data Item<K: Key + Copy + Owned> { key: K, size: ItemSize }
+
+// One list. `frame` is the part of the board that shows its items and accepts drops, and `capacity`
+// is the most items that it should hold, or none if there's no limit.
+pub data Lane<K: Key + Copy + Owned> { items: List<Item<K>>, frame: Frame, capacity: Size? = none }
+
+// A place to drop. `index` is how many of the items that aren't being dragged come before it.
+pub data Slot { lane: Size, index: Size }
+
+// The items that a drag of `keys` carries, in the board's order.
+pub fn carried_items<K: Key + Copy + Owned>(lanes: [Lane<K>], keys: Set<K>) -> List<Item<K>> {
+  claim identical(result, carried(lanes, keys))
+
+  lanes.flat_map(lane => lane.items.filter(item => keys.has(item.key)))
+}
+
+// Whether a drop may leave this lane with `count` items. A lane that gains nothing always has room,
+// so one that's over its capacity can still be reordered.
+pub fn has_room<K: Key + Copy + Owned>(lane: Lane<K>, count: Int) -> Bool {
+  limit = lane.capacity else return true
+  count <= limit or count <= lane.items.size
+}
+
+// Takes the items with these keys out of their lanes, and puts them side by side at `slot`.
+pub fn move_items<K: Key + Copy + Owned>(edit lanes: List<Lane<K>>, keys: Set<K>, slot: Slot) {
+  require slot.lane < lanes.size
+  require slot.index <= lanes[slot.lane].items.count(item => not keys.has(item.key))
+
+  claim is_moved(old lanes, lanes, keys, slot)
+
+  // Nothing is lost or doubled.
+  claim every key: K { copies(lanes, key) == copies(old lanes, key) } by {
+    moving_keeps_copies(old lanes, lanes, keys, slot, key)
+  }
+
+  items = carried_items(lanes, keys)
+  for at in 0..lanes.size {
+    invariant lanes.size == old lanes.size
+    invariant every other, lane in old lanes {
+      lanes[other].capacity == lane.capacity
+        and lanes[other].frame == lane.frame
+        and identical(lanes[other].items, if other < at { staying(lane, keys) } else { lane.items })
+    }
+
+    lanes[at].items.retain(item => not keys.has(item.key))
+  }
+
+  lanes[slot.lane].items.replace_range(slot.index, slot.index, items)
+}
+
+// The claims are written in terms of these definitions, which are never compiled.
+
+// The items that a drag of `keys` leaves in a lane.
+pub spec fn staying<K: Key + Copy + Owned>(lane: Lane<K>, keys: Set<K>) -> [Item<K>] {
+  lane.items.filter(item => not keys.has(item.key))
+}
+
+// The items that a drag of `keys` picks up.
+pub spec fn carried<K: Key + Copy + Owned>(lanes: [Lane<K>], keys: Set<K>) -> [Item<K>] {
+  lanes.flat_map(lane => lane.items.filter(item => keys.has(item.key)))
+}
+
+// The items with these keys are now side by side at `slot`, in the order that they had. All the
+// others have kept their lanes and their order.
+pub spec fn is_moved<K: Key + Copy + Owned>(
+  before: [Lane<K>],
+  after: [Lane<K>],
+  keys: Set<K>,
+  slot: Slot,
+) -> Bool {
+  if after.size != before.size or slot.lane >= before.size { return false }
+  rest = staying(before[slot.lane], keys)
+  slot.index <= rest.size
+    and identical(
+      after[slot.lane].items,
+      rest[..slot.index] + carried(before, keys) + rest[slot.index..],
+    )
+    and every at, lane in before {
+      after[at].capacity == lane.capacity
+        and after[at].frame == lane.frame
+        and (at == slot.lane or identical(after[at].items, staying(lane, keys)))
+    }
+}
+
+// How many items on the board have this key.
+pub spec fn copies<K: Key + Copy + Owned>(lanes: [Lane<K>], key: K) -> Int {
+  lanes.sum(lane => lane.items.count(item => item.key == key))
+}

@@ -1,0 +1,33 @@
+// Why a move neither loses nor doubles an item.
+part of lanes
+
+// Each item is either carried or left where it is.
+proof fn carried_or_staying<K: Key + Copy + Owned>(lanes: [Lane<K>], keys: Set<K>, key: K) {
+  claim copies(lanes, key)
+    == carried(lanes, keys).count(item => item.key == key)
+      + lanes.sum(lane => staying(lane, keys).count(item => item.key == key))
+}
+
+proof fn moving_keeps_copies<K: Key + Copy + Owned>(
+  before: [Lane<K>],
+  after: [Lane<K>],
+  keys: Set<K>,
+  slot: Slot,
+  key: K,
+) {
+  require is_moved(before, after, keys, slot)
+
+  claim copies(after, key) == copies(before, key)
+
+  carried_or_staying(before, keys, key)
+  landed = carried(before, keys).count(item => item.key == key)
+  rest = staying(before[slot.lane], keys)
+  prove rest == rest[..slot.index] + rest[slot.index..]
+  prove after[slot.lane].items.count(item => item.key == key)
+    == rest.count(item => item.key == key) + landed
+  prove every n in 0..=before.size {
+    copies(after[..n], key)
+      == before[..n].sum(lane => staying(lane, keys).count(item => item.key == key))
+        + (if n > slot.lane { landed } else { 0 })
+  }
+}
