@@ -18,3 +18,43 @@ pub type Frame = Rect
     and -max_length <= it.y <= max_length
     and 0 <= it.width <= max_length
     and 0 <= it.height <= max_length
+
+// The direction in which a lane's items follow one another.
+pub type Axis = vertical | horizontal
+
+internal fn Axis.other(self) -> Axis {
+  match self {
+    :vertical => :horizontal
+    :horizontal => :vertical
+  }
+}
+
+// A stretch of one axis, which includes `start` and stops short of `end`.
+internal data Span { start: Int, length: Int }
+
+internal fn Span.end(self) -> Int { @start + @length }
+
+internal fn Rect.span(self, axis: Axis) -> Span {
+  match axis {
+    :vertical => Span { start: @y, length: @height }
+    :horizontal => Span { start: @x, length: @width }
+  }
+}
+
+// The rectangle that covers `along` on this axis, and `across` on the other.
+internal fn Axis.rect(self, along: Span, across: Span) -> Rect {
+  match self {
+    :vertical => Rect {
+      x: across.start,
+      y: along.start,
+      width: across.length,
+      height: along.length,
+    }
+    :horizontal => Rect {
+      x: along.start,
+      y: across.start,
+      width: along.length,
+      height: across.length,
+    }
+  }
+}

@@ -15,6 +15,27 @@ pub data Lane<K: Key + Copy + Owned> { items: List<Item<K>>, frame: Frame, capac
 // A place to drop. `index` is how many of the items that aren't being dragged come before it.
 pub data Slot { lane: Size, index: Size }
 
+// Returns a key that more than one item has, if there is one.
+pub fn repeated_key<K: Key + Copy + Owned>(lanes: [Lane<K>]) -> K? {
+  claim if result is some(key) { copies(lanes, key) > 1 } else { are_keys_unique(lanes) }
+
+  var seen = Set<K>()
+  for at, lane in lanes {
+    invariant every key: K { copies(lanes[..at], key) == Int(seen.has(key)) }
+
+    for index, item in lane.items {
+      invariant every key: K {
+        copies(lanes[..at], key) + lane.items[..index].count(each => each.key == key)
+          == Int(seen.has(key))
+      }
+
+      if not seen.add(item.key) { return item.key }
+    }
+  }
+
+  none
+}
+
 // The items that a drag of `keys` carries, in the board's order.
 pub fn carried_items<K: Key + Copy + Owned>(lanes: [Lane<K>], keys: Set<K>) -> List<Item<K>> {
   claim identical(result, carried(lanes, keys))
@@ -93,4 +114,8 @@ pub spec fn is_moved<K: Key + Copy + Owned>(
 // How many items on the board have this key.
 pub spec fn copies<K: Key + Copy + Owned>(lanes: [Lane<K>], key: K) -> Int {
   lanes.sum(lane => lane.items.count(item => item.key == key))
+}
+
+pub spec fn are_keys_unique<K: Key + Copy + Owned>(lanes: [Lane<K>]) -> Bool {
+  every key: K { copies(lanes, key) <= 1 }
 }

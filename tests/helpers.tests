@@ -1,0 +1,28 @@
+// Builds boards from short descriptions, and describes them again.
+import draglists { Board, Item, ItemSize, Lane, Options, Placement, Rect }
+
+// A lane that's 100 wide and 300 tall, with 20 between it and the next. Each letter is an item. A
+// small one is 20 tall, and a capital is 200.
+pub fn column(position: Size, letters: Str, capacity: Size? = none) -> Lane<Text> {
+  items = letters.char_list().map(letter => Item<Text> { key: "{letter}", size: size_of(letter) })
+  Lane { items, frame: Rect { x: 120 * position, y: 0, width: 100, height: 300 }, capacity }
+}
+
+fn size_of(letter: Char) -> ItemSize {
+  if letter is 'A'..='Z' { 200 } else { 20 }
+}
+
+// A bar separates one lane from the next, as in "abc||de".
+pub fn board_of(description: Str, options: Options = Options {}) -> Board<Text> {
+  var lanes = List<Lane<Text>>()
+  for position, letters in description.split('|').list() { lanes.push(column(position, letters)) }
+  Board.new(lanes, options)
+}
+
+pub fn described(board: Board<Text>) -> Text {
+  board.lanes.map(lane => lane.items.map(item => item.key).join("")).join("|")
+}
+
+pub fn placement_of(board: Board<Text>, key: Str) -> Placement<Text> {
+  board.placements().first_where(each => each.key == key) else panic("no such item")
+}
