@@ -2,10 +2,13 @@
 
 pub module
 
+import ./core/drag { Drag }
 import ./core/drawing
+import ./core/keyboard
 import ./core/geometry { max_length }
-import ./core/lanes as lane_rules { are_keys_unique, repeated_key }
+import ./core/lanes as lane_rules { are_keys_unique, carried_items, move_items, repeated_key }
 import ./core/layout { Layout }
+import ./core/load { Load }
 import ./core/options as settings
 
 pub type Axis = geometry.Axis
@@ -17,8 +20,33 @@ pub type Item<K: Key + Copy + Owned> = lane_rules.Item<K>
 pub type ItemSize = lane_rules.ItemSize
 pub type Lane<K: Key + Copy + Owned> = lane_rules.Lane<K>
 pub type Slot = lane_rules.Slot
+pub type Step = keyboard.Step
 pub type Options = settings.Options
 pub type Placement<K: Key + Copy + Owned> = drawing.Placement<K>
+
+// Something that the user did. An event that makes no sense at the time is ignored.
+pub type Event<K: Key + Copy + Owned> =
+  // Starts a drag by keyboard. If the item is in the selection, the whole selection comes along.
+  | pick_up(key: K, selection: List<K>)
+  | step(Step)
+  // Ends a drag by keyboard.
+  | drop
+  // Ends any drag, and moves nothing.
+  | cancel
+
+// What an event did.
+pub type Outcome<K: Key + Copy + Owned> =
+  | nothing
+  | picked_up
+  // `Board.slot` has a new answer.
+  | gap_moved
+  | dropped(Move<K>)
+  // The drag was canceled, or was let go where there was no gap.
+  | canceled
+
+// To make a move in your own data, remove `keys` from their lists, and then insert them at `to`, in
+// this order. `before` is the item that then follows them, or none if they're last.
+pub data Move<K: Key + Copy + Owned> { keys: List<K>, to: Slot, before: K? }
 
 // Why some lanes can't make a board.
 pub type Problem<K: Key + Copy + Owned> = repeated_key(K) | too_long
@@ -32,10 +60,18 @@ Problem<K: Key + Copy + Owned> is Shown {
   }
 }
 
-// Some lanes of items. K is the type of an item's key.
-pub type Board<K: Key + Copy + Owned> { pub readonly lanes: List<Lane<K>>, layout: Layout }
+type Gesture<K: Key + Copy + Owned> = idle | dragging(Drag<K>)
+
+// Some lanes of items, and the drag that's under way in them. K is the type of an item's key.
+pub type Board<K: Key + Copy + Owned> {
+  // A drag leaves these alone until it's dropped, so canceling has nothing to undo.
+  pub readonly lanes: List<Lane<K>>,
+  layout: Layout,
+  gesture: Gesture<K> = :idle,
+}
   // No item is in two places.
   claim are_keys_unique(@lanes)
+  claim if @gesture is :dragging(drag) { drag.load.is_from(@lanes) }
 
 pub fn Board.new(take lanes: List<Lane<K>>, options: Options = Options {}) -> Board<K>
     fails Problem<K> {
@@ -46,8 +82,54 @@ pub fn Board.new(take lanes: List<Lane<K>>, options: Options = Options {}) -> Bo
   Board { lanes, layout }
 }
 
+// Takes the user's next event. After a drop, `lanes` already has the new arrangement.
+pub fn Board.handle(edit self, event: Event<K>) -> Outcome<K> {
+  match event {
+    :pick_up(key, selection) => @pick_up(key, selection)
+    :step(step) => @step(step)
+    :drop => @drop()
+    :cancel => @cancel()
+  }
+}
+
+pub fn Board.is_dragging(self) -> Bool { @gesture is :dragging(_) }
+
+// Where the items would land if they were dropped now, or none if they'd go back.
+pub fn Board.slot(self) -> Slot? {
+  :dragging(drag) = @gesture else return none
+  drag.slot()
+}
+
 // Where to draw every item, in the order of `lanes`.
 pub fn Board.placements(self) -> List<Placement<K>> { drawing.at_rest(@lanes, @layout) }
+
+fn Board.pick_up(edit self, key: K, selection: [K]) -> Outcome<K> {
+  if @is_dragging() { return :nothing }
+  load = Load.of(@lanes, key, selection, @layout.options.spacing) else return :nothing
+  @gesture = :dragging(Drag { steering: :keyboard(load.home), load })
+  :picked_up
+}
+
+fn Board.step(edit self, step: Step) -> Outcome<K> {
+  shown = @slot()
+  if edit @gesture is :dragging(drag) { drag.step(step, @layout) }
+  if @slot() == shown { :nothing } else { :gap_moved }
+}
+
+fn Board.drop(edit self) -> Outcome<K> {
+  slot = @slot() else return @cancel()
+  :dragging(drag) = replace(edit @gesture, :idle) else panic("only a drag has a slot")
+  keys = carried_items(@lanes, drag.load.keys).map(item => item.key)
+  move_items(edit @lanes, drag.load.keys, slot)
+  before = @lanes[slot.lane].items.get(slot.index + keys.size)?.key
+  :dropped(Move { keys, to: slot, before })
+}
+
+fn Board.cancel(edit self) -> Outcome<K> {
+  was_dragging = @is_dragging()
+  @gesture = :idle
+  if was_dragging { :canceled } else { :nothing }
+}
 
 fn check_lanes<K: Key + Copy + Owned>(lanes: [Lane<K>], options: Options) {
   if repeated_key(lanes) is some(key) { fail Problem<K>.repeated_key(key) }

@@ -46,6 +46,8 @@ pub fn carried_items<K: Key + Copy + Owned>(lanes: [Lane<K>], keys: Set<K>) -> L
 // Whether a drop may leave this lane with `count` items. A lane that gains nothing always has room,
 // so one that's over its capacity can still be reordered.
 pub fn has_room<K: Key + Copy + Owned>(lane: Lane<K>, count: Int) -> Bool {
+  claim result == can_hold(lane, count)
+
   limit = lane.capacity else return true
   count <= limit or count <= lane.items.size
 }
@@ -118,4 +120,9 @@ pub spec fn copies<K: Key + Copy + Owned>(lanes: [Lane<K>], key: K) -> Int {
 
 pub spec fn are_keys_unique<K: Key + Copy + Owned>(lanes: [Lane<K>]) -> Bool {
   every key: K { copies(lanes, key) <= 1 }
+}
+
+// Having `count` items wouldn't put this lane over its capacity, or any further over.
+pub spec fn can_hold<K: Key + Copy + Owned>(lane: Lane<K>, count: Int) -> Bool {
+  if lane.capacity is some(limit) { count <= max(limit, lane.items.size) } else { true }
 }

@@ -26,3 +26,5 @@ pub fn described(board: Board<Text>) -> Text {
 pub fn placement_of(board: Board<Text>, key: Str) -> Placement<Text> {
   board.placements().first_where(each => each.key == key) else panic("no such item")
 }
+
+pub fn keys(letters: Str) -> List<Text> { letters.char_list().map(letter => "{letter}") }

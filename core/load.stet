@@ -1,0 +1,81 @@
+// What a drag carries, and what each lane would be like without it. This is worked out once, when
+// the items are picked up.
+import ./geometry { Length }
+import ./lanes { Lane, Slot, carried, carried_items, can_hold, has_room, staying }
+import ./track { Track }
+
+// A lane as a place to drop. `track` has the items that stay in it.
+pub data Target { has_room: Bool, track: Track }
+
+pub type Load<K: Key + Copy + Owned> {
+  // The item that the user took hold of.
+  pub readonly grabbed: K,
+  pub readonly keys: Set<K>,
+  // Where the grabbed item came from.
+  pub readonly home: Slot,
+  pub readonly targets: List<Target>,
+}
+
+// Picks up an item, with the rest of the selection if it's part of that. Returns none if there's no
+// such item.
+pub fn Load.of(lanes: [Lane<K>], grabbed: K, selection: [K], spacing: Length) -> Load<K>? {
+  claim if result is some(load) {
+    load.is_from(lanes) and every key: K {
+      load.keys.has(key) == (key == grabbed or (selection.has(grabbed) and selection.has(key)))
+    }
+  }
+
+  keys = if selection.has(grabbed) { Set.of(selection) } else { Set.of([grabbed]) }
+  home = try slot_of(lanes, grabbed, keys)
+  items = carried_items(lanes, keys)
+  targets = lanes.map(lane => target_of(lane, keys, items.size, spacing))
+  Load { grabbed, keys, home, targets }
+}
+
+fn target_of<K: Key + Copy + Owned>(
+  lane: Lane<K>,
+  keys: Set<K>,
+  carried_count: Size,
+  spacing: Length,
+) -> Target {
+  claim result.describes(lane, keys, carried_count)
+
+  items = lane.items.filter(item => not keys.has(item.key))
+  Target { has_room: has_room(lane, items.size + carried_count), track: Track.of(items, spacing) }
+}
+
+fn slot_of<K: Key + Copy + Owned>(lanes: [Lane<K>], key: K, keys: Set<K>) -> Slot? {
+  for at, lane in lanes {
+    position = lane.items.find_where(item => item.key == key) else continue
+    return Slot { lane: at, index: lane.items[..position].count(item => not keys.has(item.key)) }
+  }
+
+  none
+}
+
+// The slot to offer when the user asks for `wanted`, or none if its lane has no room. Every way of
+// steering comes through here.
+pub fn Load.offer(self, wanted: Slot) -> Slot? {
+  target = @targets[wanted.lane]
+  if not target.has_room { return none }
+  Slot { lane: wanted.lane, index: min(wanted.index, target.track.count()) }
+}
+
+// The claims are written in terms of these definitions, which are never compiled.
+
+// The load is up to date with these lanes.
+pub spec fn Load.is_from(self, lanes: [Lane<K>]) -> Bool {
+  @targets.size == lanes.size and every at, lane in lanes {
+    @targets[at].describes(lane, @keys, carried(lanes, @keys).size)
+  }
+}
+
+spec fn Target.describes<K: Key + Copy + Owned>(
+  self,
+  lane: Lane<K>,
+  keys: Set<K>,
+  carried_count: Int,
+) -> Bool {
+  @track.count() == staying(lane, keys).size
+    and @has_room == can_hold(lane, staying(lane, keys).size + carried_count)
+}
