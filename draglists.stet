@@ -101,7 +101,16 @@ pub fn Board.slot(self) -> Slot? {
 }
 
 // Where to draw every item, in the order of `lanes`.
-pub fn Board.placements(self) -> List<Placement<K>> { drawing.at_rest(@lanes, @layout) }
+pub fn Board.placements(self) -> List<Placement<K>> {
+  :dragging(drag) = @gesture else return drawing.at_rest(@lanes, @layout)
+  drawing.during(drag, @lanes, @layout)
+}
+
+// The space that has opened at `slot`, if you want to draw it.
+pub fn Board.gap(self) -> Rect? {
+  :dragging(drag) = @gesture else return none
+  drag.gap(@layout)
+}
 
 fn Board.pick_up(edit self, key: K, selection: [K]) -> Outcome<K> {
   if @is_dragging() { return :nothing }

@@ -1,4 +1,5 @@
 // A drag that's under way.
+import ./geometry { Rect }
 import ./keyboard { Step }
 import ./lanes { Slot }
 import ./layout { Layout }
@@ -14,6 +15,12 @@ pub fn Drag.slot(self) -> Slot? {
   match @steering {
     :keyboard(wanted) => @load.offer(wanted)
   }
+}
+
+// The space that the items would fill if they were dropped now.
+pub fn Drag.gap(self, layout: Layout) -> Rect? {
+  slot = try @slot()
+  layout.rect(slot.lane, @load.gap_start(slot), @load.block.length() - layout.options.spacing)
 }
 
 pub fn Drag.step(edit self, step: Step, layout: Layout) {

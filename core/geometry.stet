@@ -19,6 +19,11 @@ pub type Frame = Rect
     and 0 <= it.width <= max_length
     and 0 <= it.height <= max_length
 
+pub fn Point.minus(self, other: Point) -> Point { Point { x: @x - other.x, y: @y - other.y } }
+
+// The top left corner.
+pub fn Rect.corner(self) -> Point { Point { x: @x, y: @y } }
+
 // The direction in which a lane's items follow one another.
 pub type Axis = vertical | horizontal
 

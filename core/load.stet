@@ -11,6 +11,8 @@ pub type Load<K: Key + Copy + Owned> {
   // The item that the user took hold of.
   pub readonly grabbed: K,
   pub readonly keys: Set<K>,
+  // The carried items, closed up as they'll be when they land.
+  pub readonly block: Track,
   // Where the grabbed item came from.
   pub readonly home: Slot,
   pub readonly targets: List<Target>,
@@ -29,7 +31,7 @@ pub fn Load.of(lanes: [Lane<K>], grabbed: K, selection: [K], spacing: Length) ->
   home = try slot_of(lanes, grabbed, keys)
   items = carried_items(lanes, keys)
   targets = lanes.map(lane => target_of(lane, keys, items.size, spacing))
-  Load { grabbed, keys, home, targets }
+  Load { grabbed, keys, block: Track.of(items, spacing), home, targets }
 }
 
 fn target_of<K: Key + Copy + Owned>(
@@ -60,6 +62,9 @@ pub fn Load.offer(self, wanted: Slot) -> Slot? {
   if not target.has_room { return none }
   Slot { lane: wanted.lane, index: min(wanted.index, target.track.count()) }
 }
+
+// Where the gap starts, measured from its lane's origin.
+pub fn Load.gap_start(self, slot: Slot) -> Int { @targets[slot.lane].track.start(slot.index) }
 
 // The claims are written in terms of these definitions, which are never compiled.
 

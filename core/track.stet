@@ -16,3 +16,8 @@ pub fn Track.of<K: Key + Copy + Owned>(items: [Item<K>], spacing: Length) -> Tra
 }
 
 pub fn Track.count(self) -> Size { @starts.size - 1 }
+
+pub fn Track.start(self, index: Size) -> Int { @starts[index] }
+
+// The length of all the items, with the spacing that follows each.
+pub fn Track.length(self) -> Int { @starts[@count()] }
