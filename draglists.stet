@@ -10,11 +10,13 @@ import ./core/lanes as lane_rules { are_keys_unique, carried_items, move_items, 
 import ./core/layout { Layout }
 import ./core/load { Load }
 import ./core/options as settings
+import ./core/pointer { Pointer }
 
 pub type Axis = geometry.Axis
 pub type Frame = geometry.Frame
 pub type Length = geometry.Length
 pub type Point = geometry.Point
+pub type Position = geometry.Position
 pub type Rect = geometry.Rect
 pub type Item<K: Key + Copy + Owned> = lane_rules.Item<K>
 pub type ItemSize = lane_rules.ItemSize
@@ -26,7 +28,13 @@ pub type Placement<K: Key + Copy + Owned> = drawing.Placement<K>
 
 // Something that the user did. An event that makes no sense at the time is ignored.
 pub type Event<K: Key + Copy + Owned> =
-  // Starts a drag by keyboard. If the item is in the selection, the whole selection comes along.
+  // The pointer went down. If it's on an item and then moves, that starts a drag. If the item is in
+  // the selection, the whole selection comes along.
+  | press(at: Position, selection: List<K>)
+  | move(Position)
+  // The pointer came up, wherever it last was.
+  | release
+  // Starts a drag by keyboard. The selection works as it does for a press.
   | pick_up(key: K, selection: List<K>)
   | step(Step)
   // Ends a drag by keyboard.
@@ -37,6 +45,8 @@ pub type Event<K: Key + Copy + Owned> =
 // What an event did.
 pub type Outcome<K: Key + Copy + Owned> =
   | nothing
+  // An item was pressed and released without being dragged.
+  | clicked(K)
   | picked_up
   // `Board.slot` has a new answer.
   | gap_moved
@@ -60,7 +70,10 @@ Problem<K: Key + Copy + Owned> is Shown {
   }
 }
 
-type Gesture<K: Key + Copy + Owned> = idle | dragging(Drag<K>)
+// A press that may turn out to be a click or a drag.
+type Press<K: Key + Copy + Owned> { key: K, selection: List<K>, pointer: Pointer }
+
+type Gesture<K: Key + Copy + Owned> = idle | pressed(Press<K>) | dragging(Drag<K>)
 
 // Some lanes of items, and the drag that's under way in them. K is the type of an item's key.
 pub type Board<K: Key + Copy + Owned> {
@@ -85,9 +98,12 @@ pub fn Board.new(take lanes: List<Lane<K>>, options: Options = Options {}) -> Bo
 // Takes the user's next event. After a drop, `lanes` already has the new arrangement.
 pub fn Board.handle(edit self, event: Event<K>) -> Outcome<K> {
   match event {
+    :press(at, selection) => @press(at, selection)
+    :move(at) => @move(at)
+    :release => @release()
     :pick_up(key, selection) => @pick_up(key, selection)
     :step(step) => @step(step)
-    :drop => @drop()
+    :drop => if @is_keyboard_drag() { @drop() } else { :nothing }
     :cancel => @cancel()
   }
 }
@@ -97,7 +113,7 @@ pub fn Board.is_dragging(self) -> Bool { @gesture is :dragging(_) }
 // Where the items would land if they were dropped now, or none if they'd go back.
 pub fn Board.slot(self) -> Slot? {
   :dragging(drag) = @gesture else return none
-  drag.slot()
+  drag.slot(@layout)
 }
 
 // Where to draw every item, in the order of `lanes`.
@@ -112,6 +128,48 @@ pub fn Board.gap(self) -> Rect? {
   drag.gap(@layout)
 }
 
+fn Board.is_keyboard_drag(self) -> Bool {
+  @gesture is :dragging(drag) and drag.steering is :keyboard(_)
+}
+
+fn Board.press(edit self, at: Point, selection: [K]) -> Outcome<K> {
+  // Reaching for the pointer gives up a drag by keyboard, but a second finger disturbs nothing.
+  if @is_keyboard_drag() { return @cancel() }
+  if @is_dragging() { return :nothing }
+
+  @gesture = :idle
+  item = drawing.item_at(at, @lanes, @layout) else return :nothing
+  pointer = Pointer.new(at, grip: at.minus(item.rect.corner()))
+  @gesture = :pressed(Press { key: item.key, selection, pointer })
+  :nothing
+}
+
+fn Board.move(edit self, at: Point) -> Outcome<K> {
+  options = @layout.options
+  if @gesture is :pressed(press) {
+    var pointer = press.pointer
+    if not pointer.move_to(at, options.slack) { return :nothing }
+    load = Load.of(@lanes, press.key, press.selection, options.spacing)
+      else panic("a pressed item is on the board")
+    @gesture = :dragging(Drag { load, steering: :pointer(pointer) })
+    return :picked_up
+  }
+
+  shown = @slot()
+  if edit @gesture is :dragging(drag) { drag.move_pointer(at, options.slack) }
+  @change_since(shown)
+}
+
+fn Board.release(edit self) -> Outcome<K> {
+  if @gesture is :pressed(press) {
+    key = press.key
+    @gesture = :idle
+    return :clicked(key)
+  }
+
+  if @is_keyboard_drag() { :nothing } else { @drop() }
+}
+
 fn Board.pick_up(edit self, key: K, selection: [K]) -> Outcome<K> {
   if @is_dragging() { return :nothing }
   load = Load.of(@lanes, key, selection, @layout.options.spacing) else return :nothing
@@ -122,6 +180,10 @@ fn Board.pick_up(edit self, key: K, selection: [K]) -> Outcome<K> {
 fn Board.step(edit self, step: Step) -> Outcome<K> {
   shown = @slot()
   if edit @gesture is :dragging(drag) { drag.step(step, @layout) }
+  @change_since(shown)
+}
+
+fn Board.change_since(self, shown: Slot?) -> Outcome<K> {
   if @slot() == shown { :nothing } else { :gap_moved }
 }
 

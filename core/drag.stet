@@ -1,29 +1,35 @@
 // A drag that's under way.
-import ./geometry { Rect }
+import ./geometry { Length, Point, Rect }
 import ./keyboard { Step }
 import ./lanes { Slot }
 import ./layout { Layout }
 import ./load { Load }
+import ./pointer { Pointer }
 
 // The keyboard remembers the slot that was asked for.
-pub type Steering = keyboard(Slot)
+pub type Steering = keyboard(Slot) | pointer(Pointer)
 
 pub data Drag<K: Key + Copy + Owned> { load: Load<K>, steering: Steering }
 
 // Where the gap is, or none if no lane is on offer.
-pub fn Drag.slot(self) -> Slot? {
+pub fn Drag.slot(self, layout: Layout) -> Slot? {
   match @steering {
     :keyboard(wanted) => @load.offer(wanted)
+    :pointer(pointer) => @load.offer(try pointer.wanted(@load, layout))
   }
 }
 
 // The space that the items would fill if they were dropped now.
 pub fn Drag.gap(self, layout: Layout) -> Rect? {
-  slot = try @slot()
+  slot = try @slot(layout)
   layout.rect(slot.lane, @load.gap_start(slot), @load.block.length() - layout.options.spacing)
 }
 
 pub fn Drag.step(edit self, step: Step, layout: Layout) {
-  :keyboard(wanted) = @steering
+  :keyboard(wanted) = @steering else return
   @steering = :keyboard(keyboard.stepped(wanted, step, @load.targets, layout))
+}
+
+pub fn Drag.move_pointer(edit self, at: Point, slack: Length) {
+  if edit @steering is :pointer(pointer) { _ = pointer.move_to(at, slack) }
 }

@@ -1,6 +1,6 @@
 // Works out where each item should be drawn.
 import ./drag { Drag }
-import ./geometry { Point, Rect }
+import ./geometry { Point, Rect, Span }
 import ./lanes { Lane, Slot }
 import ./layout { Layout }
 import ./load { Load }
@@ -42,19 +42,18 @@ pub fn during<K: Key + Copy + Owned>(
   lanes: [Lane<K>],
   layout: Layout,
 ) -> List<Placement<K>> {
-  slot = drag.slot()
+  slot = drag.slot(layout)
   var placements = at_rest(lanes, layout)
   var carried_count = 0, staying_counts = List.filled(lanes.size, 0)
   for edit placement in placements {
     rest = placement.rect
-    size = rest.span(layout.options.axis).length
     if drag.load.keys.has(placement.key) {
       placement.is_dragged = true
-      placement.rect = carried_rect(drag, slot, carried_count, size, layout) else rest
+      placement.rect = carried_rect(drag, slot, carried_count, rest, layout)
       carried_count += 1
     } else if slot is some(gap) {
       start = shifted_start(drag.load, gap, placement.lane, staying_counts[placement.lane])
-      placement.rect = layout.rect(placement.lane, start, size)
+      placement.rect = layout.rect(placement.lane, start, rest.span(layout.options.axis).length)
       staying_counts[placement.lane] += 1
     }
 
@@ -64,16 +63,28 @@ pub fn during<K: Key + Copy + Owned>(
   placements
 }
 
-// Where the carried item with this index is drawn, or none to leave it at rest.
+// Where the carried item with this index is drawn. Under a pointer, the items line up around the
+// one that's held. The keyboard puts them in the gap.
 fn carried_rect<K: Key + Copy + Owned>(
   drag: Drag<K>,
   slot: Slot?,
   index: Size,
-  size: Int,
+  rest: Rect,
   layout: Layout,
-) -> Rect? {
-  gap = try slot
-  layout.rect(gap.lane, drag.load.gap_start(gap) + drag.load.block.start(index), size)
+) -> Rect {
+  axis = layout.options.axis
+  start = drag.load.block.start(index)
+  match drag.steering {
+    :pointer(pointer) => {
+      held = pointer.held_corner()
+      along = Span { ..rest.span(axis), start: held.along(axis) - drag.load.grabbed_start + start }
+      axis.rect(along, Span { ..rest.span(axis.other()), start: held.along(axis.other()) })
+    }
+    :keyboard(_) => {
+      gap = slot else return rest
+      layout.rect(gap.lane, drag.load.gap_start(gap) + start, rest.span(axis).length)
+    }
+  }
 }
 
 // Where an item that stays starts, once the holes in its lane have closed and the gap has opened.
@@ -81,4 +92,16 @@ fn carried_rect<K: Key + Copy + Owned>(
 fn shifted_start<K: Key + Copy + Owned>(load: Load<K>, gap: Slot, lane: Size, index: Size) -> Int {
   is_after_gap = lane == gap.lane and index >= gap.index
   load.targets[lane].track.start(index) + (if is_after_gap { load.block.length() } else { 0 })
+}
+
+// The item that's showing at a point, when nothing is being dragged.
+pub fn item_at<K: Key + Copy + Owned>(
+  point: Point,
+  lanes: [Lane<K>],
+  layout: Layout,
+) -> Placement<K>? {
+  lane = try layout.lane_near(point)
+  if layout.frame(lane).distance_to(point) > 0 { return none }
+  placements = at_rest(lanes, layout)
+  try placements.first_where(each => each.lane == lane and each.rect.distance_to(point) == 0)
 }

@@ -12,6 +12,10 @@ pub type Length = Int where 0 <= it <= max_length
 pub data Point { x: Int, y: Int }
 pub data Rect { x: Int, y: Int, width: Int, height: Int }
 
+// A point that the caller gives.
+pub type Position = Point
+  where -max_length <= it.x <= max_length and -max_length <= it.y <= max_length
+
 // A rectangle that the caller gives.
 pub type Frame = Rect
   where -max_length <= it.x <= max_length
@@ -20,6 +24,11 @@ pub type Frame = Rect
     and 0 <= it.height <= max_length
 
 pub fn Point.minus(self, other: Point) -> Point { Point { x: @x - other.x, y: @y - other.y } }
+
+// Distances here are the steps across plus the steps down.
+internal fn Point.distance_to(self, other: Point) -> Int {
+  (@x - other.x).abs() + (@y - other.y).abs()
+}
 
 // The top left corner.
 pub fn Rect.corner(self) -> Point { Point { x: @x, y: @y } }
@@ -38,6 +47,22 @@ internal fn Axis.other(self) -> Axis {
 internal data Span { start: Int, length: Int }
 
 internal fn Span.end(self) -> Int { @start + @length }
+
+internal fn Span.distance_to(self, position: Int) -> Int {
+  max(0, max(@start - position, position - (@end() - 1)))
+}
+
+internal fn Point.along(self, axis: Axis) -> Int {
+  match axis {
+    :vertical => @y
+    :horizontal => @x
+  }
+}
+
+// This is 0 for a point that's inside.
+internal fn Rect.distance_to(self, point: Point) -> Int {
+  @span(:horizontal).distance_to(point.x) + @span(:vertical).distance_to(point.y)
+}
 
 internal fn Rect.span(self, axis: Axis) -> Span {
   match axis {

@@ -1,5 +1,5 @@
 // Where the lanes are on the screen. Nothing here depends on a drag.
-import ./geometry { Frame, Rect, Span }
+import ./geometry { Frame, Point, Rect, Span }
 import ./options { Options }
 
 pub type Layout { pub readonly options: Options, frames: List<Frame> }
@@ -19,4 +19,16 @@ pub fn Layout.origin(self, lane: Size) -> Int {
 pub fn Layout.rect(self, lane: Size, start: Int, length: Int) -> Rect {
   axis = @options.axis
   axis.rect(Span { start: @origin(lane) + start, length }, @frame(lane).span(axis.other()))
+}
+
+// The lane whose frame is nearest to a point, if it's within reach. Of two that are equally near,
+// it's the later, which would be drawn on top.
+pub fn Layout.lane_near(self, point: Point) -> Size? {
+  var nearest: Size? = none, limit: Int = @options.reach
+  for lane in 0..@frames.size {
+    distance = @frame(lane).distance_to(point)
+    if distance <= limit { (nearest, limit) = (lane, distance) }
+  }
+
+  nearest
 }

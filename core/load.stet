@@ -13,6 +13,8 @@ pub type Load<K: Key + Copy + Owned> {
   pub readonly keys: Set<K>,
   // The carried items, closed up as they'll be when they land.
   pub readonly block: Track,
+  // Where the grabbed item starts in `block`.
+  pub readonly grabbed_start: Int,
   // Where the grabbed item came from.
   pub readonly home: Slot,
   pub readonly targets: List<Target>,
@@ -31,7 +33,11 @@ pub fn Load.of(lanes: [Lane<K>], grabbed: K, selection: [K], spacing: Length) ->
   home = try slot_of(lanes, grabbed, keys)
   items = carried_items(lanes, keys)
   targets = lanes.map(lane => target_of(lane, keys, items.size, spacing))
-  Load { grabbed, keys, block: Track.of(items, spacing), home, targets }
+  block = Track.of(items, spacing)
+  grabbed_start = block.start(
+    items.find_where(item => item.key == grabbed) else panic("the grabbed item is carried")
+  )
+  Load { grabbed, keys, block, grabbed_start, home, targets }
 }
 
 fn target_of<K: Key + Copy + Owned>(

@@ -1,4 +1,4 @@
-// The settings of a board.
+// The settings of a board. The defaults suit lengths in pixels.
 import ./geometry { Axis, Length }
 
 pub data Options {
@@ -8,4 +8,8 @@ pub data Options {
   spacing: Length = 0,
   // The space before a lane's first item, and after its last.
   padding: Length = 0,
+  // The pointer has to move further than this to start a drag, or to move the gap again.
+  slack: Length = 4,
+  // How far outside a lane's frame the pointer can be, and still drop there.
+  reach: Length = 64,
 }

@@ -1,5 +1,5 @@
 // Builds boards from short descriptions, and describes them again.
-import draglists { Board, Item, ItemSize, Lane, Options, Placement, Rect }
+import draglists { Board, Item, ItemSize, Lane, Options, Outcome, Placement, Point, Rect }
 
 // A lane that's 100 wide and 300 tall, with 20 between it and the next. Each letter is an item. A
 // small one is 20 tall, and a capital is 200.
@@ -28,3 +28,16 @@ pub fn placement_of(board: Board<Text>, key: Str) -> Placement<Text> {
 }
 
 pub fn keys(letters: Str) -> List<Text> { letters.char_list().map(letter => "{letter}") }
+
+pub fn move_to(edit board: Board<Text>, x: Int, y: Int) -> ignorable Outcome<Text> {
+  board.handle(:move(Point { x, y }))
+}
+
+pub fn press_at(
+  edit board: Board<Text>,
+  x: Int,
+  y: Int,
+  selection: Str = "",
+) -> ignorable Outcome<Text> {
+  board.handle(:press(Point { x, y }, keys(selection)))
+}

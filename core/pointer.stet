@@ -1,0 +1,38 @@
+// Where a pointer sends the gap.
+//
+// A gap flickers when it's chosen by what's drawn under the pointer, since opening it changes
+// what's drawn there. So the choice is made from the lanes as they'd be with no gap at all, and
+// nothing here is told where the gap is now.
+import ./geometry { Length, Point }
+import ./lanes { Slot }
+import ./layout { Layout }
+import ./load { Load }
+
+pub type Pointer {
+  pub readonly at: Point,
+  // The point that chooses the slot. It only catches up with `at` once that's more than the slack
+  // away, so that a trembling hand doesn't shake the gap.
+  pub readonly aim: Point,
+  // Where the grabbed item is held, measured from its corner.
+  grip: Point,
+}
+
+pub fn Pointer.new(at: Point, grip: Point) -> Pointer { Pointer { at, aim: at, grip } }
+
+// Returns true if the pointer has moved far enough to count.
+pub fn Pointer.move_to(edit self, at: Point, slack: Length) -> Bool {
+  @at = at
+  if at.distance_to(@aim) <= slack { return false }
+  @aim = at
+  true
+}
+
+// The corner of the grabbed item, as it's drawn.
+pub fn Pointer.held_corner(self) -> Point { @at.minus(@grip) }
+
+// The slot whose gap would be nearest to the carried items, in the lane that's aimed at.
+pub fn Pointer.wanted<K: Key + Copy + Owned>(self, load: Load<K>, layout: Layout) -> Slot? {
+  lane = try layout.lane_near(@aim)
+  block_start = @aim.minus(@grip).along(layout.options.axis) - load.grabbed_start
+  Slot { lane, index: load.targets[lane].track.nearest(block_start - layout.origin(lane)) }
+}

@@ -1,0 +1,94 @@
+import draglists { Board, Lane, Options, Point, Rect, Slot }
+import ./helpers { board_of, column, described, move_to, placement_of, press_at }
+
+// Takes hold of the first lane at one height, with a selection, and lets go at a point.
+fn after_drag(description: Str, selection: Str, from_y: Int, x: Int, y: Int) -> Text {
+  var board = board_of(description)
+  press_at(edit board, 50, from_y, selection)
+  move_to(edit board, x, y)
+  _ = board.handle(:release)
+  described(board)
+}
+
+test "an item passes a neighbor once it has moved more than half of the neighbor's size" {
+  expect after_drag("aB", "", 10, 50, 110) == "aB"
+  expect after_drag("aB", "", 10, 50, 111) == "Ba"
+  expect after_drag("Ab", "", 190, 50, 200) == "Ab"
+  expect after_drag("Ab", "", 190, 50, 201) == "bA"
+}
+
+test after_drag {
+  "abc|de", "", 10, 170, 30   => "bc|dae"
+  "abc|de", "", 10, 170, 290  => "bc|dea"
+  "abc|", "", 30, 170, 150    => "ac|b"
+  "abc|de", "ac", 50, 170, 50 => "b|dace"
+  "abc|de", "ac", 30, 170, 10 => "ac|bde"
+  "a|", "", 10, 109, 10       => "a|"
+  "a|", "", 10, 110, 10       => "|a"
+  "a|", "", 10, 283, 10       => "|a"
+  "a|", "", 10, 284, 10       => "a|"
+}
+
+test "a press that stays within the slack is a click" {
+  var board = board_of("ab")
+  press_at(edit board, 50, 30)
+  expect move_to(edit board, 52, 32) == :nothing and not board.is_dragging()
+  expect board.handle(:release) == :clicked("b")
+  press_at(edit board, 50, 30)
+  expect move_to(edit board, 52, 33) == :picked_up
+}
+
+test "a press on spacing, beside a lane or on a clipped item holds nothing" {
+  var board = board_of("AB", Options { spacing: 10 })
+  (x, y) = each((50, 200), (100, 10), (50, 300))
+  press_at(edit board, x, y)
+  expect move_to(edit board, 50, 100) == :nothing and board.handle(:release) == :nothing
+}
+
+test "the carried items line up around the one that's held" {
+  var board = board_of("abcde", Options { spacing: 5 })
+  press_at(edit board, 30, 57, "ace")
+  move_to(edit board, 40, 157)
+  expect placement_of(board, "c").offset == Point { x: 10, y: 100 }
+  expect ["a", "c", "e"].map(key => placement_of(board, key).rect.y) == [125, 150, 175]
+}
+
+test "a full lane isn't offered, and nor is its neighbor in its place" {
+  var board = Board.new([column(0, "ab"), column(1, "c", capacity: 1)])
+  press_at(edit board, 50, 10)
+  move_to(edit board, 50, 50)
+  expect move_to(edit board, 125, 10) == :gap_moved and board.slot() is none
+  expect board.handle(:release) == :canceled and described(board) == "ab|c"
+}
+
+test "a hand that trembles on the line between two slots doesn't shake the gap" {
+  var board = board_of("aB")
+  press_at(edit board, 50, 10)
+  move_to(edit board, 50, 111)
+  for y in [110, 111, 108, 112, 111] { expect move_to(edit board, 50, y) == :nothing }
+  expect move_to(edit board, 50, 106) == :gap_moved and board.slot() == Slot { lane: 0, index: 0 }
+}
+
+test "where frames overlap, the later lane is on top" {
+  popup = Lane { ..column(0, "b"), frame: Rect { x: 50, y: 0, width: 100, height: 100 } }
+  var board = Board.new([column(0, "a"), popup])
+  press_at(edit board, 60, 10)
+  expect board.handle(:release) == :clicked("b")
+}
+
+test "a drag by pointer ignores the keys and a second finger, but can be canceled" {
+  var board = board_of("abc")
+  press_at(edit board, 50, 10)
+  move_to(edit board, 50, 50)
+  expect board.handle(each(:step(:up), :drop, :pick_up("b", []))) == :nothing
+  expect press_at(edit board, 50, 30) == :nothing
+  expect board.handle(:cancel) == :canceled
+  expect board.handle(:release) == :nothing and described(board) == "abc"
+}
+
+test "a drag by keyboard ignores the pointer until it's pressed" {
+  var board = board_of("abc")
+  _ = board.handle(:pick_up("a", []))
+  expect move_to(edit board, 50, 50) == :nothing and board.handle(:release) == :nothing
+  expect press_at(edit board, 50, 50) == :canceled
+}
