@@ -7,12 +7,14 @@ import ./core/drawing
 import ./core/keyboard
 import ./core/geometry { max_length }
 import ./core/lanes as lane_rules { are_keys_unique, carried_items, move_items, repeated_key }
-import ./core/layout { Layout }
+import ./core/layout as screen { Layout }
 import ./core/load { Load }
 import ./core/options as settings
 import ./core/pointer { Pointer }
+import ./core/scrolling
 
 pub type Axis = geometry.Axis
+pub type Coordinate = geometry.Coordinate
 pub type Frame = geometry.Frame
 pub type Length = geometry.Length
 pub type Point = geometry.Point
@@ -22,6 +24,7 @@ pub type Item<K: Key + Copy + Owned> = lane_rules.Item<K>
 pub type ItemSize = lane_rules.ItemSize
 pub type Lane<K: Key + Copy + Owned> = lane_rules.Lane<K>
 pub type Slot = lane_rules.Slot
+pub type Scroll = screen.Scroll
 pub type Step = keyboard.Step
 pub type Options = settings.Options
 pub type Placement<K: Key + Copy + Owned> = drawing.Placement<K>
@@ -41,6 +44,8 @@ pub type Event<K: Key + Copy + Owned> =
   | drop
   // Ends any drag, and moves nothing.
   | cancel
+  // Something was scrolled, for any reason. Send this between drags too.
+  | scrolled(Scroll)
 
 // What an event did.
 pub type Outcome<K: Key + Copy + Owned> =
@@ -105,6 +110,7 @@ pub fn Board.handle(edit self, event: Event<K>) -> Outcome<K> {
     :step(step) => @step(step)
     :drop => if @is_keyboard_drag() { @drop() } else { :nothing }
     :cancel => @cancel()
+    :scrolled(scroll) => @scrolled(scroll)
   }
 }
 
@@ -126,6 +132,28 @@ pub fn Board.placements(self) -> List<Placement<K>> {
 pub fn Board.gap(self) -> Rect? {
   :dragging(drag) = @gesture else return none
   drag.gap(@layout)
+}
+
+// What to scroll now. Call this for each frame of a drag, with the time since the last. Nothing has
+// scrolled until you send a request back, as `:scrolled(request)`.
+pub fn Board.scroll_requests(self, elapsed: Duration) -> List<Scroll> {
+  :dragging(drag) = @gesture else return []
+  scrolling.requests(drag, @lanes, @layout, elapsed)
+}
+
+// How far a lane is scrolled, as you last reported it.
+pub fn Board.lane_scroll(self, lane: Size) -> Int {
+  require lane < @lanes.size
+
+  @layout.lane_scroll(lane)
+}
+
+// How far a lane has to be able to scroll. It's greater while the gap makes the lane longer.
+pub fn Board.max_scroll(self, lane: Size) -> Int {
+  require lane < @lanes.size
+
+  :dragging(drag) = @gesture else return scrolling.limit_at_rest(@lanes, lane, @layout)
+  scrolling.limit_during(drag, @lanes, lane, @layout)
 }
 
 fn Board.is_keyboard_drag(self) -> Bool {
@@ -180,6 +208,12 @@ fn Board.pick_up(edit self, key: K, selection: [K]) -> Outcome<K> {
 fn Board.step(edit self, step: Step) -> Outcome<K> {
   shown = @slot()
   if edit @gesture is :dragging(drag) { drag.step(step, @layout) }
+  @change_since(shown)
+}
+
+fn Board.scrolled(edit self, scroll: Scroll) -> Outcome<K> {
+  shown = @slot()
+  @layout.set_scroll(scroll)
   @change_since(shown)
 }
 

@@ -8,6 +8,7 @@
 pub const max_length = 1_000_000_000
 
 pub type Length = Int where 0 <= it <= max_length
+pub type Coordinate = Int where -max_length <= it <= max_length
 
 pub data Point { x: Int, y: Int }
 pub data Rect { x: Int, y: Int, width: Int, height: Int }

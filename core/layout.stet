@@ -1,18 +1,35 @@
 // Where the lanes are on the screen. Nothing here depends on a drag.
-import ./geometry { Frame, Point, Rect, Span }
+import ./geometry { Coordinate, Frame, Point, Rect, Span }
 import ./options { Options }
 
-pub type Layout { pub readonly options: Options, frames: List<Frame> }
+// How far a lane is scrolled along its axis. It's negative while a touch screen bounces at the
+// start.
+pub type Scroll = lane(lane: Size, offset: Coordinate)
+
+pub type Layout {
+  pub readonly options: Options,
+  frames: List<Frame>,
+  lane_scrolls: List<Coordinate>,
+} where lane_scrolls.size == frames.size
 
 pub fn Layout.new(take frames: List<Frame>, options: Options) -> Layout {
-  Layout { options, frames }
+  Layout { options, lane_scrolls: List.filled(frames.size, Coordinate(0)), frames }
+}
+
+pub fn Layout.lane_scroll(self, lane: Size) -> Coordinate { @lane_scrolls[lane] }
+
+pub fn Layout.set_scroll(edit self, scroll: Scroll) {
+  match scroll {
+    // A report can arrive after its lane has gone.
+    :lane(lane, offset) => if lane < @frames.size { @lane_scrolls[lane] = offset }
+  }
 }
 
 pub fn Layout.frame(self, lane: Size) -> Rect { @frames[lane] }
 
 // Where a lane's first item starts, along the axis.
 pub fn Layout.origin(self, lane: Size) -> Int {
-  @frame(lane).span(@options.axis).start + @options.padding
+  @frame(lane).span(@options.axis).start + @options.padding - @lane_scrolls[lane]
 }
 
 // The rectangle of something that's as wide as a lane, and starts this far from the lane's origin.

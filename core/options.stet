@@ -12,4 +12,8 @@ pub data Options {
   slack: Length = 4,
   // How far outside a lane's frame the pointer can be, and still drop there.
   reach: Length = 64,
+  // Scrolling starts this near to an edge, or a third of the way in if that's less. 0 turns it off.
+  scroll_edge: Length = 48,
+  // Units a second, at the edge itself. It falls off evenly from there.
+  scroll_speed: Length = 900,
 }

@@ -3,7 +3,7 @@
 // A gap flickers when it's chosen by what's drawn under the pointer, since opening it changes
 // what's drawn there. So the choice is made from the lanes as they'd be with no gap at all, and
 // nothing here is told where the gap is now.
-import ./geometry { Length, Point }
+import ./geometry { Axis, Length, Point }
 import ./lanes { Slot }
 import ./layout { Layout }
 import ./load { Load }
@@ -15,16 +15,28 @@ pub type Pointer {
   pub readonly aim: Point,
   // Where the grabbed item is held, measured from its corner.
   grip: Point,
+  // The corners of the box around every point that has been aimed at.
+  least: Point,
+  greatest: Point,
 }
 
-pub fn Pointer.new(at: Point, grip: Point) -> Pointer { Pointer { at, aim: at, grip } }
+pub fn Pointer.new(at: Point, grip: Point) -> Pointer {
+  Pointer { at, aim: at, grip, least: at, greatest: at }
+}
 
 // Returns true if the pointer has moved far enough to count.
 pub fn Pointer.move_to(edit self, at: Point, slack: Length) -> Bool {
   @at = at
   if at.distance_to(@aim) <= slack { return false }
   @aim = at
+  @least = Point { x: min(@least.x, at.x), y: min(@least.y, at.y) }
+  @greatest = Point { x: max(@greatest.x, at.x), y: max(@greatest.y, at.y) }
   true
+}
+
+// How far the pointer has come along an axis: forward if `sign` is positive, and otherwise back.
+pub fn Pointer.travel(self, axis: Axis, sign: Int) -> Int {
+  (if sign > 0 { @aim.minus(@least) } else { @greatest.minus(@aim) }).along(axis)
 }
 
 // The corner of the grabbed item, as it's drawn.

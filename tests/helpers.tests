@@ -1,5 +1,5 @@
 // Builds boards from short descriptions, and describes them again.
-import draglists { Board, Item, ItemSize, Lane, Options, Outcome, Placement, Point, Rect }
+import draglists { Board, Item, ItemSize, Lane, Options, Outcome, Placement, Point, Rect, Slot }
 
 // A lane that's 100 wide and 300 tall, with 20 between it and the next. Each letter is an item. A
 // small one is 20 tall, and a capital is 200.
@@ -40,4 +40,16 @@ pub fn press_at(
   selection: Str = "",
 ) -> ignorable Outcome<Text> {
   board.handle(:press(Point { x, y }, keys(selection)))
+}
+
+// Carries out the board's requests until it has no more, and returns the slot after each frame.
+pub fn scroll_until_still(edit board: Board<Text>) -> ignorable List<Slot?> {
+  var slots = List<Slot?>()
+  loop {
+    requests = board.scroll_requests(50ms)
+    if requests.is_empty() { return slots }
+    for request in requests { _ = board.handle(:scrolled(request)) }
+    slots.push(board.slot())
+    if slots.size > 10_000 { panic("the scrolling never stops") }
+  }
 }
