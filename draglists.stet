@@ -15,6 +15,7 @@ import ./core/scrolling
 
 pub type Axis = geometry.Axis
 pub type Coordinate = geometry.Coordinate
+pub type Extent = geometry.Extent
 pub type Frame = geometry.Frame
 pub type Length = geometry.Length
 pub type Point = geometry.Point
@@ -140,6 +141,16 @@ pub fn Board.scroll_requests(self, elapsed: Duration) -> List<Scroll> {
   :dragging(drag) = @gesture else return []
   scrolling.requests(drag, @lanes, @layout, elapsed)
 }
+
+// Where to draw a lane. That's its own frame, unless the window is scrolled.
+pub fn Board.frame(self, lane: Size) -> Rect {
+  require lane < @lanes.size
+
+  @layout.frame(lane)
+}
+
+// How far the window is scrolled, as you last reported it.
+pub fn Board.window_scroll(self) -> Point { @layout.window_scroll }
 
 // How far a lane is scrolled, as you last reported it.
 pub fn Board.lane_scroll(self, lane: Size) -> Int {

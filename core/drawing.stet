@@ -100,6 +100,7 @@ pub fn item_at<K: Key + Copy + Owned>(
   lanes: [Lane<K>],
   layout: Layout,
 ) -> Placement<K>? {
+  if layout.in_window(point) != point { return none }
   lane = try layout.lane_near(point)
   if layout.frame(lane).distance_to(point) > 0 { return none }
   placements = at_rest(lanes, layout)

@@ -21,8 +21,10 @@ pub type Position = Point
 pub type Frame = Rect
   where -max_length <= it.x <= max_length
     and -max_length <= it.y <= max_length
-    and 0 <= it.width <= max_length
-    and 0 <= it.height <= max_length
+    and 0 <= it.width <= max_length - it.x
+    and 0 <= it.height <= max_length - it.y
+
+pub data Extent { width: Length, height: Length }
 
 pub fn Point.minus(self, other: Point) -> Point { Point { x: @x - other.x, y: @y - other.y } }
 
@@ -70,6 +72,11 @@ internal fn Rect.span(self, axis: Axis) -> Span {
     :vertical => Span { start: @y, length: @height }
     :horizontal => Span { start: @x, length: @width }
   }
+}
+
+// The point inside that's nearest to this one. An empty rectangle gives its corner.
+internal fn Rect.nearest_point(self, point: Point) -> Point {
+  Point { x: max(@x, min(point.x, @x + @width - 1)), y: max(@y, min(point.y, @y + @height - 1)) }
 }
 
 // The rectangle that covers `along` on this axis, and `across` on the other.

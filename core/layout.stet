@@ -1,15 +1,19 @@
 // Where the lanes are on the screen. Nothing here depends on a drag.
-import ./geometry { Coordinate, Frame, Point, Rect, Span }
+import ./geometry { Axis, Coordinate, Frame, Point, Position, Rect, Span }
 import ./options { Options }
 
-// How far a lane is scrolled along its axis. It's negative while a touch screen bounces at the
-// start.
-pub type Scroll = lane(lane: Size, offset: Coordinate)
+// An offset can be out of its usual range, as it is while a touch screen bounces at an end.
+pub type Scroll =
+  // How far a lane is scrolled along its axis.
+  | lane(lane: Size, offset: Coordinate)
+  // The point of the board that's at the window's corner.
+  | window(Position)
 
 pub type Layout {
   pub readonly options: Options,
   frames: List<Frame>,
   lane_scrolls: List<Coordinate>,
+  pub readonly window_scroll: Position = Point { x: 0, y: 0 },
 } where lane_scrolls.size == frames.size
 
 pub fn Layout.new(take frames: List<Frame>, options: Options) -> Layout {
@@ -22,10 +26,32 @@ pub fn Layout.set_scroll(edit self, scroll: Scroll) {
   match scroll {
     // A report can arrive after its lane has gone.
     :lane(lane, offset) => if lane < @frames.size { @lane_scrolls[lane] = offset }
+    :window(corner) => @window_scroll = corner
   }
 }
 
-pub fn Layout.frame(self, lane: Size) -> Rect { @frames[lane] }
+// A lane's frame, measured from the window's corner.
+pub fn Layout.frame(self, lane: Size) -> Rect {
+  frame = @frames[lane]
+  corner = frame.corner().minus(@window_scroll)
+  Rect { x: corner.x, y: corner.y, width: frame.width, height: frame.height }
+}
+
+pub fn Layout.window(self) -> Rect? {
+  size = try @options.window
+  Rect { x: 0, y: 0, width: size.width, height: size.height }
+}
+
+// The least and the greatest scroll that a window of this length needs, to show every frame.
+pub fn Layout.window_limits(self, axis: Axis, length: Int) -> (Int, Int) {
+  var low = 0, high = 0
+  for frame in @frames {
+    low = min(low, frame.span(axis).start)
+    high = max(high, frame.span(axis).end() - length)
+  }
+
+  (low, high)
+}
 
 // Where a lane's first item starts, along the axis.
 pub fn Layout.origin(self, lane: Size) -> Int {
@@ -36,6 +62,13 @@ pub fn Layout.origin(self, lane: Size) -> Int {
 pub fn Layout.rect(self, lane: Size, start: Int, length: Int) -> Rect {
   axis = @options.axis
   axis.rect(Span { start: @origin(lane) + start, length }, @frame(lane).span(axis.other()))
+}
+
+// The point that a pointer stands for. Outside the window, that's the nearest point inside, since
+// the user can't see what's under it. It's none if the window is out of reach.
+pub fn Layout.in_window(self, point: Point) -> Point? {
+  window = @window() else return point
+  if window.distance_to(point) <= @options.reach { window.nearest_point(point) } else { none }
 }
 
 // The lane whose frame is nearest to a point, if it's within reach. Of two that are equally near,

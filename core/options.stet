@@ -1,5 +1,5 @@
 // The settings of a board. The defaults suit lengths in pixels.
-import ./geometry { Axis, Length }
+import ./geometry { Axis, Extent, Length }
 
 pub data Options {
   // The direction in which every lane runs.
@@ -8,6 +8,9 @@ pub data Options {
   spacing: Length = 0,
   // The space before a lane's first item, and after its last.
   padding: Length = 0,
+  // If the whole board scrolls, the size of the part that shows. The pointer and all drawing are
+  // then measured from that window's corner, and the lanes' frames from the board's.
+  window: Extent? = none,
   // The pointer has to move further than this to start a drag, or to move the gap again.
   slack: Length = 4,
   // How far outside a lane's frame the pointer can be, and still drop there.

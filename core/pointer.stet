@@ -44,7 +44,7 @@ pub fn Pointer.held_corner(self) -> Point { @at.minus(@grip) }
 
 // The slot whose gap would be nearest to the carried items, in the lane that's aimed at.
 pub fn Pointer.wanted<K: Key + Copy + Owned>(self, load: Load<K>, layout: Layout) -> Slot? {
-  lane = try layout.lane_near(@aim)
+  lane = try layout.lane_near(try layout.in_window(@aim))
   block_start = @aim.minus(@grip).along(layout.options.axis) - load.grabbed_start
   Slot { lane, index: load.targets[lane].track.nearest(block_start - layout.origin(lane)) }
 }

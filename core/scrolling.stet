@@ -1,6 +1,6 @@
 // Decides what to ask the caller to scroll during a drag.
 import ./drag { Drag }
-import ./geometry { Axis, Span, max_length }
+import ./geometry { Axis, Point, Rect, Span, max_length }
 import ./lanes { Lane }
 import ./layout { Layout, Scroll }
 import ./options { Options }
@@ -41,21 +41,104 @@ pub fn requests<K: Key + Copy + Owned>(
   layout: Layout,
   elapsed: Duration,
 ) -> List<Scroll> {
-  options = layout.options
-  slot = drag.slot(layout) else return []
-  view = layout.frame(slot.lane).span(options.axis)
-  distance = match drag.steering {
-    :pointer(pointer) =>
-      distance_for(pressure(pointer, options.axis, view, options), elapsed, options)
-    :keyboard(_) => {
-      gap = drag.gap(layout) else panic("a slot has a gap")
-      distance_to_reveal(gap.span(options.axis), view, options.padding)
+  match drag.steering {
+    // The window goes first, since it may be hiding the end of the lane.
+    :pointer(pointer) => {
+      if window_for_pointer(pointer, layout, elapsed) is some(request) { return [request] }
+      slot = drag.slot(layout) else return []
+      distance = lane_distance(pointer, slot.lane, layout, elapsed)
+      if lane_request(drag, lanes, slot.lane, distance, layout) is some(request) {
+        [request]
+      } else {
+        []
+      }
     }
+    :keyboard(_) => reveal_gap(drag, lanes, layout)
+  }
+}
+
+fn window_for_pointer(pointer: Pointer, layout: Layout, elapsed: Duration) -> Scroll? {
+  window = try layout.window()
+  if layout.in_window(pointer.aim) is none { return none }
+  window_request(layout, window, axis => {
+    distance_for(
+      pressure(pointer, axis, window.span(axis), layout.options),
+      elapsed,
+      layout.options,
+    )
+  })
+}
+
+fn lane_distance(pointer: Pointer, lane: Size, layout: Layout, elapsed: Duration) -> Int {
+  options = layout.options
+  push = pressure(pointer, options.axis, layout.frame(lane).span(options.axis), options)
+
+  // If a lane scrolled one way after the window had gone the other, the gap would turn back under a
+  // still pointer.
+  if layout.window() is some(window) {
+    window_push = pressure(pointer, options.axis, window.span(options.axis), options)
+    if window_push.depth.sign() * push.depth.sign() < 0 { return 0 }
   }
 
-  now = layout.lane_scroll(slot.lane)
-  offset = advanced(now, distance, 0, limit_during(drag, lanes, slot.lane, layout))
-  if offset == now { [] } else { [:lane(slot.lane, offset)] }
+  distance_for(push, elapsed, options)
+}
+
+// Scrolls the gap into its lane's frame, and then the part that's in the frame into the window.
+fn reveal_gap<K: Key + Copy + Owned>(
+  drag: Drag<K>,
+  lanes: [Lane<K>],
+  layout: Layout,
+) -> List<Scroll> {
+  slot = drag.slot(layout) else return []
+  axis = layout.options.axis
+  frame = layout.frame(slot.lane)
+  gap = drag.gap(layout) else panic("a slot has a gap")
+  distance = distance_to_reveal(gap.span(axis), frame.span(axis), layout.options.padding)
+
+  var found = List<Scroll>()
+  if lane_request(drag, lanes, slot.lane, distance, layout) is some(request) { found.push(request) }
+
+  window = layout.window() else return found
+  along = Span {
+    start: gap.span(axis).start - distance,
+    length: min(gap.span(axis).length, frame.span(axis).length),
+  }
+
+  shown = axis.rect(along, frame.span(axis.other()))
+  request = window_request(
+    layout,
+    window,
+    each => distance_to_reveal(shown.span(each), window.span(each), layout.options.padding),
+  )
+  if request is some(scroll) { found.push(scroll) }
+  found
+}
+
+// Returns none if the lane can't scroll that way.
+fn lane_request<K: Key + Copy + Owned>(
+  drag: Drag<K>,
+  lanes: [Lane<K>],
+  lane: Size,
+  distance: Int,
+  layout: Layout,
+) -> Scroll? {
+  if distance == 0 { return none }
+  now = layout.lane_scroll(lane)
+  offset = advanced(now, distance, 0, limit_during(drag, lanes, lane, layout))
+  if offset == now { none } else { :lane(lane, offset) }
+}
+
+// Returns none if the window can't scroll that way on either axis.
+fn window_request(layout: Layout, window: Rect, distance_on: fn(Axis) -> Int) -> Scroll? {
+  now = layout.window_scroll
+  (left, right) = layout.window_limits(:horizontal, window.width)
+  (top, bottom) = layout.window_limits(:vertical, window.height)
+  corner = Point {
+    x: advanced(now.x, distance_on(:horizontal), left, right),
+    y: advanced(now.y, distance_on(:vertical), top, bottom),
+  }
+
+  if corner == now { none } else { :window(corner) }
 }
 
 // How deep the pointer is in a zone at the edge of a view, out of the zone's size. The depth is
