@@ -6,7 +6,9 @@ import ./core/drag { Drag }
 import ./core/drawing
 import ./core/keyboard
 import ./core/geometry { max_length }
-import ./core/lanes as lane_rules { are_keys_unique, carried_items, move_items, repeated_key }
+import ./core/lanes as lane_rules {
+  are_keys_unique, carried_items, has_key, move_items, repeated_key,
+}
 import ./core/layout as screen { Layout }
 import ./core/load { Load }
 import ./core/options as settings
@@ -99,6 +101,33 @@ pub fn Board.new(take lanes: List<Lane<K>>, options: Options = Options {}) -> Bo
   check_lanes(lanes, options)
   layout = Layout.new(lanes.map(lane => lane.frame), options)
   Board { lanes, layout }
+}
+
+// Replaces the lanes, and the options if you give any, as when someone else has edited the board or
+// it has been resized. A drag carries on with those of its items that are left, unless the one that
+// was grabbed has gone.
+pub fn Board.update(edit self, take lanes: List<Lane<K>>, options: Options? = none) -> Outcome<K>
+    fails Problem<K> {
+  claim if succeeds { identical(@lanes, old lanes) } else { identical(self, old self) }
+
+  new_options = options else @layout.options
+  check_lanes(lanes, new_options)
+
+  shown = @slot()
+  was_dragging = @is_dragging()
+  gesture: Gesture<K> = match @gesture {
+    :idle => :idle
+    :pressed(press) => if has_key(lanes, press.key) { :pressed(press) } else { :idle }
+    :dragging(drag) => if drag.resumed(lanes, new_options.spacing) is some(next) {
+      :dragging(next)
+    } else {
+      :idle
+    }
+  }
+
+  layout = @layout.with_frames(lanes.map(lane => lane.frame), new_options)
+  self = Board { lanes, layout, gesture }
+  if was_dragging and not @is_dragging() { :canceled } else { @change_since(shown) }
 }
 
 // Takes the user's next event. After a drop, `lanes` already has the new arrangement.

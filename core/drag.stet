@@ -1,7 +1,7 @@
 // A drag that's under way.
 import ./geometry { Length, Point, Rect }
 import ./keyboard { Step }
-import ./lanes { Slot }
+import ./lanes { Lane, Slot }
 import ./layout { Layout }
 import ./load { Load }
 import ./pointer { Pointer }
@@ -32,4 +32,13 @@ pub fn Drag.step(edit self, step: Step, layout: Layout) {
 
 pub fn Drag.move_pointer(edit self, at: Point, slack: Length) {
   if edit @steering is :pointer(pointer) { _ = pointer.move_to(at, slack) }
+}
+
+// The same drag over lanes that have changed, or none if the grabbed item has gone.
+pub fn Drag.resumed(self, lanes: [Lane<K>], spacing: Length) -> Drag<K>? {
+  load = try Load.of(lanes, @load.grabbed, @load.keys.keys(), spacing)
+
+  // If lanes have come or gone, the position that was asked for may now mean another lane.
+  is_lost = @steering is :keyboard(_) and lanes.size != @load.targets.size
+  Drag { steering: if is_lost { :keyboard(load.home) } else { @steering }, load }
 }

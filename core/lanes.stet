@@ -15,6 +15,10 @@ pub data Lane<K: Key + Copy + Owned> { items: List<Item<K>>, frame: Frame, capac
 // A place to drop. `index` is how many of the items that aren't being dragged come before it.
 pub data Slot { lane: Size, index: Size }
 
+pub fn has_key<K: Key + Copy + Owned>(lanes: [Lane<K>], key: K) -> Bool {
+  lanes.any(lane => lane.items.any(item => item.key == key))
+}
+
 // Returns a key that more than one item has, if there is one.
 pub fn repeated_key<K: Key + Copy + Owned>(lanes: [Lane<K>]) -> K? {
   claim if result is some(key) { copies(lanes, key) > 1 } else { are_keys_unique(lanes) }

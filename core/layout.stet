@@ -20,6 +20,12 @@ pub fn Layout.new(take frames: List<Frame>, options: Options) -> Layout {
   Layout { options, lane_scrolls: List.filled(frames.size, Coordinate(0)), frames }
 }
 
+// The layout of other frames, each of which is scrolled as far as the one that had its position.
+pub fn Layout.with_frames(self, take frames: List<Frame>, options: Options) -> Layout {
+  lane_scrolls = List.filled_by(frames.size, lane => @lane_scrolls.get(lane) else Coordinate(0))
+  Layout { options, frames, lane_scrolls, window_scroll: @window_scroll }
+}
+
 pub fn Layout.lane_scroll(self, lane: Size) -> Coordinate { @lane_scrolls[lane] }
 
 pub fn Layout.set_scroll(edit self, scroll: Scroll) {

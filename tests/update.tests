@@ -1,0 +1,60 @@
+import draglists { Board, Options, Slot }
+import ./helpers { board_of, column, described, keys, move_to, placement_of, press_at }
+
+// a is held, with b, over the top of the second lane.
+fn mid_drag() -> Board<Text> {
+  var board = board_of("abc|d")
+  press_at(edit board, 50, 10, "ab")
+  move_to(edit board, 170, 10)
+  board
+}
+
+test "a drag carries on over someone else's edit" {
+  var board = mid_drag()
+  expect board.update([column(0, "cax"), column(1, "yd")]) == :nothing
+  _ = board.handle(:release)
+  expect described(board) == "cx|ayd"
+}
+
+test "a lane that fills up during a drag is no longer offered" {
+  var board = mid_drag()
+  expect board.update([column(0, "abc"), column(1, "de", capacity: 3)]) == :gap_moved
+  expect board.handle(:release) == :canceled and described(board) == "abc|de"
+}
+
+test "a drag ends if the item that's held is deleted" {
+  var board = mid_drag()
+  expect board.update([column(0, "bc"), column(1, "d")]) == :canceled
+  expect board.handle(:release) == :nothing
+}
+
+test "a press ends if its item is deleted" {
+  var board = board_of("ab")
+  press_at(edit board, 50, 10)
+  _ = board.update([column(0, "b")])
+  expect move_to(edit board, 50, 100) == :nothing and not board.is_dragging()
+}
+
+test "an update that's refused leaves the drag as it was" {
+  var board = mid_drag()
+  before = board.placements()
+  expect board.update([column(0, "aa")]) fails :repeated_key("a")
+  expect board.placements() == before
+}
+
+test "the keyboard's gap goes home when a lane is removed" {
+  var board = board_of("ab|c|d")
+  _ = board.handle(:pick_up("b", keys("b")))
+  _ = board.handle(:step(:right))
+  expect board.update([column(0, "ab"), column(1, "d")]) == :gap_moved
+  expect board.slot() == Slot { lane: 0, index: 1 }
+}
+
+test "scrolling is kept, and so are the options unless there are new ones" {
+  var board = board_of("AB", Options { spacing: 10 })
+  _ = board.handle(:scrolled(:lane(0, 50)))
+  _ = board.update([column(0, "AB"), column(1, "c")])
+  expect placement_of(board, "B").rect.y == 160 and board.lane_scroll(1) == 0
+  _ = board.update([column(0, "AB")], Options {})
+  expect placement_of(board, "B").rect.y == 150
+}
