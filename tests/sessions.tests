@@ -1,0 +1,232 @@
+// Plays random sessions on random boards, and checks the rules in NOTES.md after every event. Each
+// session comes from a seed, so that it's long and most of its events hit something.
+import draglists {
+  Axis, Board, Event, Extent, Item, Lane, Options, Outcome, Point, Rect, Slot, Step,
+}
+import random { Rng }
+import ./helpers { placement_of, scroll_until_still }
+
+fn one_of(edit rng: Rng, numbers: [Int]) -> Int { numbers[rng.below(numbers.size)] }
+
+// The keys come from a small pool, so that an update keeps some of the items.
+fn random_lanes(edit rng: Rng, axis: Axis) -> List<Lane<Text>> {
+  var lanes = List<Lane<Text>>()
+  for position in 0..1 + rng.below(4) {
+    (along, across) = (one_of(edit rng, [0, 0, 40, -30]), position * 60)
+    length = one_of(edit rng, [0, 50, 200, 200, 400])
+    frame = match axis {
+      :vertical => Rect { x: across, y: along, width: 50, height: length }
+      :horizontal => Rect { x: along, y: across, width: length, height: 50 }
+    }
+
+    capacity: Size? = if rng.below(2) == 0 { rng.below(7) } else { none }
+    lanes.push(Lane { items: [], frame, capacity })
+  }
+
+  for key in "abcdefghijkl".chars {
+    if rng.below(5) == 0 { continue }
+    item = Item<Text> { key: "{key}", size: one_of(edit rng, [1, 2, 15, 20, 45, 300]) }
+    edit lane = lanes[rng.below(lanes.size)]
+    lane.items.insert(rng.below(lane.items.size + 1), item)
+  }
+
+  lanes
+}
+
+fn random_board(edit rng: Rng, slack: u8, has_window: Bool) -> (Board<Text>, Options) {
+  options = Options {
+    axis: Axis.all[rng.below(2)],
+    spacing: one_of(edit rng, [0, 1, 8]),
+    padding: one_of(edit rng, [0, 6]),
+    window: if has_window { Extent { width: 130, height: 170 } } else { none },
+    slack,
+    reach: 20,
+  }
+
+  (Board.new(random_lanes(edit rng, options.axis), options), options)
+}
+
+fn random_point(edit rng: Rng) -> Point { Point { x: rng.below(280) - 30, y: rng.below(280) - 30 } }
+
+fn random_event(edit rng: Rng, board: Board<Text>) -> Event<Text> {
+  placements = board.placements()
+  item = rng.choice(placements) else return :cancel
+  selection = placements.filter(_ => rng.below(3) == 0).map(each => each.key).reversed()
+  match rng.below(20) {
+    0..=2 => :press(
+      Point {
+        x: item.rect.x + rng.below(item.rect.width),
+        y: item.rect.y + rng.below(item.rect.height),
+      },
+      selection,
+    )
+    3..=9 => :move(random_point(edit rng))
+    10 => :release
+    11 => :pick_up(item.key, selection)
+    12..=15 => :step(Step.all[rng.below(Step.all.size)])
+    16 => :drop
+    17 => :cancel
+    else => :scrolled(:lane(item.lane, rng.below(board.max_scroll(item.lane) + 10) - 5))
+  }
+}
+
+fn arrangement(board: Board<Text>) -> List<List<Text>> {
+  board.lanes.map(lane => lane.items.map(item => item.key))
+}
+
+fn dragged_keys(board: Board<Text>) -> List<Text> {
+  board.placements().filter(each => each.is_dragged).map(each => each.key)
+}
+
+// The model of a drop, which moves one key at a time.
+fn after_drop(board: Board<Text>, slot: Slot) -> List<List<Text>> {
+  var lists = arrangement(board)
+  for key in dragged_keys(board) {
+    for edit list in lists {
+      if list.find(key) is some(at) { list.remove(at) }
+    }
+  }
+
+  for n, key in dragged_keys(board) { lists[slot.lane].insert(slot.index + n, key) }
+  lists
+}
+
+fn start_of(rect: Rect, axis: Axis) -> Int {
+  if axis == :vertical { rect.y } else { rect.x }
+}
+
+// The gap has room, and everything is drawn where a drop would leave it.
+fn check_offer(board: Board<Text>, axis: Axis) {
+  slot = board.slot() else return
+  lane = board.lanes[slot.lane]
+  count = after_drop(board, slot)[slot.lane].size
+  expect count == lane.items.size or count <= (lane.capacity else count)
+
+  var dropped = board
+  _ = dropped.handle(:release)
+  _ = dropped.handle(:drop)
+  expect arrangement(dropped) == after_drop(board, slot)
+  for each in board.placements() {
+    if not each.is_dragged { expect each.rect == placement_of(dropped, each.key).rect }
+  }
+
+  landed = dragged_keys(board).map(key => placement_of(dropped, key).rect)
+  gap = board.gap() else panic("a slot has a gap")
+  last = landed[landed.size - 1]
+  expect start_of(gap, axis) == start_of(landed[0], axis)
+  expect (gap.x + gap.width, gap.y + gap.height) == (last.x + last.width, last.y + last.height)
+}
+
+fn check_outcome(before: Board<Text>, outcome: Outcome<Text>, after: Board<Text>) {
+  if outcome is :dropped(move) {
+    expect before.slot() == move.to and move.keys == dragged_keys(before)
+    expect arrangement(after) == after_drop(before, move.to)
+    expect move.before == arrangement(after)[move.to.lane].get(move.to.index + move.keys.size)
+  } else {
+    expect after.lanes == before.lanes
+  }
+
+  expect after.is_dragging() == match outcome {
+    :picked_up | :gap_moved => true
+    :dropped(_) | :canceled | :clicked(_) => false
+    :nothing => before.is_dragging()
+  }
+
+  if not after.is_dragging() {
+    expect after.placements()
+      .all(each => not each.is_dragged and each.offset == Point { x: 0, y: 0 })
+  }
+}
+
+// Scrolling comes to an end, and meanwhile the gap only goes one way in each lane.
+fn check_scrolling(edit board: Board<Text>) {
+  first = board.slot()
+  slots = ([first] + scroll_until_still(edit board)).filter_map(slot => slot)
+  for lane in 0..board.lanes.size {
+    indexes = slots.filter(slot => slot.lane == lane).map(slot => slot.index)
+    expect indexes.is_sorted() or indexes.reversed().is_sorted()
+  }
+}
+
+test "the rules hold through a random session" (seed: u64, has_window: Bool) {
+  var rng = random.new(seed)
+  var (board, options) = random_board(edit rng, 4, has_window)
+  for _ in 0..80 {
+    before = board
+    match rng.below(20) {
+      0 => _ = board.update(random_lanes(edit rng, options.axis))
+      1..=3 => check_scrolling(edit board)
+      else => check_outcome(before, board.handle(random_event(edit rng, before)), board)
+    }
+
+    check_offer(board, options.axis)
+  }
+}
+
+// Presses the corner of a random item, with a random selection, and starts a drag if it's showing.
+fn start_drag(edit rng: Rng, edit board: Board<Text>) -> Bool {
+  placements = board.placements()
+  item = rng.choice(placements) else return false
+  selection = placements.filter(_ => rng.below(2) == 0).map(each => each.key)
+  _ = board.handle(:press(item.rect.corner(), selection))
+  board.handle(:move(Point { x: -500, y: -500 })) == :picked_up
+}
+
+test "the gap is the one that's nearest to the carried items" (seed: u64) {
+  var rng = random.new(seed)
+  var (board, options) = random_board(edit rng, 0, false)
+  if not start_drag(edit rng, edit board) { return }
+  for _ in 0..40 {
+    _ = board.handle(:move(random_point(edit rng)))
+    slot = board.slot() else continue
+    carried = dragged_keys(board)
+    held_at = start_of(placement_of(board, carried[0]).rect, options.axis)
+
+    // Walk down the lane, and note how far each gap would be from the items.
+    var start = start_of(board.frame(slot.lane), options.axis) + options.padding
+    var distances: List<Int> = [(start - held_at).abs()]
+    for item in board.lanes[slot.lane].items {
+      if carried.has(item.key) { continue }
+      start += item.size + options.spacing
+      distances.push((start - held_at).abs())
+    }
+
+    expect distances.find_min_by(distance => distance) == slot.index
+  }
+}
+
+test "a pointer that trembles within the slack moves the gap at most once" (
+  seed: u64,
+  has_window: Bool,
+) {
+  var rng = random.new(seed)
+  var (board, _) = random_board(edit rng, 4, has_window)
+  if not start_drag(edit rng, edit board) { return }
+  var spot = random_point(edit rng)
+  for _ in 0..100 {
+    spot = Point { x: spot.x + rng.below(9) - 4, y: spot.y + rng.below(9) - 4 }
+    var changes = 0
+    for _ in 0..8 {
+      at = Point { x: spot.x + rng.below(3), y: spot.y + rng.below(3) }
+      changes += Int(board.handle(:move(at)) == :gap_moved)
+    }
+
+    expect changes <= 1
+  }
+}
+
+// Here Stet chooses the numbers, which lean toward the ends of their ranges.
+test "no numbers that the types allow make it panic" (
+  lanes: List<Lane<u8>>,
+  options: Options,
+  events: List<Event<u8>>,
+  elapsed: Duration,
+) {
+  var board = Board.new(lanes, options) catch _ { return }
+  for event in events {
+    _ = board.handle(event)
+    for request in board.scroll_requests(elapsed) { _ = board.handle(:scrolled(request)) }
+    expect board.placements().size == lanes.sum(lane => lane.items.size)
+    expect (board.gap() is none) == (board.slot() is none)
+  }
+}
