@@ -7,7 +7,8 @@ import ./core/drawing
 import ./core/keyboard
 import ./core/geometry { max_length }
 import ./core/lanes as lane_rules {
-  are_keys_unique, carried_items, has_key, move_items, repeated_key,
+  are_keys_unique, can_hold, carried, carried_items, copies, has_key, is_moved, move_items,
+  repeated_key, staying,
 }
 import ./core/layout as screen { Layout }
 import ./core/load { Load }
@@ -132,6 +133,23 @@ pub fn Board.update(edit self, take lanes: List<Lane<K>>, options: Options? = no
 
 // Takes the user's next event. After a drop, `lanes` already has the new arrangement.
 pub fn Board.handle(edit self, event: Event<K>) -> Outcome<K> {
+  // Only a drop changes the lanes. It ends the drag, so there's just one move.
+  claim if result is :dropped(move) {
+    (old self).leads_to(move, @lanes) and not @is_dragging()
+  } else {
+    identical(@lanes, old @lanes)
+  }
+
+  // Letting go drops the items exactly when there's a gap. Canceling never does.
+  claim (result is :dropped(_))
+    == ((old self).is_let_go_by(event) and (old self).slot() is not none)
+  claim if event is :cancel { not @is_dragging() }
+
+  // No item is lost or doubled, and no lane is overfilled.
+  claim every key: K { copies(@lanes, key) == copies(old @lanes, key) }
+  claim @lanes.size == old @lanes.size
+  claim every at, lane in old @lanes { can_hold(lane, @lanes[at].items.size) }
+
   match event {
     :press(at, selection) => @press(at, selection)
     :move(at) => @move(at)
@@ -144,10 +162,14 @@ pub fn Board.handle(edit self, event: Event<K>) -> Outcome<K> {
   }
 }
 
+pub fn Board.options(self) -> Options { @layout.options }
+
 pub fn Board.is_dragging(self) -> Bool { @gesture is :dragging(_) }
 
 // Where the items would land if they were dropped now, or none if they'd go back.
 pub fn Board.slot(self) -> Slot? {
+  claim if result is some(slot) { @can_land_at(slot) }
+
   :dragging(drag) = @gesture else return none
   drag.slot(@layout)
 }
@@ -285,6 +307,45 @@ fn check_lanes<K: Key + Copy + Owned>(lanes: [Lane<K>], options: Options) {
     for item in lane.items {
       length += item.size + options.spacing
       if length > max_length { fail Problem<K>.too_long }
+    }
+  }
+}
+
+// The claims are written in terms of these definitions, which are never compiled.
+
+// The slot exists, and its lane has room for everything that's being dragged.
+pub spec fn Board.can_land_at(self, slot: Slot) -> Bool {
+  :dragging(drag) = @gesture else return false
+  lane = @lanes.get(slot.lane) else return false
+  count = staying(lane, drag.load.keys).size
+  slot.index <= count and can_hold(lane, count + carried(@lanes, drag.load.keys).size)
+}
+
+// The move names the dragged items and the slot that's on offer, and `after` has them there.
+pub spec fn Board.leads_to(self, move: Move<K>, after: [Lane<K>]) -> Bool {
+  :dragging(drag) = @gesture else return false
+  @slot() == move.to
+    and move.keys == carried(@lanes, drag.load.keys).map(item => item.key)
+    and is_moved(@lanes, after, drag.load.keys, move.to)
+}
+
+pub spec fn Board.is_let_go_by(self, event: Event<K>) -> Bool {
+  :dragging(drag) = @gesture else return false
+  match drag.steering {
+    :pointer(_) => event is :release
+    :keyboard(_) => event is :drop
+  }
+}
+
+// A move to this point would be within the slack, or there's no pointer to move.
+internal spec fn Board.is_settled_at(self, at: Point) -> Bool {
+  match @gesture {
+    :idle => true
+    :pressed(press) => press.pointer.is_near(at, @layout.options.slack)
+    :dragging(drag) => if drag.steering is :pointer(pointer) {
+      pointer.is_near(at, @layout.options.slack)
+    } else {
+      true
     }
   }
 }

@@ -48,3 +48,7 @@ pub fn Pointer.wanted<K: Key + Copy + Owned>(self, load: Load<K>, layout: Layout
   block_start = @aim.minus(@grip).along(layout.options.axis) - load.grabbed_start
   Slot { lane, index: load.targets[lane].track.nearest(block_start - layout.origin(lane)) }
 }
+
+pub spec fn Pointer.is_near(self, at: Point, slack: Int) -> Bool {
+  (at.x - @aim.x).abs() + (at.y - @aim.y).abs() <= slack
+}
