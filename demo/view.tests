@@ -1,0 +1,39 @@
+type Demo { app: App = App.new(), session: ui.Session = ui.Session.new((80, 24)) }
+
+fn Demo.screen(edit self) -> Text {
+  @session.render((edit provider) => with ui.View = edit provider { show(edit @app) }).text()
+}
+
+fn Demo.mouse(edit self, act: tui.MouseAction, column: Int, row: Int) {
+  @session.send_event(:mouse(tui.MouseEvent { act, column, row, mods: :plain }))
+  _ = @screen()
+}
+
+test "two cards are selected and moved by keyboard, past the lanes that lack room" {
+  var demo = Demo {}
+  demo.session.send_keys(" \u{1b}[B\u{1b}[B \r\u{1b}[C\u{1b}[C\r")
+  expect demo.screen().contains("Moved 2 cards to Done.")
+  expect demo.app.board.lanes[3].items.map(item => item.key)
+    == ["Pick a date", "Book the hall", "Hire plates"]
+}
+
+test "a card that's let go over a full lane goes back" {
+  var demo = Demo {}
+  demo.mouse(:press(:left), 5, 3)
+  demo.mouse(:drag(:left), 45, 3)
+  expect demo.screen().contains("You can't drop that here.")
+  demo.mouse(:release(:left), 45, 3)
+  expect demo.screen().contains("Put back.") and demo.screen().contains("To do (7)")
+}
+
+test "holding a card at the foot of a lane scrolls it to the end" {
+  var demo = Demo {}
+  demo.mouse(:press(:left), 65, 3)
+  demo.mouse(:drag(:left), 5, 20)
+  for _ in 0..20 {
+    demo.session.advance(frame_time)
+    _ = demo.screen()
+  }
+
+  expect demo.screen().contains("To do, position 8") and demo.screen().contains("Borrow an urn")
+}
