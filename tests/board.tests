@@ -1,4 +1,4 @@
-import draglists { Board, Item, Lane, Options, Rect }
+import draglists { Board, Extent, Item, Lane, Options, Point, Rect }
 import ./helpers { board_of, column, described, placement_of }
 
 test "items are stacked with padding before them and spacing between them" {
@@ -30,4 +30,28 @@ test "the items may be a billion units long in all, and no more" {
   lanes = [1, 2].map(key => Lane<Int> { items: [Item { key, size: 499_999_990 }], frame })
   expect Board.new(lanes, Options { spacing: 10, padding: 5 }) succeeds
   expect Board.new(lanes, Options { spacing: 11, padding: 5 }) fails :too_long
+}
+
+test "a drag works with every number at its limit" {
+  billion = 1_000_000_000
+  lanes = [-billion, 0].map(start => Lane<Int> {
+    items: [Item { key: start, size: billion / 2 }],
+    frame: Rect { x: start, y: start, width: billion, height: billion / 4 },
+  })
+
+  window = Extent { width: billion, height: billion }
+  options = Options { window, reach: billion, scroll_edge: billion, scroll_speed: billion }
+  var board = Board.new(lanes, options)
+  _ = board.handle(:press(Point { x: 0, y: 0 }, [0, -billion]))
+  ends = [-billion, billion]
+  corner = Point { x: ends[each(0, 1)], y: ends[each(0, 1)] }
+  expect board.handle(:move(corner)) == :picked_up
+  _ = board.handle(:scrolled(each(:window(corner), :lane(1, corner.y), :lane(0, corner.x))))
+  for request in board.scroll_requests(Duration.from_ms(Int.max_value())) {
+    _ = board.handle(:scrolled(request))
+  }
+
+  expect board.placements().all(item => item.is_dragged)
+  _ = board.handle(:release)
+  expect board.lanes.flat_map(lane => lane.items.map(item => item.key)) == [-billion, 0]
 }

@@ -1,0 +1,58 @@
+// Drags half of a million items, which fill nearly all of the length that a board may have, and
+// prints how long the calls take.
+import draglists { Board, Item, Lane, Options, Point, Rect, Slot }
+
+const lane_count = 10
+const lane_size = 100_000
+const moves = 100_000
+
+data WrongAnswer { about: Text }
+
+fn check(is_right: Bool, about: Str) {
+  if not is_right { fail WrongAnswer { about } }
+}
+
+fn timed(name: Str, calls: Int, work: fn()) {
+  start = Clock.monotonic()
+  for _ in 0..calls { work() }
+  Console.print("{name}: {calls.with_noun("call", "calls")} in {Clock.monotonic() - start}")
+}
+
+fn lane(position: Int) -> Lane<Int> {
+  Lane {
+    items: List.filled_by(lane_size, at => Item<Int> {
+      key: position * lane_size + at,
+      size: 1 + at % 1999,
+    }),
+    frame: Rect { x: 100 * position, y: 0, width: 100, height: 1000 },
+  }
+}
+
+fn main() {
+  var board =
+    Board.new(List.filled_by(lane_count, position => lane(position)), Options { slack: 0 })
+  evens = List.filled_by(lane_count * lane_size / 2, at => 2 * at)
+
+  timed("press", 1, () => { _ = board.handle(:press(Point { x: 50, y: 0 }, evens)) })
+  timed("pick up", 1, () => { _ = board.handle(:move(Point { x: 50, y: 10 })) })
+
+  var y = 0
+  timed("move", moves, () => {
+    y = (y + 7) % 1000
+    _ = board.handle(:move(Point { x: 950, y }))
+  })
+
+  var drawn = 0
+  timed("placements", 3, () => { drawn = board.placements().count(each => each.is_dragged) })
+  check(drawn == evens.size, "the items that are dragged")
+
+  _ = board.handle(:move(Point { x: 950, y: 999 }))
+  timed("scroll", 10, () => {
+    for request in board.scroll_requests(1000h) { _ = board.handle(:scrolled(request)) }
+  })
+
+  check(board.slot() == Slot { lane: 9, index: lane_size / 2 }, "the slot")
+  timed("drop", 1, () => { _ = board.handle(:release) })
+  check(board.lanes[9].items[lane_size / 2..].map(item => item.key) == evens, "the order")
+  check(board.lanes.sum(each => each.items.size) == lane_count * lane_size, "the count")
+}
