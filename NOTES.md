@@ -15,3 +15,17 @@ The code calls a list a *lane*, since `List` is the language's own type.
 4. I'm never offered a list that has no room for what I'm holding, and no drop overfills one.
 5. If I cancel, everything is where it was.
 6. The cards land in the gap that I was shown.
+
+## Other rules that a user would notice
+- The gap opens at the slot nearest to the carried items, so an item passes a neighbor once it has moved more than half of that neighbor's size and spacing. A tie goes to the earlier slot.
+- The gap is as long as all the carried items together, even if that's longer than the frame.
+- The pointer chooses the nearest lane, and the later of two that are equally near. If that lane is full, no other is offered in its place. Distances, including the slack and the reach, are the steps across plus the steps down.
+- While there's no gap, the items that stay are drawn at rest.
+- A drop that leaves the items where they were still returns a move.
+- Keys in a selection that aren't on the board are ignored, and so is an event that makes no sense at the time.
+- A press cancels a drag by keyboard, and does nothing more. A drag by pointer ignores other presses, and every key but cancel.
+- The arrows go through the lanes in their order on the screen, skip those that lack room, and stop at the ends. They keep the gap's index, even across a shorter lane.
+- A pointer scrolls toward an edge only once it has moved toward that edge by more than the slack. It scrolls the window before a lane, and only the lane that has the gap, and never that lane against the window.
+- A drag by keyboard keeps asking for its gap to be scrolled into view, all at once.
+- Canceling doesn't undo scrolling.
+- `update` matches lanes by position. A drag carries on unless the grabbed item has gone, and the keyboard's gap goes back to that item if the number of lanes has changed.
