@@ -7,11 +7,7 @@ pub fn cancel_restores(edit board: Board<Text>, events: [Event<Text>]) {
 
   claim identical(board.lanes, old board.lanes) and not board.is_dragging()
 
-  for event in events {
-    invariant identical(board.lanes, old board.lanes)
-
-    _ = board.handle(event)
-  }
+  for event in events { _ = board.handle(event) }
 
   _ = board.handle(:cancel)
 }

@@ -22,7 +22,6 @@ proof fn moving_keeps_copies<K: Key + Copy + Owned>(
   carried_or_staying(before, keys, key)
   landed = carried(before, keys).count(item => item.key == key)
   rest = staying(before[slot.lane], keys)
-  prove rest == rest[..slot.index] + rest[slot.index..]
   prove after[slot.lane].items.count(item => item.key == key)
     == rest.count(item => item.key == key) + landed
   prove every n in 0..=before.size {
