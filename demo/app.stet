@@ -112,7 +112,10 @@ fn App.send(edit self, event: Event<Text>) {
 // A lane may be shorter after a drag. A browser would pull its scroll back, and here the app does.
 fn App.finish(edit self, notice: Str) {
   @notice = notice
-  for lane in 0..@board.lanes.size { @scroll_by(lane, 0) }
+  for lane in 0..@board.lanes.size {
+    offset = min(@board.lane_scroll(lane), @board.max_scroll(lane))
+    _ = @board.handle(:scrolled(:lane(lane, offset)))
+  }
 }
 
 fn App.toggle(edit self, key: Str) {
