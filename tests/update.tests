@@ -1,4 +1,4 @@
-import draglists { Board, Options, Slot }
+import draglists { Board, Extent, Options, Point, Rect, Slot }
 import ./helpers { board_of, column, described, keys, move_to, placement_of, press_at }
 
 // a is held, with b, over the top of the second lane.
@@ -57,4 +57,27 @@ test "scrolling is kept, and so are the options unless there are new ones" {
   expect placement_of(board, "B").rect.y == 160 and board.lane_scroll(1) == 0
   _ = board.update([column(0, "AB")], Options {})
   expect placement_of(board, "B").rect.y == 150
+}
+
+test "the window's scroll is kept" {
+  var board = board_of("a|b|c", Options { window: Extent { width: 200, height: 200 } })
+  _ = board.handle(:scrolled(:window(Point { x: 100, y: 30 })))
+  _ = board.update([column(0, "a"), column(1, "bc")])
+  expect board.window_scroll() == Point { x: 100, y: 30 }
+  expect placement_of(board, "b").rect.corner() == Point { x: 20, y: -30 }
+}
+
+test "a drag that carries on takes the new spacing" {
+  var board = mid_drag()
+  _ = board.update(board.lanes, Options { spacing: 7 })
+  expect board.gap() == Rect { x: 120, y: 0, width: 100, height: 47 }
+  expect ["a", "b", "c", "d"].map(key => placement_of(board, key).rect.y) == [0, 27, 0, 54]
+}
+
+test "a gap that appears when a full lane gets room is reported" {
+  var board = mid_drag()
+  _ = board.update([column(0, "abc"), column(1, "d", capacity: 2)])
+  expect board.slot() is none
+  expect board.update([column(0, "abc"), column(1, "d", capacity: 3)]) == :gap_moved
+  expect board.slot() == Slot { lane: 1, index: 0 }
 }
