@@ -29,3 +29,4 @@ The code calls a list a *lane*, since `List` is the language's own type.
 - A drag by keyboard keeps asking for its gap to be scrolled into view, all at once.
 - Canceling doesn't undo scrolling.
 - `update` matches lanes by position. A drag carries on unless the grabbed item has gone, and the keyboard's gap goes back to that item if the number of lanes has changed.
+- No item joins a drag that's under way, even if it was selected, or was carried until an earlier `update` removed it.

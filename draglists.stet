@@ -119,7 +119,7 @@ pub fn Board.update(edit self, take lanes: List<Lane<K>>, options: Options? = no
   gesture: Gesture<K> = match @gesture {
     :idle => :idle
     :pressed(press) => if has_key(lanes, press.key) { :pressed(press) } else { :idle }
-    :dragging(drag) => if drag.resumed(lanes, new_options.spacing) is some(next) {
+    :dragging(drag) => if drag.resumed(@lanes, lanes, new_options.spacing) is some(next) {
       :dragging(next)
     } else {
       :idle

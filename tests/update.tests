@@ -81,3 +81,19 @@ test "a gap that appears when a full lane gets room is reported" {
   expect board.update([column(0, "abc"), column(1, "d", capacity: 3)]) == :gap_moved
   expect board.slot() == Slot { lane: 1, index: 0 }
 }
+
+test "a selected key that wasn't on the board doesn't join the drag when it arrives" {
+  var board = board_of("ab|c")
+  _ = board.handle(:pick_up("a", keys("az")))
+  _ = board.update([column(0, "ab"), column(1, "cz")])
+  _ = board.handle(:drop)
+  expect described(board) == "ab|cz"
+}
+
+test "an item that was deleted during a drag doesn't rejoin it" {
+  var board = mid_drag()
+  _ = board.update([column(0, "ac"), column(1, "d")])
+  _ = board.update([column(0, "acb"), column(1, "d")])
+  _ = board.handle(:release)
+  expect described(board) == "cb|ad"
+}
