@@ -4,7 +4,8 @@ import draglists {
   Axis, Board, Event, Extent, Item, Lane, Options, Outcome, Point, Rect, Slot, Step,
 }
 import random { Rng }
-import ./helpers { placement_of, scroll_until_still }
+import ./helpers { keys, placement_of, scroll_until_still }
+import ./model { Model }
 
 fn one_of(edit rng: Rng, numbers: [Int]) -> Int { numbers[rng.below(numbers.size)] }
 
@@ -33,8 +34,8 @@ fn random_lanes(edit rng: Rng, axis: Axis) -> List<Lane<Text>> {
   lanes
 }
 
-fn random_board(edit rng: Rng, slack: u8, has_window: Bool) -> (Board<Text>, Options) {
-  options = Options {
+fn random_options(edit rng: Rng, slack: u8, has_window: Bool) -> Options {
+  Options {
     axis: Axis.all[rng.below(2)],
     spacing: one_of(edit rng, [0, 1, 8]),
     padding: one_of(edit rng, [0, 6]),
@@ -42,7 +43,10 @@ fn random_board(edit rng: Rng, slack: u8, has_window: Bool) -> (Board<Text>, Opt
     slack,
     reach: 20,
   }
+}
 
+fn random_board(edit rng: Rng, slack: u8, has_window: Bool) -> (Board<Text>, Options) {
+  options = random_options(edit rng, slack, has_window)
   (Board.new(random_lanes(edit rng, options.axis), options), options)
 }
 
@@ -55,8 +59,8 @@ fn random_event(edit rng: Rng, board: Board<Text>) -> Event<Text> {
   match rng.below(20) {
     0..=2 => :press(
       Point {
-        x: item.rect.x + rng.below(item.rect.width),
-        y: item.rect.y + rng.below(item.rect.height),
+        x: item.rect.x + rng.below(max(1, item.rect.width)),
+        y: item.rect.y + rng.below(max(1, item.rect.height)),
       },
       selection,
     )
@@ -160,6 +164,73 @@ test "the rules hold through a random session" (seed: u64, has_window: Bool) {
     }
 
     check_offer(board, options.axis)
+  }
+}
+
+fn check_against(model: Model, board: Board<Text>) {
+  expect board.lanes == model.lanes and board.options() == model.options
+  expect board.is_dragging() == model.is_dragging()
+  expect board.slot() == model.slot()
+  expect board.gap() == model.gap()
+  expect board.placements() == model.placements()
+  expect board.window_scroll() == model.window_scroll
+  for lane in 0..board.lanes.size {
+    expect board.frame(lane) == model.frame(lane)
+    expect board.lane_scroll(lane) == (model.lane_scrolls.get(lane) else 0)
+    expect board.max_scroll(lane) == model.max_scroll(lane)
+  }
+}
+
+// As well as the usual events, these have scrolled windows, small moves, presses that miss, and
+// keys or lanes that aren't on the board.
+fn any_event(edit rng: Rng, board: Board<Text>, pointer: Point) -> Event<Text> {
+  strangers = keys("aabcdefghijkl").filter(_ => rng.below(2) == 0)
+  match rng.below(16) {
+    0 => :scrolled(:window(Point { x: rng.below(60) - 10, y: rng.below(60) - 10 }))
+    1 => :scrolled(:lane(rng.below(5), rng.below(60) - 10))
+    2..=3 => :move(Point { x: pointer.x + rng.below(9) - 4, y: pointer.y + rng.below(9) - 4 })
+    4 => :press(random_point(edit rng), strangers)
+    5 => :pick_up(rng.choice(strangers) else "z", strangers)
+    else => random_event(edit rng, board)
+  }
+}
+
+// Most of these edits are small, so that a drag survives them.
+fn edited_lanes(edit rng: Rng, take lanes: List<Lane<Text>>, axis: Axis) -> List<Lane<Text>> {
+  at = rng.below(lanes.size)
+  match rng.below(6) {
+    0 => return random_lanes(edit rng, axis)
+    1 => lanes[at].capacity = if rng.below(2) == 0 { rng.below(7) } else { none }
+    2 => _ = lanes[at].items.pop()
+    3 => lanes.swap(0, at)
+    4 => lanes[at].frame = Rect { ..lanes[0].frame, y: one_of(edit rng, [0, 40, 100]) }
+    else => {}
+  }
+
+  lanes
+}
+
+test "the board agrees with a plain model through a random session" (seed: u64, has_window: Bool) {
+  var rng = random.new(seed)
+  var (board, options) = random_board(edit rng, 4, has_window)
+  var model = Model.new(board.lanes, options), pointer = Point { x: 0, y: 0 }
+  for _ in 0..120 {
+    if rng.below(6) == 0 {
+      new_options: Options? = if rng.below(3) == 0 {
+        random_options(edit rng, u8(rng.below(9)), rng.below(2) == 0)
+      } else {
+        none
+      }
+
+      lanes = edited_lanes(edit rng, model.lanes, (new_options else model.options).axis)
+      expect board.update(lanes, new_options) == model.update(lanes, new_options)
+    } else {
+      event = any_event(edit rng, board, pointer)
+      if event is :press(at, _) | :move(at) { pointer = at }
+      expect board.handle(event) == model.handle(event)
+    }
+
+    check_against(model, board)
   }
 }
 

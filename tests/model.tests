@@ -1,0 +1,277 @@
+// A slow, plain board, written from README.md and NOTES.md. It's given the same events as the real
+// one and never looks at it. To draw a drag, it makes the drop and sees where things end up.
+import draglists { Event, Item, Lane, Move, Options, Outcome, Placement, Point, Rect, Slot, Step }
+
+// `aim` is where the pointer last moved to by more than the slack.
+data Hand { at: Point, aim: Point, grip: Point }
+
+type Hold = nothing | press(Hand) | pointer(Hand) | keyboard(Slot)
+
+pub type Model {
+  pub readonly lanes: List<Lane<Text>>,
+  pub readonly options: Options,
+  pub readonly lane_scrolls: Map<Int, Int> = Map(),
+  pub readonly window_scroll: Point = Point { x: 0, y: 0 },
+  hold: Hold = :nothing,
+  grabbed: Text = "",
+  // During a press this is the selection, and during a drag it's the keys that are carried.
+  held: List<Text> = [],
+}
+
+pub fn Model.new(lanes: List<Lane<Text>>, options: Options) -> Model { Model { lanes, options } }
+
+pub fn Model.handle(edit self, event: Event<Text>) -> Outcome<Text> {
+  shown = @slot()
+  match (event, copy @hold) {
+    (:cancel, _) | (:press(_, _), :keyboard(_)) => return @cancel()
+    (:press(at, selection), :nothing | :press(_)) => @press(at, selection)
+    (:move(at), :press(hand)) => if steps_between(at, hand.aim) > @options.slack {
+      @lift()
+      @hold = :pointer(Hand { ..hand, at, aim: at })
+      return :picked_up
+    }
+    (:move(at), :pointer(hand)) => {
+      aim = if steps_between(at, hand.aim) > @options.slack { at } else { hand.aim }
+      @hold = :pointer(Hand { ..hand, at, aim })
+    }
+    (:release, :press(_)) => {
+      @hold = :nothing
+      return :clicked(@grabbed)
+    }
+    (:release, :pointer(_)) | (:drop, :keyboard(_)) => return @drop()
+    (:pick_up(key, selection), :nothing | :press(_)) => if keys_in(@lanes).has(key) {
+      (@grabbed, @held) = (key, selection)
+      @lift()
+      @hold = :keyboard(@home())
+      return :picked_up
+    }
+    (:step(step), :keyboard(wanted)) => @hold = :keyboard(@stepped(wanted, step))
+    (:scrolled(:lane(lane, offset)), _) => if lane < @lanes.size { @lane_scrolls[lane] = offset }
+    (:scrolled(:window(corner)), _) => @window_scroll = corner
+    else => {}
+  }
+
+  if @slot() == shown { :nothing } else { :gap_moved }
+}
+
+pub fn Model.update(edit self, lanes: List<Lane<Text>>, options: Options?) -> Outcome<Text> {
+  shown = @slot()
+  old_count = @lanes.size
+  @lanes = lanes
+  @options = options else @options
+  @lane_scrolls.retain((lane, _) => lane < lanes.size)
+  if not keys_in(lanes).has(@grabbed) { return @cancel() }
+  if @is_dragging() { @lift() }
+  if @hold is :keyboard(_) and lanes.size != old_count { @hold = :keyboard(@home()) }
+  if @slot() == shown { :nothing } else { :gap_moved }
+}
+
+pub fn Model.is_dragging(self) -> Bool { @hold is :pointer(_) | :keyboard(_) }
+
+pub fn Model.slot(self) -> Slot? {
+  wanted = match @hold {
+    :nothing | :press(_) => return none
+    :pointer(hand) => try @aimed_at(hand)
+    :keyboard(slot) => Slot { ..slot, index: min(slot.index, @staying(slot.lane).size) }
+  }
+
+  if @has_room(wanted.lane) { wanted } else { none }
+}
+
+pub fn Model.gap(self) -> Rect? {
+  landed = @laid_out(@after_drop(try @slot())).filter(each => @held.has(each.key))
+  (first, last) = (landed[0].rect, landed[landed.size - 1].rect)
+  Rect { ..first, width: last.x + last.width - first.x, height: last.y + last.height - first.y }
+}
+
+pub fn Model.placements(self) -> List<Placement<Text>> {
+  at_rest = @laid_out(@lanes)
+  if not @is_dragging() { return at_rest }
+  landed = if @slot() is some(slot) { @laid_out(@after_drop(slot)) } else { at_rest }
+  at_rest.map(rest => {
+    is_dragged = @held.has(rest.key)
+    var rect = rect_of(landed, rest.key)
+    if is_dragged and @hold is :pointer(hand) {
+      lined_up = @laid_out(@after_drop(Slot { lane: 0, index: 0 }))
+      (own, grabbed) = (rect_of(lined_up, rest.key), rect_of(lined_up, @grabbed))
+      rect = Rect {
+        ..rest.rect,
+        x: hand.at.x - hand.grip.x + own.x - grabbed.x,
+        y: hand.at.y - hand.grip.y + own.y - grabbed.y,
+      }
+    }
+
+    offset = Point { x: rect.x - rest.rect.x, y: rect.y - rest.rect.y }
+    Placement { ..rest, rect, offset, is_dragged }
+  })
+}
+
+pub fn Model.frame(self, lane: Size) -> Rect {
+  frame = @lanes[lane].frame
+  Rect { ..frame, x: frame.x - @window_scroll.x, y: frame.y - @window_scroll.y }
+}
+
+pub fn Model.max_scroll(self, lane: Size) -> Int {
+  landed = if @slot() is some(slot) { @after_drop(slot) } else { @lanes }
+  content = max(@length_of(@lanes[lane].items), @length_of(landed[lane].items))
+  frame = @frame(lane)
+  max(0, content + 2 * @options.padding - @along(frame.width, frame.height))
+}
+
+fn Model.press(edit self, at: Point, selection: List<Text>) {
+  @hold = :nothing
+  if @window() is some(window) and distance(window, at) > 0 { return }
+  lane = @lane_numbers().last_where(each => distance(@frame(each), at) == 0) else return
+  for each in @laid_out(@lanes) {
+    if each.lane != lane or distance(each.rect, at) > 0 { continue }
+    grip = Point { x: at.x - each.rect.x, y: at.y - each.rect.y }
+    (@grabbed, @held, @hold) = (each.key, selection, :press(Hand { at, aim: at, grip }))
+  }
+}
+
+// Works out what's carried, in the board's order.
+fn Model.lift(edit self) {
+  chosen = if @held.has(@grabbed) { @held } else { [@grabbed] }
+  @held = keys_in(@lanes).filter(key => chosen.has(key))
+}
+
+fn Model.cancel(edit self) -> Outcome<Text> {
+  outcome: Outcome<Text> = if @is_dragging() { :canceled } else { :nothing }
+  @hold = :nothing
+  outcome
+}
+
+fn Model.drop(edit self) -> Outcome<Text> {
+  slot = @slot() else return @cancel()
+  before = @staying(slot.lane).get(slot.index)?.key
+  @lanes = @after_drop(slot)
+  @hold = :nothing
+  :dropped(Move { keys: @held, to: slot, before })
+}
+
+fn Model.staying(self, lane: Size) -> List<Item<Text>> {
+  @lanes[lane].items.filter(item => not @held.has(item.key))
+}
+
+fn Model.after_drop(self, slot: Slot) -> List<Lane<Text>> {
+  var lanes = @lane_numbers().map(lane => Lane { ..@lanes[lane], items: @staying(lane) })
+  for item in reverse @lanes.flat_map(lane => lane.items) {
+    if @held.has(item.key) { lanes[slot.lane].items.insert(slot.index, item) }
+  }
+
+  lanes
+}
+
+fn Model.has_room(self, lane: Size) -> Bool {
+  arrivals = @held.count(key => not @lanes[lane].items.any(item => item.key == key))
+  limit = @lanes[lane].capacity else return true
+  arrivals == 0 or @lanes[lane].items.size + arrivals <= limit
+}
+
+fn Model.home(self) -> Slot {
+  for at, lane in @lanes {
+    var index = 0
+    for item in lane.items {
+      if item.key == @grabbed { return Slot { lane: at, index } }
+      if not @held.has(item.key) { index += 1 }
+    }
+  }
+
+  panic("the grabbed item is on the board")
+}
+
+// Tries every slot of the nearest lane, to see which would move the grabbed item least.
+fn Model.aimed_at(self, hand: Hand) -> Slot? {
+  var point = hand.aim
+  if @window() is some(window) {
+    if distance(window, point) > @options.reach { return none }
+    point = Point { x: point.x.clamp(0, window.width - 1), y: point.y.clamp(0, window.height - 1) }
+  }
+
+  lanes = @lane_numbers().reversed()
+  lane = try lanes.min_by(each => distance(@frame(each), point))
+  if distance(@frame(lane), point) > @options.reach { return none }
+  slots = List.filled_by(@staying(lane).size + 1, index => Slot { lane, index })
+  try slots.min_by(slot => {
+    landed = rect_of(@laid_out(@after_drop(slot)), @grabbed)
+    @along(hand.aim.x - hand.grip.x - landed.x, hand.aim.y - hand.grip.y - landed.y).abs()
+  })
+}
+
+fn Model.stepped(self, wanted: Slot, step: Step) -> Slot {
+  last = @staying(wanted.lane).size
+  index = min(wanted.index, last)
+  is_along = (step is :up | :down) == (@options.axis == :vertical)
+  match step {
+    :home => Slot { ..wanted, index: 0 }
+    :end => Slot { ..wanted, index: last }
+    :up | :left if is_along => Slot { ..wanted, index: max(index - 1, 0) }
+    :down | :right if is_along => Slot { ..wanted, index: min(index + 1, last) }
+    else => {
+      var order = @lane_numbers().sorted_by(lane => {
+        frame = @frame(lane)
+        (@along(frame.y, frame.x), @along(frame.x, frame.y))
+      })
+
+      if step is :up | :left { order.reverse() }
+      here = order.find(wanted.lane) else panic("the lane is on the board")
+      Slot {
+        ..wanted,
+        lane: order[here + 1..].first_where(lane => @has_room(lane)) else wanted.lane,
+      }
+    }
+  }
+}
+
+// Where these lanes' items would rest.
+fn Model.laid_out(self, lanes: [Lane<Text>]) -> List<Placement<Text>> {
+  var placements = List<Placement<Text>>()
+  for at, lane in lanes {
+    frame = @frame(at)
+    for index, item in lane.items {
+      ahead = lane.items[..index].sum(each => each.size) + index * @options.spacing
+      start = @options.padding + ahead - (@lane_scrolls.get(at) else 0)
+      rect = match @options.axis {
+        :vertical => Rect { ..frame, y: frame.y + start, height: item.size }
+        :horizontal => Rect { ..frame, x: frame.x + start, width: item.size }
+      }
+
+      placements.push(Placement { key: item.key, lane: at, rect })
+    }
+  }
+
+  placements
+}
+
+fn Model.length_of(self, items: [Item<Text>]) -> Int {
+  items.sum(item => item.size) + max(0, items.size - 1) * @options.spacing
+}
+
+fn Model.along(self, x: Int, y: Int) -> Int {
+  if @options.axis == :vertical { y } else { x }
+}
+
+fn Model.lane_numbers(self) -> List<Size> { List.filled_by(@lanes.size, lane => Size(lane)) }
+
+fn Model.window(self) -> Rect? {
+  @options.window.map(size => Rect { x: 0, y: 0, width: size.width, height: size.height })
+}
+
+fn keys_in(lanes: [Lane<Text>]) -> List<Text> {
+  lanes.flat_map(lane => lane.items.map(item => item.key))
+}
+
+fn rect_of(placements: [Placement<Text>], key: Str) -> Rect {
+  placements.first_where(each => each.key == key)?.rect else panic("no such item")
+}
+
+fn steps_between(from: Point, to: Point) -> Int { (from.x - to.x).abs() + (from.y - to.y).abs() }
+
+fn distance(rect: Rect, point: Point) -> Int {
+  outside(point.x - rect.x, rect.width) + outside(point.y - rect.y, rect.height)
+}
+
+// How far a position is from the first or last unit of a stretch that starts at 0.
+fn outside(position: Int, length: Int) -> Int {
+  if position < 0 { -position } else if position >= length { position - length + 1 } else { 0 }
+}
