@@ -1,8 +1,8 @@
 // Laws about several calls. This file is only here for its proofs, and users can't import it.
-import ./draglists { Board, Event, Lane, Position }
+import ./draglists { Board, Event, Lane, Options, Position }
 
 // Whatever the user does short of letting go, a cancel leaves the lanes as they were.
-pub fn cancel_restores(edit board: Board<Text>, events: [Event<Text>]) {
+fn cancel_restores<K: Key + Copy + Owned>(edit board: Board<K>, events: [Event<K>]) {
   require events.all(event => event is not :release and event is not :drop)
 
   claim identical(board.lanes, old board.lanes) and not board.is_dragging()
@@ -13,7 +13,10 @@ pub fn cancel_restores(edit board: Board<Text>, events: [Event<Text>]) {
 }
 
 // A pointer that reports the same place again changes nothing, so it can do that for ever.
-pub fn still_pointer_changes_nothing(edit board: Board<Text>, at: Position) -> ProofOnly<Bool> {
+fn still_pointer_changes_nothing<K: Key + Copy + Owned>(
+  edit board: Board<K>,
+  at: Position,
+) -> ProofOnly<Bool> {
   claim result
 
   _ = board.handle(:move(at))
@@ -24,8 +27,8 @@ pub fn still_pointer_changes_nothing(edit board: Board<Text>, at: Position) -> P
 
 // Once a pointer has been to two places that are within the slack of each other, it can go back and
 // forth between them for ever without moving the gap.
-pub fn trembling_changes_nothing(
-  edit board: Board<Text>,
+fn trembling_changes_nothing<K: Key + Copy + Owned>(
+  edit board: Board<K>,
   here: Position,
   there: Position,
   trips: [Bool],
@@ -46,15 +49,31 @@ pub fn trembling_changes_nothing(
   board.slot() == slot
 }
 
-// Generic code is proved for the types that it's called with. With the laws above, these
-// cover Int and Text keys.
-pub fn with_int_keys(first: List<Lane<Int>>, second: List<Lane<Int>>, event: Event<Int>) {
-  var board = Board.new(first)
-  _ = board.update(second)
-  _ = board.handle(event)
+// Generic code is only proved for the types that it's called with, so each law and each method that
+// has claims is called here, for both kinds of key.
+fn call_everything<K: Key + Copy + Owned>(
+  lanes: List<Lane<K>>,
+  options: Options,
+  events: [Event<K>],
+  at: Position,
+) {
+  var board = Board.new(lanes, options)
+  _ = board.update(lanes, options)
+  for event in events { _ = board.handle(event) }
+  _ = still_pointer_changes_nothing(edit board, at)
+  _ = trembling_changes_nothing(edit board, at, at, [])
+  cancel_restores(edit board, events)
 }
 
-pub fn with_text_keys(first: List<Lane<Text>>, second: List<Lane<Text>>) {
-  var board = Board.new(first)
-  _ = board.update(second)
+pub fn with_int_keys(lanes: List<Lane<Int>>, options: Options, events: [Event<Int>], at: Position) {
+  call_everything(lanes, options, events, at)
+}
+
+pub fn with_text_keys(
+  lanes: List<Lane<Text>>,
+  options: Options,
+  events: [Event<Text>],
+  at: Position,
+) {
+  call_everything(lanes, options, events, at)
 }
