@@ -321,12 +321,14 @@ pub spec fn Board.can_land_at(self, slot: Slot) -> Bool {
   slot.index <= count and can_hold(lane, count + carried(@lanes, drag.load.keys).size)
 }
 
-// The move names the dragged items and the slot that's on offer, and `after` has them there.
+// The move names the dragged items, the slot that's on offer and the item that stays just after
+// that slot. `after` has the items there.
 pub spec fn Board.leads_to(self, move: Move<K>, after: [Lane<K>]) -> Bool {
   :dragging(drag) = @gesture else return false
   @slot() == move.to
     and move.keys == carried(@lanes, drag.load.keys).map(item => item.key)
     and is_moved(@lanes, after, drag.load.keys, move.to)
+    and move.before == staying(@lanes[move.to.lane], drag.load.keys).get(move.to.index)?.key
 }
 
 pub spec fn Board.is_let_go_by(self, event: Event<K>) -> Bool {
