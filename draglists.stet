@@ -7,8 +7,8 @@ import ./core/drawing
 import ./core/keyboard
 import ./core/geometry { max_length }
 import ./core/lanes as lane_rules {
-  are_keys_unique, can_hold, carried, carried_items, copies, has_key, is_moved, move_items,
-  repeated_key, staying,
+  are_keys_unique, can_hold, carried, carried_items, copies, has_key, is_moved, length_of,
+  move_items, repeated_key, staying,
 }
 import ./core/layout as screen { Layout }
 import ./core/load { Load }
@@ -93,7 +93,10 @@ pub type Board<K: Key + Copy + Owned> {
 }
   // No item is in two places.
   claim are_keys_unique(@lanes)
-  claim if @gesture is :dragging(drag) { drag.load.is_from(@lanes) }
+  // What's worked out from the lanes and the options is never out of date.
+  claim @layout.frames.size == @lanes.size
+    and every at, lane in @lanes { @layout.frames[at] == lane.frame }
+  claim if @gesture is :dragging(drag) { drag.load.is_from(@lanes, @layout.options.spacing) }
 
 pub fn Board.new(take lanes: List<Lane<K>>, options: Options = Options {}) -> Board<K>
     fails Problem<K> {
@@ -182,6 +185,12 @@ pub fn Board.placements(self) -> List<Placement<K>> {
 
 // The space that has opened at `slot`, if you want to draw it.
 pub fn Board.gap(self) -> Rect? {
+  claim if @slot() is some(slot) {
+    result is some(gap) and @is_gap_at(gap, slot)
+  } else {
+    result is none
+  }
+
   :dragging(drag) = @gesture else return none
   drag.gap(@layout)
 }
@@ -329,6 +338,22 @@ pub spec fn Board.leads_to(self, move: Move<K>, after: [Lane<K>]) -> Bool {
     and move.keys == carried(@lanes, drag.load.keys).map(item => item.key)
     and is_moved(@lanes, after, drag.load.keys, move.to)
     and move.before == staying(@lanes[move.to.lane], drag.load.keys).get(move.to.index)?.key
+}
+
+// `gap` starts after the items that stay ahead of the slot, and is just long enough for the carried
+// items and the spacing between them.
+pub spec fn Board.is_gap_at(self, gap: Rect, slot: Slot) -> Bool {
+  :dragging(drag) = @gesture else return false
+  lane = @lanes.get(slot.lane) else return false
+  rest = staying(lane, drag.load.keys)
+  spacing = @layout.options.spacing
+  slot.index <= rest.size
+    and @layout.is_rect(
+      gap,
+      slot.lane,
+      length_of(rest[..slot.index], spacing),
+      length_of(carried(@lanes, drag.load.keys), spacing) - spacing,
+    )
 }
 
 pub spec fn Board.is_let_go_by(self, event: Event<K>) -> Bool {

@@ -60,6 +60,7 @@ fn call_everything<K: Key + Copy + Owned>(
   var board = Board.new(lanes, options)
   _ = board.update(lanes, options)
   for event in events { _ = board.handle(event) }
+  _ = board.gap()
   _ = still_pointer_changes_nothing(edit board, at)
   _ = trembling_changes_nothing(edit board, at, at, [])
   cancel_restores(edit board, events)

@@ -130,3 +130,8 @@ pub spec fn are_keys_unique<K: Key + Copy + Owned>(lanes: [Lane<K>]) -> Bool {
 pub spec fn can_hold<K: Key + Copy + Owned>(lane: Lane<K>, count: Int) -> Bool {
   if lane.capacity is some(limit) { count <= max(limit, lane.items.size) } else { true }
 }
+
+// How long these items are when they're laid end to end, with the spacing that follows each.
+pub spec fn length_of<K: Key + Copy + Owned>(items: [Item<K>], spacing: Int) -> Int {
+  items.sum(item => item.size + spacing)
+}

@@ -11,7 +11,7 @@ pub type Scroll =
 
 pub type Layout {
   pub readonly options: Options,
-  frames: List<Frame>,
+  pub readonly frames: List<Frame>,
   lane_scrolls: List<Coordinate>,
   pub readonly window_scroll: Position = Point { x: 0, y: 0 },
 } where lane_scrolls.size == frames.size
@@ -66,6 +66,8 @@ pub fn Layout.origin(self, lane: Size) -> Int {
 
 // The rectangle of something that's as wide as a lane, and starts this far from the lane's origin.
 pub fn Layout.rect(self, lane: Size, start: Int, length: Int) -> Rect {
+  claim @is_rect(result, lane, start, length)
+
   axis = @options.axis
   axis.rect(Span { start: @origin(lane) + start, length }, @frame(lane).span(axis.other()))
 }
@@ -87,4 +89,20 @@ pub fn Layout.lane_near(self, point: Point) -> Size? {
   }
 
   nearest
+}
+
+// The claims are written in terms of these definitions, which are never compiled.
+
+// `rect` is as wide as the lane and has this length. It's `start` further along than the place for
+// the lane's first item, which moves with the lane's scroll and the window's.
+pub spec fn Layout.is_rect(self, rect: Rect, lane: Int, start: Int, length: Int) -> Bool {
+  frame = @frames.get(lane) else return false
+  (x, y) = (frame.x - @window_scroll.x, frame.y - @window_scroll.y)
+  inset = @options.padding + start - @lane_scrolls[lane]
+  match @options.axis {
+    :vertical =>
+      rect.x == x and rect.y == y + inset and rect.width == frame.width and rect.height == length
+    :horizontal =>
+      rect.x == x + inset and rect.y == y and rect.width == length and rect.height == frame.height
+  }
 }

@@ -24,7 +24,7 @@ pub type Load<K: Key + Copy + Owned> {
 // such item.
 pub fn Load.of(lanes: [Lane<K>], grabbed: K, selection: [K], spacing: Length) -> Load<K>? {
   claim if result is some(load) {
-    load.is_from(lanes) and every key: K {
+    load.is_from(lanes, spacing) and every key: K {
       load.keys.has(key) == (key == grabbed or (selection.has(grabbed) and selection.has(key)))
     }
   }
@@ -46,7 +46,7 @@ fn target_of<K: Key + Copy + Owned>(
   carried_count: Size,
   spacing: Length,
 ) -> Target {
-  claim result.describes(lane, keys, carried_count)
+  claim result.describes(lane, keys, carried_count, spacing)
 
   items = lane.items.filter(item => not keys.has(item.key))
   Target { has_room: has_room(lane, items.size + carried_count), track: Track.of(items, spacing) }
@@ -75,10 +75,12 @@ pub fn Load.gap_start(self, slot: Slot) -> Int { @targets[slot.lane].track.start
 // The claims are written in terms of these definitions, which are never compiled.
 
 // The load is up to date with these lanes.
-pub spec fn Load.is_from(self, lanes: [Lane<K>]) -> Bool {
-  @targets.size == lanes.size and every at, lane in lanes {
-    @targets[at].describes(lane, @keys, carried(lanes, @keys).size)
-  }
+pub spec fn Load.is_from(self, lanes: [Lane<K>], spacing: Int) -> Bool {
+  @block.measures(carried(lanes, @keys), spacing)
+    and @targets.size == lanes.size
+    and every at, lane in lanes {
+      @targets[at].describes(lane, @keys, carried(lanes, @keys).size, spacing)
+    }
 }
 
 spec fn Target.describes<K: Key + Copy + Owned>(
@@ -86,7 +88,8 @@ spec fn Target.describes<K: Key + Copy + Owned>(
   lane: Lane<K>,
   keys: Set<K>,
   carried_count: Int,
+  spacing: Int,
 ) -> Bool {
-  @track.count() == staying(lane, keys).size
+  @track.measures(staying(lane, keys), spacing)
     and @has_room == can_hold(lane, staying(lane, keys).size + carried_count)
 }

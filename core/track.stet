@@ -1,6 +1,6 @@
 // Where items start when they're laid end to end.
 import ./geometry { Length }
-import ./lanes { Item }
+import ./lanes { Item, length_of }
 
 // `starts` has one more entry than there are items, which is where a next one would start. So a gap
 // that opens after i items begins at `starts[i]`, whatever its size.
@@ -11,7 +11,7 @@ pub type Track { starts: List<Int> }
   }
 
 pub fn Track.of<K: Key + Copy + Owned>(items: [Item<K>], spacing: Length) -> Track {
-  claim result.count() == items.size
+  claim result.measures(items, spacing)
 
   var starts: List<Int> = [0]
   for at, item in items { starts.push(starts[at] + item.size + spacing) }
@@ -44,4 +44,10 @@ pub proof fn nearest_never_turns_back(track: Track, earlier: Int, later: Int) {
   require earlier <= later
 
   claim track.nearest(earlier) <= track.nearest(later)
+}
+
+// The track is the one for these items.
+pub spec fn Track.measures<K: Key + Copy + Owned>(self, items: [Item<K>], spacing: Int) -> Bool {
+  @starts.size == items.size + 1
+    and every index in 0..=items.size { @starts[index] == length_of(items[..index], spacing) }
 }
