@@ -7,8 +7,8 @@ import ./core/drawing
 import ./core/keyboard
 import ./core/geometry { max_length }
 import ./core/lanes as lane_rules {
-  are_keys_unique, can_hold, carried, carried_items, copies, has_key, is_moved, length_of,
-  move_items, repeated_key, staying,
+  all_items, are_keys_unique, can_hold, carried, carried_items, copies, has_key, is_moved,
+  length_of, move_items, repeated_key, staying,
 }
 import ./core/layout as screen { Layout }
 import ./core/load { Load }
@@ -179,6 +179,11 @@ pub fn Board.slot(self) -> Slot? {
 
 // Where to draw every item, in the order of `lanes`.
 pub fn Board.placements(self) -> List<Placement<K>> {
+  claim if not @is_dragging() {
+    drawing.are_listed(result, all_items(@lanes))
+      and every each in result { drawing.is_at_rest(each, @lanes, @layout) }
+  }
+
   :dragging(drag) = @gesture else return drawing.at_rest(@lanes, @layout)
   drawing.during(drag, @lanes, @layout)
 }

@@ -61,6 +61,7 @@ fn call_everything<K: Key + Copy + Owned>(
   _ = board.update(lanes, options)
   for event in events { _ = board.handle(event) }
   _ = board.gap()
+  _ = board.placements()
   _ = still_pointer_changes_nothing(edit board, at)
   _ = trembling_changes_nothing(edit board, at, at, [])
   cancel_restores(edit board, events)

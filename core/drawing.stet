@@ -1,7 +1,7 @@
 // Works out where each item should be drawn.
 import ./drag { Drag }
 import ./geometry { Point, Rect, Span }
-import ./lanes { Lane, Slot }
+import ./lanes { Item, Lane, Slot, all_items, length_of }
 import ./layout { Layout }
 import ./load { Load }
 
@@ -18,10 +18,20 @@ pub data Placement<K: Key + Copy + Owned> {
 
 // Where every item is when nothing is being dragged, in the board's order.
 pub fn at_rest<K: Key + Copy + Owned>(lanes: [Lane<K>], layout: Layout) -> List<Placement<K>> {
+  claim are_listed(result, all_items(lanes))
+  claim every each in result { is_at_rest(each, lanes, layout) }
+
   var placements = List<Placement<K>>()
   for at, lane in lanes {
+    invariant are_listed(placements, all_items(lanes[..at]))
+    invariant every each in placements { is_at_rest(each, lanes, layout) }
+
     var start = 0
-    for item in lane.items {
+    for index, item in lane.items {
+      invariant are_listed(placements, all_items(lanes[..at]) + lane.items[..index])
+      invariant every each in placements { is_at_rest(each, lanes, layout) }
+      invariant start == length_of(lane.items[..index], layout.options.spacing)
+
       placements.push(Placement {
         key: item.key,
         lane: at,
@@ -105,4 +115,44 @@ pub fn item_at<K: Key + Copy + Owned>(
   if layout.frame(lane).distance_to(point) > 0 { return none }
   placements = at_rest(lanes, layout)
   try placements.first_where(each => each.lane == lane and each.rect.distance_to(point) == 0)
+}
+
+// The claims are written in terms of these definitions, which are never compiled.
+
+// The item is one of `items`, and is drawn where it would rest if they were the lane's.
+pub spec fn is_laid_out<K: Key + Copy + Owned>(
+  placed: Placement<K>,
+  lane: Int,
+  items: [Item<K>],
+  layout: Layout,
+) -> Bool {
+  any index, item in items {
+    item.key == placed.key
+      and layout.is_rect(
+        placed.rect,
+        lane,
+        length_of(items[..index], layout.options.spacing),
+        item.size,
+      )
+  }
+}
+
+pub spec fn is_at_rest<K: Key + Copy + Owned>(
+  placed: Placement<K>,
+  lanes: [Lane<K>],
+  layout: Layout,
+) -> Bool {
+  lane = lanes.get(placed.lane) else return false
+  is_laid_out(placed, placed.lane, lane.items, layout)
+    and placed.offset.x == 0
+    and placed.offset.y == 0
+    and not placed.is_dragged
+}
+
+// There's one placement for each item, in the same order.
+pub spec fn are_listed<K: Key + Copy + Owned>(
+  placements: [Placement<K>],
+  items: [Item<K>],
+) -> Bool {
+  placements.size == items.size and every at, item in items { placements[at].key == item.key }
 }

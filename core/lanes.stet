@@ -135,3 +135,8 @@ pub spec fn can_hold<K: Key + Copy + Owned>(lane: Lane<K>, count: Int) -> Bool {
 pub spec fn length_of<K: Key + Copy + Owned>(items: [Item<K>], spacing: Int) -> Int {
   items.sum(item => item.size + spacing)
 }
+
+// Every item, in the board's order.
+pub spec fn all_items<K: Key + Copy + Owned>(lanes: [Lane<K>]) -> [Item<K>] {
+  lanes.flat_map(lane => lane.items)
+}
