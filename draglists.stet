@@ -179,9 +179,13 @@ pub fn Board.slot(self) -> Slot? {
 
 // Where to draw every item, in the order of `lanes`.
 pub fn Board.placements(self) -> List<Placement<K>> {
-  claim if not @is_dragging() {
-    drawing.are_listed(result, all_items(@lanes))
-      and every each in result { drawing.is_at_rest(each, @lanes, @layout) }
+  claim drawing.are_listed(result, all_items(@lanes))
+  claim every each in result {
+    if @gesture is :dragging(drag) {
+      drawing.is_previewed(each, drag, @slot(), @lanes, @layout)
+    } else {
+      drawing.is_at_rest(each, @lanes, @layout)
+    }
   }
 
   :dragging(drag) = @gesture else return drawing.at_rest(@lanes, @layout)

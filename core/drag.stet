@@ -13,6 +13,8 @@ pub data Drag<K: Key + Copy + Owned> { load: Load<K>, steering: Steering }
 
 // Where the gap is, or none if no lane is on offer.
 pub fn Drag.slot(self, layout: Layout) -> Slot? {
+  claim if result is some(slot) { @load.has_slot(slot) }
+
   match @steering {
     :keyboard(wanted) => @load.offer(wanted)
     :pointer(pointer) => @load.offer(try pointer.wanted(@load, layout))

@@ -1,7 +1,9 @@
 // Works out where each item should be drawn.
+part proofs/drawing
+
 import ./drag { Drag }
 import ./geometry { Point, Rect, Span }
-import ./lanes { Item, Lane, Slot, all_items, length_of }
+import ./lanes { Item, Lane, Slot, after_drop, all_items, carried, length_of, staying }
 import ./layout { Layout }
 import ./load { Load }
 
@@ -52,22 +54,54 @@ pub fn during<K: Key + Copy + Owned>(
   lanes: [Lane<K>],
   layout: Layout,
 ) -> List<Placement<K>> {
-  slot = drag.slot(layout)
-  var placements = at_rest(lanes, layout)
-  var carried_count = 0, staying_counts = List.filled(lanes.size, 0)
-  for edit placement in placements {
-    rest = placement.rect
-    if drag.load.keys.has(placement.key) {
-      placement.is_dragged = true
-      placement.rect = carried_rect(drag, slot, carried_count, rest, layout)
-      carried_count += 1
-    } else if slot is some(gap) {
-      start = shifted_start(drag.load, gap, placement.lane, staying_counts[placement.lane])
-      placement.rect = layout.rect(placement.lane, start, rest.span(layout.options.axis).length)
-      staying_counts[placement.lane] += 1
-    }
+  proved require drag.load.is_from(lanes, layout.options.spacing)
 
-    placement.offset = placement.rect.corner().minus(rest.corner())
+  claim are_listed(result, all_items(lanes))
+  claim every each in result { is_previewed(each, drag, drag.slot(layout), lanes, layout) }
+
+  slot = drag.slot(layout)
+  var placements = List<Placement<K>>(), carried_count = 0
+  for at, lane in lanes {
+    invariant are_listed(placements, all_items(lanes[..at]))
+    invariant every each in placements { is_previewed(each, drag, slot, lanes, layout) }
+    invariant carried_count == carried(lanes[..at], drag.load.keys).size
+
+    var start = 0, staying_count = 0
+    for index, item in lane.items {
+      invariant are_listed(placements, all_items(lanes[..at]) + lane.items[..index])
+      invariant every each in placements { is_previewed(each, drag, slot, lanes, layout) }
+      invariant start == length_of(lane.items[..index], layout.options.spacing)
+      invariant carried_count
+        == carried(lanes[..at], drag.load.keys).size
+          + lane.items[..index].count(each => drag.load.keys.has(each.key))
+      invariant staying_count == lane.items[..index].count(each => not drag.load.keys.has(each.key))
+
+      rest = layout.rect(at, start, item.size)
+      is_dragged = drag.load.keys.has(item.key)
+      rect = if is_dragged {
+        carried_rect(drag, slot, carried_count, rest, layout)
+      } else if slot is some(gap) {
+        layout.rect(at, shifted_start(drag.load, gap, at, staying_count), item.size)
+      } else {
+        rest
+      }
+
+      if slot is some(gap) {
+        if is_dragged {
+          proof where_it_lands(drag.load, gap, lanes, at, index, layout.options.spacing)
+        } else {
+          proof where_it_stays(drag.load, gap, lanes, at, index, layout.options.spacing)
+        }
+      }
+
+      offset = rect.corner().minus(rest.corner())
+      placed = Placement { key: item.key, lane: at, rect, offset, is_dragged }
+      prove is_offset_from_rest(placed, lane.items, layout)
+      prove is_previewed(placed, drag, slot, lanes, layout)
+      placements.push(placed)
+      if is_dragged { carried_count += 1 } else { staying_count += 1 }
+      start += item.size + layout.options.spacing
+    }
   }
 
   placements
@@ -147,6 +181,36 @@ pub spec fn is_at_rest<K: Key + Copy + Owned>(
     and placed.offset.x == 0
     and placed.offset.y == 0
     and not placed.is_dragged
+}
+
+// The item is drawn where letting go would leave it, unless it's following a pointer.
+pub spec fn is_previewed<K: Key + Copy + Owned>(
+  placed: Placement<K>,
+  drag: Drag<K>,
+  slot: Slot?,
+  lanes: [Lane<K>],
+  layout: Layout,
+) -> Bool {
+  home = lanes.get(placed.lane) else return false
+  if placed.is_dragged != drag.load.keys.has(placed.key) { return false }
+  if not is_offset_from_rest(placed, home.items, layout) { return false }
+  if placed.is_dragged and drag.steering is :pointer(_) { return true }
+  gap = slot else return is_laid_out(placed, placed.lane, home.items, layout)
+  lane = if placed.is_dragged { gap.lane } else { placed.lane }
+  is_laid_out(placed, lane, after_drop(lanes, drag.load.keys, gap, lane), layout)
+}
+
+// The item is one of its lane's `items`, and its offset leads from where it rests among them.
+spec fn is_offset_from_rest<K: Key + Copy + Owned>(
+  placed: Placement<K>,
+  items: [Item<K>],
+  layout: Layout,
+) -> Bool {
+  (x, y) = (placed.rect.x - placed.offset.x, placed.rect.y - placed.offset.y)
+  any index, item in items {
+    item.key == placed.key
+      and layout.is_corner(x, y, placed.lane, length_of(items[..index], layout.options.spacing))
+  }
 }
 
 // There's one placement for each item, in the same order.

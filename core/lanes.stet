@@ -117,6 +117,19 @@ pub spec fn is_moved<K: Key + Copy + Owned>(
     }
 }
 
+// What the lane at `at` would hold if the items with these keys were dropped at `slot`.
+pub spec fn after_drop<K: Key + Copy + Owned>(
+  lanes: [Lane<K>],
+  keys: Set<K>,
+  slot: Slot,
+  at: Int,
+) -> [Item<K>] {
+  lane = lanes.get(at) else return []
+  rest = staying(lane, keys)
+  if at != slot.lane or slot.index > rest.size { return rest }
+  rest[..slot.index] + carried(lanes, keys) + rest[slot.index..]
+}
+
 // How many items on the board have this key.
 pub spec fn copies<K: Key + Copy + Owned>(lanes: [Lane<K>], key: K) -> Int {
   lanes.sum(lane => lane.items.count(item => item.key == key))

@@ -93,16 +93,22 @@ pub fn Layout.lane_near(self, point: Point) -> Size? {
 
 // The claims are written in terms of these definitions, which are never compiled.
 
-// `rect` is as wide as the lane and has this length. It's `start` further along than the place for
-// the lane's first item, which moves with the lane's scroll and the window's.
-pub spec fn Layout.is_rect(self, rect: Rect, lane: Int, start: Int, length: Int) -> Bool {
+// This point is on the lane's near side, and is `start` further along than the place for its first
+// item. That moves with the lane's scroll and the window's.
+pub spec fn Layout.is_corner(self, x: Int, y: Int, lane: Int, start: Int) -> Bool {
   frame = @frames.get(lane) else return false
-  (x, y) = (frame.x - @window_scroll.x, frame.y - @window_scroll.y)
+  (left, top) = (frame.x - @window_scroll.x, frame.y - @window_scroll.y)
   inset = @options.padding + start - @lane_scrolls[lane]
   match @options.axis {
-    :vertical =>
-      rect.x == x and rect.y == y + inset and rect.width == frame.width and rect.height == length
-    :horizontal =>
-      rect.x == x + inset and rect.y == y and rect.width == length and rect.height == frame.height
+    :vertical => x == left and y == top + inset
+    :horizontal => x == left + inset and y == top
+  }
+}
+
+// `rect` starts at such a point, has this length, and is as wide as the lane.
+pub spec fn Layout.is_rect(self, rect: Rect, lane: Int, start: Int, length: Int) -> Bool {
+  @is_corner(rect.x, rect.y, lane, start) and match @options.axis {
+    :vertical => rect.width == @frames[lane].width and rect.height == length
+    :horizontal => rect.width == length and rect.height == @frames[lane].height
   }
 }

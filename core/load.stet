@@ -83,6 +83,10 @@ pub spec fn Load.is_from(self, lanes: [Lane<K>], spacing: Int) -> Bool {
     }
 }
 
+pub spec fn Load.has_slot(self, slot: Slot) -> Bool {
+  slot.lane < @targets.size and slot.index <= @targets[slot.lane].track.count()
+}
+
 spec fn Target.describes<K: Key + Copy + Owned>(
   self,
   lane: Lane<K>,

@@ -1,0 +1,149 @@
+// Why the tracks of a load say where each item would rest after a drop.
+part of drawing
+
+// An item that stays comes after those that stay ahead of it, and after the carried items too if
+// the gap is ahead of it.
+proof fn where_it_stays<K: Key + Copy + Owned>(
+  load: Load<K>,
+  gap: Slot,
+  lanes: [Lane<K>],
+  at: Size,
+  index: Size,
+  spacing: Int,
+) {
+  require load.is_from(lanes, spacing) and load.has_slot(gap)
+  require at < lanes.size and index < lanes[at].items.size
+  require not load.keys.has(lanes[at].items[index].key)
+
+  spec ahead = lanes[at].items[..index].count(each => not load.keys.has(each.key))
+  spec is_shifted = at == gap.lane and ahead >= gap.index
+  spec position = ahead + (if is_shifted { carried(lanes, load.keys).size } else { 0 })
+  spec after = after_drop(lanes, load.keys, gap, at)
+
+  claim ahead < load.targets[at].track.count()
+  claim position < after.size and identical(after[position], lanes[at].items[index])
+  claim length_of(after[..position], spacing)
+    == load.targets[at].track.start(ahead) + (if is_shifted { load.block.length() } else { 0 })
+
+  staying_order(lanes[at], load.keys, index)
+  rest = staying(lanes[at], load.keys)
+  prove load.targets[at].track.start(ahead) == length_of(rest[..ahead], spacing)
+  prove load.block.length() == length_of(carried(lanes, load.keys), spacing)
+  if at == gap.lane {
+    around_a_gap(rest, carried(lanes, load.keys), gap.index, ahead, spacing)
+  }
+}
+
+// A carried item comes after those that stay ahead of the gap, and those that are carried ahead of
+// it.
+proof fn where_it_lands<K: Key + Copy + Owned>(
+  load: Load<K>,
+  gap: Slot,
+  lanes: [Lane<K>],
+  at: Size,
+  index: Size,
+  spacing: Int,
+) {
+  require load.is_from(lanes, spacing) and load.has_slot(gap)
+  require at < lanes.size and index < lanes[at].items.size
+  require load.keys.has(lanes[at].items[index].key)
+
+  spec ahead = carried(lanes[..at], load.keys).size
+    + lanes[at].items[..index].count(each => load.keys.has(each.key))
+  spec after = after_drop(lanes, load.keys, gap, gap.lane)
+
+  claim ahead < load.block.count()
+  claim gap.index + ahead < after.size
+    and identical(after[gap.index + ahead], lanes[at].items[index])
+  claim length_of(after[..gap.index + ahead], spacing)
+    == load.gap_start(gap) + load.block.start(ahead)
+
+  carried_order(lanes, load.keys, at, index)
+  rest = staying(lanes[gap.lane], load.keys)
+  prove load.gap_start(gap) == length_of(rest[..gap.index], spacing)
+  prove load.block.start(ahead) == length_of(carried(lanes, load.keys)[..ahead], spacing)
+  inside_a_gap(rest, carried(lanes, load.keys), gap.index, ahead, spacing)
+}
+
+proof fn staying_order<K: Key + Copy + Owned>(lane: Lane<K>, keys: Set<K>, index: Size) {
+  require index < lane.items.size and not keys.has(lane.items[index].key)
+
+  spec ahead = lane.items[..index].count(each => not keys.has(each.key))
+
+  claim ahead < staying(lane, keys).size
+    and identical(staying(lane, keys)[ahead], lane.items[index])
+
+  prove identical(
+    staying(lane, keys),
+    lane.items[..index].filter(each => not keys.has(each.key))
+      + [lane.items[index]]
+      + lane.items[index + 1..].filter(each => not keys.has(each.key)),
+  )
+}
+
+proof fn carried_order<K: Key + Copy + Owned>(
+  lanes: [Lane<K>],
+  keys: Set<K>,
+  at: Size,
+  index: Size,
+) {
+  require at < lanes.size and index < lanes[at].items.size and keys.has(lanes[at].items[index].key)
+
+  spec items = lanes[at].items
+  spec ahead = carried(lanes[..at], keys).size + items[..index].count(each => keys.has(each.key))
+
+  claim ahead < carried(lanes, keys).size and identical(carried(lanes, keys)[ahead], items[index])
+
+  own = items.filter(each => keys.has(each.key))
+  prove identical(
+    own,
+    items[..index].filter(each => keys.has(each.key))
+      + [items[index]]
+      + items[index + 1..].filter(each => keys.has(each.key)),
+  )
+  prove identical(
+    carried(lanes, keys),
+    carried(lanes[..at], keys) + own + carried(lanes[at + 1..], keys),
+  )
+}
+
+proof fn around_a_gap<K: Key + Copy + Owned>(
+  rest: [Item<K>],
+  block: [Item<K>],
+  cut: Int,
+  ahead: Int,
+  spacing: Int,
+) {
+  require 0 <= cut <= rest.size and 0 <= ahead < rest.size
+
+  spec after = rest[..cut] + block + rest[cut..]
+  spec position = ahead + (if ahead >= cut { block.size } else { 0 })
+
+  claim identical(after[position], rest[ahead])
+  claim length_of(after[..position], spacing)
+    == length_of(rest[..ahead], spacing)
+      + (if ahead >= cut { length_of(block, spacing) } else { 0 })
+
+  if ahead >= cut {
+    prove identical(after[..position], rest[..cut] + block + rest[cut..ahead])
+  } else {
+    prove identical(after[..position], rest[..ahead])
+  }
+}
+
+proof fn inside_a_gap<K: Key + Copy + Owned>(
+  rest: [Item<K>],
+  block: [Item<K>],
+  cut: Int,
+  ahead: Int,
+  spacing: Int,
+) {
+  require 0 <= cut <= rest.size and 0 <= ahead <= block.size
+
+  spec after = rest[..cut] + block + rest[cut..]
+
+  claim length_of(after[..cut + ahead], spacing)
+    == length_of(rest[..cut], spacing) + length_of(block[..ahead], spacing)
+
+  prove identical(after[..cut + ahead], rest[..cut] + block[..ahead])
+}
