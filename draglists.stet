@@ -2,10 +2,12 @@
 
 pub module
 
+part proofs/draglists
+
 import ./core/drag { Drag }
 import ./core/drawing
 import ./core/keyboard
-import ./core/geometry { max_length }
+import ./core/geometry { is_inside, max_length }
 import ./core/lanes as lane_rules {
   all_items, are_keys_unique, can_hold, carried, carried_items, copies, has_key, is_moved,
   length_of, move_items, repeated_key, staying,
@@ -153,6 +155,9 @@ pub fn Board.handle(edit self, event: Event<K>) -> Outcome<K> {
   claim @lanes.size == old @lanes.size
   claim every at, lane in old @lanes { can_hold(lane, @lanes[at].items.size) }
 
+  // Only a report of scrolling moves the lanes on the screen.
+  claim event is :scrolled(_) or identical(@layout, old @layout)
+
   match event {
     :press(at, selection) => @press(at, selection)
     :move(at) => @move(at)
@@ -180,13 +185,7 @@ pub fn Board.slot(self) -> Slot? {
 // Where to draw every item, in the order of `lanes`.
 pub fn Board.placements(self) -> List<Placement<K>> {
   claim drawing.are_listed(result, all_items(@lanes))
-  claim every each in result {
-    if @gesture is :dragging(drag) {
-      drawing.is_previewed(each, drag, @slot(), @lanes, @layout)
-    } else {
-      drawing.is_at_rest(each, @lanes, @layout)
-    }
-  }
+  claim every each in result { @draws(each) }
 
   :dragging(drag) = @gesture else return drawing.at_rest(@lanes, @layout)
   drawing.during(drag, @lanes, @layout)
@@ -363,6 +362,12 @@ pub spec fn Board.is_gap_at(self, gap: Rect, slot: Slot) -> Bool {
       length_of(rest[..slot.index], spacing),
       length_of(carried(@lanes, drag.load.keys), spacing) - spacing,
     )
+}
+
+// The item is drawn at rest, or during a drag, where letting go would leave it.
+pub spec fn Board.draws(self, placed: Placement<K>) -> Bool {
+  :dragging(drag) = @gesture else return drawing.is_at_rest(placed, @lanes, @layout)
+  drawing.is_previewed(placed, drag, @slot(), @lanes, @layout)
 }
 
 pub spec fn Board.is_let_go_by(self, event: Event<K>) -> Bool {

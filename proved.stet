@@ -1,5 +1,6 @@
 // Laws about several calls. This file is only here for its proofs, and users can't import it.
-import ./draglists { Board, Event, Lane, Options, Position }
+import ./draglists { Board, Event, Lane, Options, Placement, Position, Rect, lands_as_shown }
+import ./core/geometry { is_inside }
 
 // Whatever the user does short of letting go, a cancel leaves the lanes as they were.
 fn cancel_restores<K: Key + Copy + Owned>(edit board: Board<K>, events: [Event<K>]) {
@@ -49,6 +50,41 @@ fn trembling_changes_nothing<K: Key + Copy + Owned>(
   board.slot() == slot
 }
 
+// The items land in the gap that was shown, and no other item jumps as they do.
+fn drop_matches_what_was_shown<K: Key + Copy + Owned>(
+  edit board: Board<K>,
+  event: Event<K>,
+) -> ProofOnly<Bool> {
+  claim result
+
+  shown = board.placements()
+  gap = board.gap()
+  spec held = board
+  :dropped(move) = board.handle(event) else return proof_only(true)
+  landed = board.placements()
+  space = gap else return proof_only(false)
+  prove every before in shown {
+    every after in landed { is_as_shown(before, after, space) }
+  } by {
+    if before.key == after.key { lands_as_shown(held, move, board, space, before, after) }
+  }
+
+  proof_only(
+    every before in shown {
+      every after in landed { is_as_shown(before, after, space) }
+    }
+  )
+}
+
+spec fn is_as_shown<K: Key + Copy + Owned>(
+  before: Placement<K>,
+  after: Placement<K>,
+  gap: Rect,
+) -> Bool {
+  if before.key != after.key { return true }
+  if before.is_dragged { is_inside(after.rect, gap) } else { after.rect == before.rect }
+}
+
 // Generic code is only proved for the types that it's called with, so each law and each method that
 // has claims is called here, for both kinds of key.
 fn call_everything<K: Key + Copy + Owned>(
@@ -59,9 +95,7 @@ fn call_everything<K: Key + Copy + Owned>(
 ) {
   var board = Board.new(lanes, options)
   _ = board.update(lanes, options)
-  for event in events { _ = board.handle(event) }
-  _ = board.gap()
-  _ = board.placements()
+  for event in events { _ = drop_matches_what_was_shown(edit board, event) }
   _ = still_pointer_changes_nothing(edit board, at)
   _ = trembling_changes_nothing(edit board, at, at, [])
   cancel_restores(edit board, events)

@@ -2,8 +2,11 @@
 part proofs/drawing
 
 import ./drag { Drag }
-import ./geometry { Point, Rect, Span }
-import ./lanes { Item, Lane, Slot, after_drop, all_items, carried, length_of, staying }
+import ./geometry { Point, Rect, Span, is_inside }
+import ./lanes {
+  Item, Lane, Slot, after_drop, all_items, are_keys_unique, carried, is_moved, key_has_one_place,
+  length_of, staying,
+}
 import ./layout { Layout }
 import ./load { Load }
 

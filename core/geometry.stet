@@ -96,3 +96,10 @@ internal fn Axis.rect(self, along: Span, across: Span) -> Rect {
     }
   }
 }
+
+pub spec fn is_inside(inner: Rect, outer: Rect) -> Bool {
+  outer.x <= inner.x
+    and inner.x + inner.width <= outer.x + outer.width
+    and outer.y <= inner.y
+    and inner.y + inner.height <= outer.y + outer.height
+}

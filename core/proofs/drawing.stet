@@ -147,3 +147,73 @@ proof fn inside_a_gap<K: Key + Copy + Owned>(
 
   prove identical(after[..cut + ahead], rest[..cut] + block[..ahead])
 }
+
+// No key is repeated, so there's only one place where an item can rest.
+pub proof fn has_one_place<K: Key + Copy + Owned>(
+  one: Placement<K>,
+  other: Placement<K>,
+  lanes: [Lane<K>],
+  layout: Layout,
+) {
+  require are_keys_unique(lanes) and one.key == other.key
+  require one.lane < lanes.size and is_laid_out(one, one.lane, lanes[one.lane].items, layout)
+  require is_at_rest(other, lanes, layout)
+
+  claim one.rect == other.rect
+
+  prove every index, item in lanes[one.lane].items {
+    every other_index, other_item in lanes[other.lane].items {
+      if item.key == other_item.key { one.lane == other.lane and index == other_index }
+    }
+  } by {
+    key_has_one_place(lanes, one.lane, index, other.lane, other_index)
+  }
+}
+
+pub proof fn lands_in_the_gap<K: Key + Copy + Owned>(
+  placed: Placement<K>,
+  gap: Rect,
+  before: [Lane<K>],
+  after: [Lane<K>],
+  keys: Set<K>,
+  slot: Slot,
+  layout: Layout,
+) {
+  spec spacing = layout.options.spacing
+  spec block = carried(before, keys)
+
+  require is_moved(before, after, keys, slot)
+  require is_at_rest(placed, after, layout) and keys.has(placed.key)
+  require layout.is_rect(
+    gap,
+    slot.lane,
+    length_of(staying(before[slot.lane], keys)[..slot.index], spacing),
+    length_of(block, spacing) - spacing,
+  )
+
+  claim is_inside(placed.rect, gap)
+
+  prove placed.lane == slot.lane
+  rest = staying(before[slot.lane], keys)
+  items = after[slot.lane].items
+  start = length_of(rest[..slot.index], spacing)
+  prove every index, item in items {
+    if keys.has(item.key) {
+      start <= length_of(items[..index], spacing)
+        and length_of(items[..index], spacing) + item.size + spacing
+          <= start + length_of(block, spacing)
+    }
+  } by {
+    prove slot.index <= index < slot.index + block.size
+    inside_a_gap(rest, block, slot.index, index - slot.index, spacing)
+    within_the_whole(block, index - slot.index, spacing)
+  }
+}
+
+proof fn within_the_whole<K: Key + Copy + Owned>(items: [Item<K>], index: Int, spacing: Int) {
+  require 0 <= index < items.size and spacing >= 0
+
+  claim length_of(items[..index], spacing) >= 0
+  claim length_of(items[..index], spacing) + items[index].size + spacing
+    <= length_of(items, spacing)
+}

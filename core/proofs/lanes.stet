@@ -30,3 +30,27 @@ proof fn moving_keeps_copies<K: Key + Copy + Owned>(
         + (if n > slot.lane { landed } else { 0 })
   }
 }
+
+pub proof fn key_has_one_place<K: Key + Copy + Owned>(
+  lanes: [Lane<K>],
+  at: Size,
+  index: Size,
+  other_at: Size,
+  other_index: Size,
+) {
+  require are_keys_unique(lanes)
+  require at < lanes.size and index < lanes[at].items.size
+  require other_at < lanes.size and other_index < lanes[other_at].items.size
+  require lanes[at].items[index].key == lanes[other_at].items[other_index].key
+
+  claim at == other_at and index == other_index
+
+  key = lanes[at].items[index].key
+  prove copies(lanes, key) <= 1
+  prove lanes[at].items.count(item => item.key == key) >= 1
+  prove lanes[other_at].items.count(item => item.key == key) >= 1
+  cut = max(at, other_at)
+  prove copies(lanes, key) == copies(lanes[..cut], key) + copies(lanes[cut..], key)
+  prove at == other_at
+  prove lanes[at].items.count(item => item.key == key) <= 1
+}

@@ -1,0 +1,31 @@
+// Why a drop leaves each item where the drag showed it.
+part of draglists
+
+internal proof fn lands_as_shown<K: Key + Copy + Owned>(
+  held: Board<K>,
+  move: Move<K>,
+  dropped: Board<K>,
+  gap: Rect,
+  before: Placement<K>,
+  after: Placement<K>,
+) {
+  require held.leads_to(move, dropped.lanes) and identical(held.layout, dropped.layout)
+  require held.is_gap_at(gap, move.to) and not dropped.is_dragging()
+  require held.draws(before) and dropped.draws(after) and before.key == after.key
+
+  claim if before.is_dragged { is_inside(after.rect, gap) } else { after.rect == before.rect }
+
+  if held.gesture is :dragging(drag) {
+    if before.is_dragged {
+      drawing.lands_in_the_gap(
+        after, gap, held.lanes, dropped.lanes, drag.load.keys, move.to, held.layout,
+      )
+    } else {
+      prove identical(
+        dropped.lanes[before.lane].items,
+        lane_rules.after_drop(held.lanes, drag.load.keys, move.to, before.lane),
+      )
+      drawing.has_one_place(before, after, dropped.lanes, held.layout)
+    }
+  }
+}
