@@ -178,6 +178,11 @@ pub fn Board.is_dragging(self) -> Bool { @gesture is :dragging(_) }
 pub fn Board.slot(self) -> Slot? {
   claim if result is some(slot) { @can_land_at(slot) }
 
+  // A lane is offered exactly when the user asks for it and it has room.
+  claim every lane in 0..@lanes.size {
+    (result is some(slot) and slot.lane == lane) == (@is_asked_for(lane) and @has_room_in(lane))
+  }
+
   :dragging(drag) = @gesture else return none
   drag.slot(@layout)
 }
@@ -334,8 +339,17 @@ fn check_lanes<K: Key + Copy + Owned>(lanes: [Lane<K>], options: Options) {
 pub spec fn Board.can_land_at(self, slot: Slot) -> Bool {
   :dragging(drag) = @gesture else return false
   lane = @lanes.get(slot.lane) else return false
-  count = staying(lane, drag.load.keys).size
-  slot.index <= count and can_hold(lane, count + carried(@lanes, drag.load.keys).size)
+  slot.index <= staying(lane, drag.load.keys).size and @has_room_in(slot.lane)
+}
+
+pub spec fn Board.has_room_in(self, at: Int) -> Bool {
+  :dragging(drag) = @gesture else return false
+  lane = @lanes.get(at) else return false
+  can_hold(lane, staying(lane, drag.load.keys).size + carried(@lanes, drag.load.keys).size)
+}
+
+pub spec fn Board.is_asked_for(self, lane: Int) -> Bool {
+  @gesture is :dragging(drag) and drag.asks_for(lane, @layout)
 }
 
 // The move names the dragged items, the slot that's on offer and the item that stays just after

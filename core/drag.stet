@@ -14,6 +14,9 @@ pub data Drag<K: Key + Copy + Owned> { load: Load<K>, steering: Steering }
 // Where the gap is, or none if no lane is on offer.
 pub fn Drag.slot(self, layout: Layout) -> Slot? {
   claim if result is some(slot) { @load.has_slot(slot) }
+  claim every lane, target in @load.targets {
+    (result is some(slot) and slot.lane == lane) == (@asks_for(lane, layout) and target.has_room)
+  }
 
   match @steering {
     :keyboard(wanted) => @load.offer(wanted)
@@ -46,4 +49,14 @@ pub fn Drag.resumed(self, before: [Lane<K>], lanes: [Lane<K>], spacing: Length) 
   // If lanes have come or gone, the position that was asked for may now mean another lane.
   is_lost = @steering is :keyboard(_) and lanes.size != @load.targets.size
   Drag { steering: if is_lost { :keyboard(load.home) } else { @steering }, load }
+}
+
+// The claims are written in terms of this definition, which is never compiled.
+
+// The pointer or the keys have chosen this lane, whether or not it has room.
+pub spec fn Drag.asks_for(self, lane: Int, layout: Layout) -> Bool {
+  match @steering {
+    :keyboard(wanted) => wanted.lane == lane
+    :pointer(pointer) => layout.is_pointed_at(lane, pointer.aim)
+  }
 }

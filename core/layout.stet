@@ -82,8 +82,29 @@ pub fn Layout.in_window(self, point: Point) -> Point? {
 // The lane whose frame is nearest to a point, if it's within reach. Of two that are equally near,
 // it's the later, which would be drawn on top.
 pub fn Layout.lane_near(self, point: Point) -> Size? {
+  claim if result is some(lane) {
+    @is_nearest(lane, point.x, point.y)
+  } else {
+    every lane in 0..@frames.size { @distance(lane, point.x, point.y) > @options.reach }
+  }
+
   var nearest: Size? = none, limit: Int = @options.reach
   for lane in 0..@frames.size {
+    invariant limit <= @options.reach
+    invariant if nearest is some(best) {
+      best < lane and limit == @distance(best, point.x, point.y)
+    } else {
+      limit == @options.reach
+    }
+
+    invariant every other in 0..lane {
+      if nearest is some(best) and other <= best {
+        @distance(other, point.x, point.y) >= limit
+      } else {
+        @distance(other, point.x, point.y) > limit
+      }
+    }
+
     distance = @frame(lane).distance_to(point)
     if distance <= limit { (nearest, limit) = (lane, distance) }
   }
@@ -111,4 +132,35 @@ pub spec fn Layout.is_rect(self, rect: Rect, lane: Int, start: Int, length: Int)
     :vertical => rect.width == @frames[lane].width and rect.height == length
     :horizontal => rect.width == length and rect.height == @frames[lane].height
   }
+}
+
+// A pointer here asks for this lane. Just outside the window, it stands for the nearest point
+// inside.
+pub spec fn Layout.is_pointed_at(self, lane: Int, point: Point) -> Bool {
+  size = @options.window else return @is_nearest(lane, point.x, point.y)
+  steps_outside(point.x, size.width) + steps_outside(point.y, size.height) <= @options.reach
+    and @is_nearest(
+      lane,
+      max(0, min(point.x, size.width - 1)),
+      max(0, min(point.y, size.height - 1)),
+    )
+}
+
+// The lane is within reach, no other is nearer, and no later one is as near.
+spec fn Layout.is_nearest(self, lane: Int, x: Int, y: Int) -> Bool {
+  own = @distance(lane, x, y)
+  0 <= lane < @frames.size and own <= @options.reach and every other in 0..@frames.size {
+    if other > lane { @distance(other, x, y) > own } else { @distance(other, x, y) >= own }
+  }
+}
+
+spec fn Layout.distance(self, lane: Int, x: Int, y: Int) -> Int {
+  frame = @frames.get(lane) else return 0
+  steps_outside(x + @window_scroll.x - frame.x, frame.width)
+    + steps_outside(y + @window_scroll.y - frame.y, frame.height)
+}
+
+// How far a position is from the first or the last unit of a stretch that starts at 0.
+spec fn steps_outside(position: Int, length: Int) -> Int {
+  if position < 0 { -position } else if position >= length { position - length + 1 } else { 0 }
 }
