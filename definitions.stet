@@ -1,0 +1,72 @@
+// The claims on a Board are written in terms of these definitions, which are never compiled.
+part of draglists
+
+// The slot exists, and its lane has room for everything that's being dragged.
+pub spec fn Board.can_land_at(self, slot: Slot) -> Bool {
+  :dragging(drag) = @gesture else return false
+  lane = @lanes.get(slot.lane) else return false
+  slot.index <= staying(lane, drag.load.keys).size and @has_room_in(slot.lane)
+}
+
+pub spec fn Board.has_room_in(self, at: Int) -> Bool {
+  :dragging(drag) = @gesture else return false
+  lane = @lanes.get(at) else return false
+  can_hold(lane, staying(lane, drag.load.keys).size + carried(@lanes, drag.load.keys).size)
+}
+
+pub spec fn Board.is_asked_for(self, lane: Int) -> Bool {
+  @gesture is :dragging(drag) and drag.asks_for(lane, @layout)
+}
+
+// The move names the dragged items, the slot that's on offer and the item that stays just after
+// that slot. `after` has the items there.
+pub spec fn Board.leads_to(self, move: Move<K>, after: [Lane<K>]) -> Bool {
+  :dragging(drag) = @gesture else return false
+  @slot() == move.to
+    and move.keys == carried(@lanes, drag.load.keys).map(item => item.key)
+    and is_moved(@lanes, after, drag.load.keys, move.to)
+    and move.before == staying(@lanes[move.to.lane], drag.load.keys).get(move.to.index)?.key
+}
+
+// `gap` starts after the items that stay ahead of the slot, and is just long enough for the carried
+// items and the spacing between them.
+pub spec fn Board.is_gap_at(self, gap: Rect, slot: Slot) -> Bool {
+  :dragging(drag) = @gesture else return false
+  lane = @lanes.get(slot.lane) else return false
+  rest = staying(lane, drag.load.keys)
+  spacing = @layout.options.spacing
+  slot.index <= rest.size
+    and @layout.is_rect(
+      gap,
+      slot.lane,
+      length_of(rest[..slot.index], spacing),
+      length_of(carried(@lanes, drag.load.keys), spacing) - spacing,
+    )
+}
+
+// The item is drawn at rest, or during a drag, where letting go would leave it.
+pub spec fn Board.draws(self, placed: Placement<K>) -> Bool {
+  :dragging(drag) = @gesture else return drawing.is_at_rest(placed, @lanes, @layout)
+  drawing.is_previewed(placed, drag, @slot(), @lanes, @layout)
+}
+
+pub spec fn Board.is_let_go_by(self, event: Event<K>) -> Bool {
+  :dragging(drag) = @gesture else return false
+  match drag.steering {
+    :pointer(_) => event is :release
+    :keyboard(_) => event is :drop
+  }
+}
+
+// A move to this point would be within the slack, or there's no pointer to move.
+internal spec fn Board.is_settled_at(self, at: Point) -> Bool {
+  match @gesture {
+    :idle => true
+    :pressed(press) => press.pointer.is_near(at, @layout.options.slack)
+    :dragging(drag) => if drag.steering is :pointer(pointer) {
+      pointer.is_near(at, @layout.options.slack)
+    } else {
+      true
+    }
+  }
+}
