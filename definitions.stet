@@ -50,6 +50,49 @@ pub spec fn Board.draws(self, placed: Placement<K>) -> Bool {
   drawing.is_previewed(placed, drag, @slot(), @lanes, @layout)
 }
 
+pub spec fn Board.is_pressed_at(self, at: Point, selection: [K]) -> Bool {
+  match @gesture {
+    :idle => every key: K { not drawing.is_showing_at(at, key, @lanes, @layout) }
+    :pressed(press) => drawing.is_showing_at(at, press.key, @lanes, @layout)
+      and press.selection == selection
+      and press.pointer.aim == at
+    :dragging(_) => false
+  }
+}
+
+// If an item is pressed, it's the same press as before.
+pub spec fn Board.keeps_press_of(self, before: Board<K>) -> Bool {
+  @gesture is not :pressed(_) or identical(@gesture, before.gesture)
+}
+
+pub spec fn Board.is_lifted_by(self, event: Event<K>) -> Bool {
+  match event {
+    :pick_up(key, _) => @gesture is not :dragging(_) and is_on_board(@lanes, key)
+    :move(at) =>
+      @gesture is :pressed(press) and not press.pointer.is_near(at, @layout.options.slack)
+    else => false
+  }
+}
+
+// `after` is dragging what the event picked up, and is steered by whatever sent it.
+pub spec fn Board.lifts(self, event: Event<K>, after: Board<K>) -> Bool {
+  :dragging(drag) = after.gesture else return false
+  match event {
+    :pick_up(key, selection) => drag.load.is_of(key, selection) and drag.steering is :keyboard(_)
+    :move(at) => @gesture is :pressed(press)
+      and drag.load.is_of(press.key, press.selection)
+      and drag.steering is :pointer(pointer)
+      and pointer.aim == at
+    else => false
+  }
+}
+
+// If items are being dragged, they're the same ones as before.
+pub spec fn Board.keeps_load_of(self, before: Board<K>) -> Bool {
+  :dragging(drag) = @gesture else return true
+  before.gesture is :dragging(earlier) and identical(drag.load, earlier.load)
+}
+
 pub spec fn Board.is_let_go_by(self, event: Event<K>) -> Bool {
   :dragging(drag) = @gesture else return false
   match drag.steering {

@@ -10,7 +10,7 @@ import ./core/keyboard
 import ./core/geometry { is_inside, max_length }
 import ./core/lanes as lane_rules {
   all_items, are_keys_unique, can_hold, carried, carried_items, copies, has_key, is_moved,
-  length_of, move_items, repeated_key, staying,
+  is_on_board, length_of, move_items, repeated_key, staying,
 }
 import ./core/layout as screen { Layout }
 import ./core/load { Load }
@@ -154,6 +154,18 @@ pub fn Board.handle(edit self, event: Event<K>) -> Outcome<K> {
   claim every key: K { copies(@lanes, key) == copies(old @lanes, key) }
   claim @lanes.size == old @lanes.size
   claim every at, lane in old @lanes { can_hold(lane, @lanes[at].items.size) }
+
+  // A press takes hold of the item that's showing there, if there is one, and keeps hold of it.
+  claim if event is :press(at, selection) and not (old self).is_dragging() {
+    @is_pressed_at(at, selection)
+  } else {
+    @keeps_press_of(old self)
+  }
+
+  // A drag starts with the item that was pressed or picked up, and its selection. It then keeps
+  // them.
+  claim (result is :picked_up) == (old self).is_lifted_by(event)
+  claim if result is :picked_up { (old self).lifts(event, self) } else { @keeps_load_of(old self) }
 
   // Only a report of scrolling moves the lanes on the screen.
   claim event is :scrolled(_) or identical(@layout, old @layout)

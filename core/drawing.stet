@@ -147,11 +147,28 @@ pub fn item_at<K: Key + Copy + Owned>(
   lanes: [Lane<K>],
   layout: Layout,
 ) -> Placement<K>? {
-  if layout.in_window(point) != point { return none }
+  claim if result is some(placed) {
+    is_showing_at(point, placed.key, lanes, layout)
+  } else {
+    every key: K { not is_showing_at(point, key, lanes, layout) }
+  }
+
+  if layout.window() is some(window) and window.distance_to(point) > 0 { return none }
   lane = try layout.lane_near(point)
   if layout.frame(lane).distance_to(point) > 0 { return none }
-  placements = at_rest(lanes, layout)
-  try placements.first_where(each => each.lane == lane and each.rect.distance_to(point) == 0)
+  var start = 0
+  for index, item in lanes[lane].items {
+    invariant start == length_of(lanes[lane].items[..index], layout.options.spacing)
+    invariant every earlier in 0..index {
+      not covers(point, lanes[lane].items, earlier, lane, layout)
+    }
+
+    rect = layout.rect(lane, start, item.size)
+    if rect.distance_to(point) == 0 { return Placement { key: item.key, lane, rect } }
+    start += item.size + layout.options.spacing
+  }
+
+  none
 }
 
 // The claims are written in terms of these definitions, which are never compiled.
@@ -222,4 +239,29 @@ pub spec fn are_listed<K: Key + Copy + Owned>(
   items: [Item<K>],
 ) -> Bool {
   placements.size == items.size and every at, item in items { placements[at].key == item.key }
+}
+
+// The item with this key rests under the point, in the lane that's on top there.
+pub spec fn is_showing_at<K: Key + Copy + Owned>(
+  point: Point,
+  key: K,
+  lanes: [Lane<K>],
+  layout: Layout,
+) -> Bool {
+  any at, lane in lanes {
+    layout.is_on_top(at, point) and any index, item in lane.items {
+      item.key == key and covers(point, lane.items, index, at, layout)
+    }
+  }
+}
+
+spec fn covers<K: Key + Copy + Owned>(
+  point: Point,
+  items: [Item<K>],
+  index: Int,
+  lane: Int,
+  layout: Layout,
+) -> Bool {
+  item = items.get(index) else return false
+  layout.is_within(point, lane, length_of(items[..index], layout.options.spacing), item.size)
 }

@@ -16,6 +16,8 @@ pub data Lane<K: Key + Copy + Owned> { items: List<Item<K>>, frame: Frame, capac
 pub data Slot { lane: Size, index: Size }
 
 pub fn has_key<K: Key + Copy + Owned>(lanes: [Lane<K>], key: K) -> Bool {
+  claim result == is_on_board(lanes, key)
+
   lanes.any(lane => lane.items.any(item => item.key == key))
 }
 
@@ -133,6 +135,12 @@ pub spec fn after_drop<K: Key + Copy + Owned>(
 // How many items on the board have this key.
 pub spec fn copies<K: Key + Copy + Owned>(lanes: [Lane<K>], key: K) -> Int {
   lanes.sum(lane => lane.items.count(item => item.key == key))
+}
+
+pub spec fn is_on_board<K: Key + Copy + Owned>(lanes: [Lane<K>], key: K) -> Bool {
+  any lane in lanes {
+    any item in lane.items { item.key == key }
+  }
 }
 
 pub spec fn are_keys_unique<K: Key + Copy + Owned>(lanes: [Lane<K>]) -> Bool {

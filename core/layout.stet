@@ -134,6 +134,27 @@ pub spec fn Layout.is_rect(self, rect: Rect, lane: Int, start: Int, length: Int)
   }
 }
 
+// Along the lane, the point is within a stretch that starts at such a corner and has this length.
+pub spec fn Layout.is_within(self, point: Point, lane: Int, start: Int, length: Int) -> Bool {
+  frame = @frames.get(lane) else return false
+  inset = match @options.axis {
+    :vertical => point.y + @window_scroll.y - frame.y
+    :horizontal => point.x + @window_scroll.x - frame.x
+  }
+
+  start <= inset + @lane_scrolls[lane] - @options.padding < start + length
+}
+
+// The point is in the window and in this lane's frame, and no later frame covers it.
+pub spec fn Layout.is_on_top(self, lane: Int, point: Point) -> Bool {
+  if @options.window is some(size)
+      and not (0 <= point.x < size.width and 0 <= point.y < size.height) {
+    return false
+  }
+
+  @is_nearest(lane, point.x, point.y) and @distance(lane, point.x, point.y) == 0
+}
+
 // A pointer here asks for this lane. Just outside the window, it stands for the nearest point
 // inside.
 pub spec fn Layout.is_pointed_at(self, lane: Int, point: Point) -> Bool {

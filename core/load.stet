@@ -1,7 +1,7 @@
 // What a drag carries, and what each lane would be like without it. This is worked out once, when
 // the items are picked up.
 import ./geometry { Length }
-import ./lanes { Lane, Slot, carried, carried_items, can_hold, has_room, staying }
+import ./lanes { Lane, Slot, carried, carried_items, can_hold, has_room, is_on_board, staying }
 import ./track { Track }
 
 // A lane as a place to drop. `track` has the items that stay in it.
@@ -23,10 +23,9 @@ pub type Load<K: Key + Copy + Owned> {
 // Picks up an item, with the rest of the selection if it's part of that. Returns none if there's no
 // such item.
 pub fn Load.of(lanes: [Lane<K>], grabbed: K, selection: [K], spacing: Length) -> Load<K>? {
+  claim (result is not none) == is_on_board(lanes, grabbed)
   claim if result is some(load) {
-    load.is_from(lanes, spacing) and every key: K {
-      load.keys.has(key) == (key == grabbed or (selection.has(grabbed) and selection.has(key)))
-    }
+    load.is_from(lanes, spacing) and load.is_of(grabbed, selection)
   }
 
   keys = if selection.has(grabbed) { Set.of(selection) } else { Set.of([grabbed]) }
@@ -53,6 +52,8 @@ fn target_of<K: Key + Copy + Owned>(
 }
 
 fn slot_of<K: Key + Copy + Owned>(lanes: [Lane<K>], key: K, keys: Set<K>) -> Slot? {
+  claim (result is not none) == is_on_board(lanes, key)
+
   for at, lane in lanes {
     position = lane.items.find_where(item => item.key == key) else continue
     return Slot { lane: at, index: lane.items[..position].count(item => not keys.has(item.key)) }
@@ -73,6 +74,13 @@ pub fn Load.offer(self, wanted: Slot) -> Slot? {
 pub fn Load.gap_start(self, slot: Slot) -> Int { @targets[slot.lane].track.start(slot.index) }
 
 // The claims are written in terms of these definitions, which are never compiled.
+
+// The load has the grabbed item, and the rest of the selection if that item is part of it.
+pub spec fn Load.is_of(self, grabbed: K, selection: [K]) -> Bool {
+  @grabbed == grabbed and every key: K {
+    @keys.has(key) == (key == grabbed or (selection.has(grabbed) and selection.has(key)))
+  }
+}
 
 // The load is up to date with these lanes.
 pub spec fn Load.is_from(self, lanes: [Lane<K>], spacing: Int) -> Bool {

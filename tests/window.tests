@@ -13,6 +13,12 @@ test "a scrolled window shifts the frames, the items and what a press finds" {
   expect board.handle(:release) == :nothing
 }
 
+test "nothing can be pressed through a window that has no area" {
+  var board = board_of("a", each(seen_through(200, 0), seen_through(0, 300)))
+  press_at(edit board, 0, 0)
+  expect board.handle(:release) == :nothing
+}
+
 test "the window's edge brings the other lanes under the pointer, and stops at the last" {
   var board = board_of("a|||", seen_through(200, 300))
   press_at(edit board, 50, 10)
