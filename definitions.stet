@@ -78,7 +78,9 @@ pub spec fn Board.is_lifted_by(self, event: Event<K>) -> Bool {
 pub spec fn Board.lifts(self, event: Event<K>, after: Board<K>) -> Bool {
   :dragging(drag) = after.gesture else return false
   match event {
-    :pick_up(key, selection) => drag.load.is_of(key, selection) and drag.steering is :keyboard(_)
+    :pick_up(key, selection) => drag.load.is_of(key, selection)
+      and drag.steering is :keyboard(wanted)
+      and wanted == drag.load.home
     :move(at) => @gesture is :pressed(press)
       and drag.load.is_of(press.key, press.selection)
       and drag.steering is :pointer(pointer)
@@ -87,10 +89,29 @@ pub spec fn Board.lifts(self, event: Event<K>, after: Board<K>) -> Bool {
   }
 }
 
-// If items are being dragged, they're the same ones as before.
-pub spec fn Board.keeps_load_of(self, before: Board<K>) -> Bool {
-  :dragging(drag) = @gesture else return true
-  before.gesture is :dragging(earlier) and identical(drag.load, earlier.load)
+// `after` is dragging the same items, and the event has steered them as it should.
+pub spec fn Board.carries_on(self, event: Event<K>, after: Board<K>) -> Bool {
+  :dragging(drag) = @gesture else return false
+  :dragging(next) = after.gesture else return false
+  identical(next.load, drag.load) and match (drag.steering, event) {
+    (:keyboard(from), :step(step)) => next.steering is :keyboard(to)
+      and keyboard.is_step(from, to, step, drag.load.targets, @layout)
+    (:pointer(from), :move(at)) => next.steering is :pointer(to)
+      and to.at == at
+      and to.aim == if from.is_near(at, @layout.options.slack) { from.aim } else { at }
+    else => identical(next.steering, drag.steering)
+  }
+}
+
+pub spec fn Board.is_change_reported(self, before: Board<K>, outcome: Outcome<K>) -> Bool {
+  if @slot() == before.slot() { outcome is :nothing } else { outcome is :gap_moved }
+}
+
+pub spec fn Board.is_ended_by(self, event: Event<K>) -> Bool {
+  :dragging(drag) = @gesture else return false
+  @is_let_go_by(event)
+    or event is :cancel
+    or (event is :press(_, _) and drag.steering is :keyboard(_))
 }
 
 pub spec fn Board.is_let_go_by(self, event: Event<K>) -> Bool {

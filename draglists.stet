@@ -162,10 +162,16 @@ pub fn Board.handle(edit self, event: Event<K>) -> Outcome<K> {
     @keeps_press_of(old self)
   }
 
-  // A drag starts with the item that was pressed or picked up, and its selection. It then keeps
-  // them.
+  // A drag starts with the item that was pressed or picked up, and its selection. It keeps them,
+  // and follows the user until they end it.
   claim (result is :picked_up) == (old self).is_lifted_by(event)
-  claim if result is :picked_up { (old self).lifts(event, self) } else { @keeps_load_of(old self) }
+  claim if result is :picked_up {
+    (old self).lifts(event, self)
+  } else if (old self).is_dragging() and not (old self).is_ended_by(event) {
+    (old self).carries_on(event, self) and @is_change_reported(old self, result)
+  } else {
+    not @is_dragging()
+  }
 
   // Only a report of scrolling moves the lanes on the screen.
   claim event is :scrolled(_) or identical(@layout, old @layout)

@@ -25,6 +25,8 @@ table motion(axis: Axis, step: Step) -> Motion {
 // The slot that the user wants after a step. Its index can be past the end of its lane, so that
 // crossing a short lane doesn't lose the user's place.
 pub fn stepped(wanted: Slot, step: Step, targets: [Target], layout: Layout) -> Slot {
+  claim is_step(wanted, result, step, targets, layout)
+
   last = targets[wanted.lane].track.count()
   match motion(layout.options.axis, step) {
     :to_start => Slot { ..wanted, index: 0 }
@@ -52,4 +54,46 @@ fn rank(lane: Size, sign: Int, layout: Layout) -> (Int, Int, Int) {
   frame = layout.frame(lane)
   axis = layout.options.axis
   (sign * frame.span(axis.other()).start, sign * frame.span(axis).start, sign * lane)
+}
+
+// The claims are written in terms of these definitions, which are never compiled.
+
+// The key takes the slot that's wanted from `from` to `to`.
+pub spec fn is_step(from: Slot, to: Slot, step: Step, targets: [Target], layout: Layout) -> Bool {
+  last = targets.get(from.lane)?.track.count() else return false
+  is_back = step is :up | :left
+  if step is :home { return to.lane == from.lane and to.index == 0 }
+  if step is :end { return to.lane == from.lane and to.index == last }
+  if (step is :up | :down) != (layout.options.axis == :vertical) {
+    return to.index == from.index and is_next_lane(from.lane, to.lane, is_back, targets, layout)
+  }
+
+  index = min(from.index, last)
+  to.lane == from.lane
+    and to.index == if is_back { max(index - 1, 0) } else { min(index + 1, last) }
+}
+
+// `to` is the first lane beyond `from` that has room, and is only `from` if there's none.
+spec fn is_next_lane(from: Int, to: Int, is_back: Bool, targets: [Target], layout: Layout) -> Bool {
+  (to == from or (targets.get(to)?.has_room == true and is_beyond(to, from, is_back, layout)))
+    and every lane, target in targets {
+      if target.has_room and is_beyond(lane, from, is_back, layout) {
+        to != from and not is_beyond(to, lane, is_back, layout)
+      }
+    }
+}
+
+spec fn is_beyond(lane: Int, other: Int, is_back: Bool, layout: Layout) -> Bool {
+  if is_back { comes_before(lane, other, layout) } else { comes_before(other, lane, layout) }
+}
+
+// Lanes are ordered across the screen, then along it, and then as the caller gave them.
+spec fn comes_before(first: Int, second: Int, layout: Layout) -> Bool {
+  one = layout.frames.get(first) else return false
+  other = layout.frames.get(second) else return false
+  if one.x == other.x and one.y == other.y { return first < second }
+  match layout.options.axis {
+    :vertical => one.x < other.x or (one.x == other.x and one.y < other.y)
+    :horizontal => one.y < other.y or (one.y == other.y and one.x < other.x)
+  }
 }

@@ -53,6 +53,7 @@ fn target_of<K: Key + Copy + Owned>(
 
 fn slot_of<K: Key + Copy + Owned>(lanes: [Lane<K>], key: K, keys: Set<K>) -> Slot? {
   claim (result is not none) == is_on_board(lanes, key)
+  claim if result is some(slot) { is_slot_of(slot, key, keys, lanes) }
 
   for at, lane in lanes {
     position = lane.items.find_where(item => item.key == key) else continue
@@ -85,6 +86,7 @@ pub spec fn Load.is_of(self, grabbed: K, selection: [K]) -> Bool {
 // The load is up to date with these lanes.
 pub spec fn Load.is_from(self, lanes: [Lane<K>], spacing: Int) -> Bool {
   @block.measures(carried(lanes, @keys), spacing)
+    and is_slot_of(@home, @grabbed, @keys, lanes)
     and @targets.size == lanes.size
     and every at, lane in lanes {
       @targets[at].describes(lane, @keys, carried(lanes, @keys).size, spacing)
@@ -93,6 +95,19 @@ pub spec fn Load.is_from(self, lanes: [Lane<K>], spacing: Int) -> Bool {
 
 pub spec fn Load.has_slot(self, slot: Slot) -> Bool {
   slot.lane < @targets.size and slot.index <= @targets[slot.lane].track.count()
+}
+
+// The slot is where the item with this key is now.
+spec fn is_slot_of<K: Key + Copy + Owned>(
+  slot: Slot,
+  key: K,
+  keys: Set<K>,
+  lanes: [Lane<K>],
+) -> Bool {
+  lane = lanes.get(slot.lane) else return false
+  any index, item in lane.items {
+    item.key == key and slot.index == lane.items[..index].count(each => not keys.has(each.key))
+  }
 }
 
 spec fn Target.describes<K: Key + Copy + Owned>(
