@@ -134,3 +134,41 @@ internal spec fn Board.is_settled_at(self, at: Point) -> Bool {
     }
   }
 }
+
+// No key is repeated, and the items would fit in one lane.
+pub spec fn are_valid<K: Key + Copy + Owned>(lanes: [Lane<K>], options: Options) -> Bool {
+  items = all_items(lanes)
+  are_keys_unique(lanes)
+    and (items.is_empty()
+      or length_of(items, options.spacing) - options.spacing + 2 * options.padding <= 1_000_000_000)
+}
+
+pub spec fn Board.is_carrying(self, key: K) -> Bool {
+  @gesture is :dragging(drag) and drag.load.keys.has(key) and is_on_board(@lanes, key)
+}
+
+// The gesture in `before` goes on over these lanes if its item is in them. A drag keeps the carried
+// items that are left, and gains none.
+pub spec fn Board.resumes(self, before: Board<K>) -> Bool {
+  match before.gesture {
+    :idle => @gesture is :idle
+    :pressed(press) => if is_on_board(@lanes, press.key) {
+      identical(@gesture, before.gesture)
+    } else {
+      @gesture is :idle
+    }
+    :dragging(drag) => {
+      if not is_on_board(@lanes, drag.load.grabbed) { return @gesture is :idle }
+      :dragging(next) = @gesture else return false
+      is_steered = if drag.steering is :keyboard(_) and @lanes.size != before.lanes.size {
+        next.steering is :keyboard(wanted) and wanted == next.load.home
+      } else {
+        identical(next.steering, drag.steering)
+      }
+
+      is_steered and next.load.grabbed == drag.load.grabbed and every key: K {
+        @is_carrying(key) == (before.is_carrying(key) and is_on_board(@lanes, key))
+      }
+    }
+  }
+}

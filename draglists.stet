@@ -9,7 +9,7 @@ import ./core/drawing
 import ./core/keyboard
 import ./core/geometry { is_inside, max_length }
 import ./core/lanes as lane_rules {
-  all_items, are_keys_unique, can_hold, carried, carried_items, copies, has_key, is_moved,
+  all_items, are_keys_unique, can_hold, carried, carried_keys, copies, has_key, is_moved,
   is_on_board, length_of, move_items, repeated_key, staying,
 }
 import ./core/layout as screen { Layout }
@@ -102,7 +102,10 @@ pub type Board<K: Key + Copy + Owned> {
 
 pub fn Board.new(take lanes: List<Lane<K>>, options: Options = Options {}) -> Board<K>
     fails Problem<K> {
-  claim if succeeds { identical(result.lanes, old lanes) }
+  claim succeeds == are_valid(old lanes, options)
+  claim if succeeds {
+    identical(result.lanes, old lanes) and result.options() == options and not result.is_dragging()
+  }
 
   check_lanes(lanes, options)
   layout = Layout.new(lanes.map(lane => lane.frame), options)
@@ -114,7 +117,23 @@ pub fn Board.new(take lanes: List<Lane<K>>, options: Options = Options {}) -> Bo
 // was grabbed has gone.
 pub fn Board.update(edit self, take lanes: List<Lane<K>>, options: Options? = none) -> Outcome<K>
     fails Problem<K> {
+  spec wanted_options = options else old @layout.options
+
+  claim succeeds == are_valid(old lanes, wanted_options)
   claim if succeeds { identical(@lanes, old lanes) } else { identical(self, old self) }
+  claim if succeeds {
+    @options() == wanted_options and @layout.is_scrolled_as(old @layout)
+  }
+
+  // A press or a drag carries on exactly when its item is still there.
+  claim if succeeds { @resumes(old self) }
+  claim if succeeds {
+    if (old self).is_dragging() and not @is_dragging() {
+      result is :canceled
+    } else {
+      @is_change_reported(old self, result)
+    }
+  }
 
   new_options = options else @layout.options
   check_lanes(lanes, new_options)
@@ -326,7 +345,7 @@ fn Board.change_since(self, shown: Slot?) -> Outcome<K> {
 fn Board.drop(edit self) -> Outcome<K> {
   slot = @slot() else return @cancel()
   :dragging(drag) = replace(edit @gesture, :idle) else panic("only a drag has a slot")
-  keys = carried_items(@lanes, drag.load.keys).map(item => item.key)
+  keys = carried_keys(@lanes, drag.load.keys)
   move_items(edit @lanes, drag.load.keys, slot)
   before = @lanes[slot.lane].items.get(slot.index + keys.size)?.key
   :dropped(Move { keys, to: slot, before })
@@ -339,14 +358,34 @@ fn Board.cancel(edit self) -> Outcome<K> {
 }
 
 fn check_lanes<K: Key + Copy + Owned>(lanes: [Lane<K>], options: Options) {
+  claim succeeds == are_valid(lanes, options)
+
   if repeated_key(lanes) is some(key) { fail Problem<K>.repeated_key(key) }
 
   // Drops could gather every item in one lane, and its end would have to be in range too.
   var length = 2 * options.padding - options.spacing
-  for lane in lanes {
-    for item in lane.items {
+  spec start = length
+  for at, lane in lanes {
+    invariant length == start + length_of(all_items(lanes[..at]), options.spacing)
+    invariant all_items(lanes[..at]).is_empty() or length <= max_length
+
+    for index, item in lane.items {
+      invariant length
+        == start
+          + length_of(all_items(lanes[..at]), options.spacing)
+          + length_of(lane.items[..index], options.spacing)
+      invariant (index == 0 and all_items(lanes[..at]).is_empty()) or length <= max_length
+
       length += item.size + options.spacing
-      if length > max_length { fail Problem<K>.too_long }
+      if length > max_length {
+        prove identical(
+          all_items(lanes),
+          all_items(lanes[..at]) + lane.items + all_items(lanes[at + 1..]),
+        )
+        prove length_of(lane.items[..index + 1], options.spacing)
+          <= length_of(lane.items, options.spacing)
+        fail Problem<K>.too_long
+      }
     }
   }
 }

@@ -1,7 +1,7 @@
 // A drag that's under way.
 import ./geometry { Length, Point, Rect }
 import ./keyboard { Step }
-import ./lanes { Lane, Slot, carried_items }
+import ./lanes { Lane, Slot, carried_keys }
 import ./layout { Layout }
 import ./load { Load }
 import ./pointer { Pointer }
@@ -43,7 +43,7 @@ pub fn Drag.move_pointer(edit self, at: Point, slack: Length) {
 pub fn Drag.resumed(self, before: [Lane<K>], lanes: [Lane<K>], spacing: Length) -> Drag<K>? {
   // The load's keys can include some that no item had. An item that arrives with one of those was
   // never picked up.
-  held = carried_items(before, @load.keys).map(item => item.key)
+  held = carried_keys(before, @load.keys)
   load = try Load.of(lanes, @load.grabbed, held, spacing)
 
   // If lanes have come or gone, the position that was asked for may now mean another lane.

@@ -49,6 +49,15 @@ pub fn carried_items<K: Key + Copy + Owned>(lanes: [Lane<K>], keys: Set<K>) -> L
   lanes.flat_map(lane => lane.items.filter(item => keys.has(item.key)))
 }
 
+pub fn carried_keys<K: Key + Copy + Owned>(lanes: [Lane<K>], keys: Set<K>) -> List<K> {
+  claim result == carried(lanes, keys).map(item => item.key)
+  claim every key: K {
+    result.has(key) == (keys.has(key) and is_on_board(lanes, key))
+  }
+
+  carried_items(lanes, keys).map(item => item.key)
+}
+
 // Whether a drop may leave this lane with `count` items. A lane that gains nothing always has room,
 // so one that's over its capacity can still be reordered.
 pub fn has_room<K: Key + Copy + Owned>(lane: Lane<K>, count: Int) -> Bool {

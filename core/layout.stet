@@ -114,6 +114,12 @@ pub fn Layout.lane_near(self, point: Point) -> Size? {
 
 // The claims are written in terms of these definitions, which are never compiled.
 
+// The window is scrolled as it was in `before`, and so is each lane. A new lane isn't scrolled.
+pub spec fn Layout.is_scrolled_as(self, before: Layout) -> Bool {
+  @window_scroll == before.window_scroll
+    and every lane, offset in @lane_scrolls { offset == (before.lane_scrolls.get(lane) else 0) }
+}
+
 // This point is on the lane's near side, and is `start` further along than the place for its first
 // item. That moves with the lane's scroll and the window's.
 pub spec fn Layout.is_corner(self, x: Int, y: Int, lane: Int, start: Int) -> Bool {

@@ -86,6 +86,7 @@ pub spec fn Load.is_of(self, grabbed: K, selection: [K]) -> Bool {
 // The load is up to date with these lanes.
 pub spec fn Load.is_from(self, lanes: [Lane<K>], spacing: Int) -> Bool {
   @block.measures(carried(lanes, @keys), spacing)
+    and @keys.has(@grabbed)
     and is_slot_of(@home, @grabbed, @keys, lanes)
     and @targets.size == lanes.size
     and every at, lane in lanes {
