@@ -1,5 +1,8 @@
 // Laws about several calls. This file is only here for its proofs, and users can't import it.
-import ./draglists { Board, Event, Lane, Options, Placement, Position, Rect, lands_as_shown }
+import ./draglists {
+  Board, Event, Lane, Options, Placement, Position, Rect, Slot, is_offered_its_place,
+  lands_as_shown,
+}
 import ./core/geometry { is_inside }
 
 // Whatever the user does short of letting go, a cancel leaves the lanes as they were.
@@ -50,6 +53,60 @@ fn trembling_changes_nothing<K: Key + Copy + Owned>(
   board.slot() == slot
 }
 
+// Items that are let go well inside a lane that has room for them always land in it. `spot` is all
+// the points within the slack of the pointer.
+fn lane_with_room_takes_the_drop<K: Key + Copy + Owned>(
+  edit board: Board<K>,
+  at: Position,
+  lane: Size,
+) -> ProofOnly<Bool> {
+  require lane < board.lanes.size
+
+  claim result
+
+  options = board.options()
+  width = 2 * options.slack + 1
+  spot = Rect { x: at.x - options.slack, y: at.y - options.slack, width, height: width }
+  spec is_fair = board.is_let_go_by(:release)
+    and board.has_room_in(lane)
+    and is_inside(spot, board.frame(lane))
+    and (if options.window is some(size) {
+      is_inside(spot, Rect { x: 0, y: 0, width: size.width, height: size.height })
+    } else {
+      true
+    })
+    and every other in lane + 1..board.lanes.size { are_apart(spot, board.frame(other)) }
+
+  _ = board.handle(:move(at))
+  outcome = board.handle(:release)
+  proof_only(not is_fair or (outcome is :dropped(move) and move.to.lane == lane))
+}
+
+spec fn are_apart(one: Rect, other: Rect) -> Bool {
+  one.x + one.width <= other.x
+    or other.x + other.width <= one.x
+    or one.y + one.height <= other.y
+    or other.y + other.height <= one.y
+}
+
+// An item that the keyboard picks up alone is offered its own place, however full its lane is.
+fn one_item_is_never_stranded<K: Key + Copy + Owned>(
+  edit board: Board<K>,
+  lane: Size,
+  index: Size,
+) -> Bool {
+  require not board.is_dragging()
+    and lane < board.lanes.size
+    and index < board.lanes[lane].items.size
+
+  claim result
+
+  key = copy board.lanes[lane].items[index].key
+  outcome = board.handle(:pick_up(key, []))
+  proof is_offered_its_place(board, lane, index)
+  outcome is :picked_up and board.slot() == Slot { lane, index }
+}
+
 // The items land in the gap that was shown, and no other item jumps as they do.
 fn drop_matches_what_was_shown<K: Key + Copy + Owned>(
   edit board: Board<K>,
@@ -98,7 +155,9 @@ fn call_everything<K: Key + Copy + Owned>(
   for event in events { _ = drop_matches_what_was_shown(edit board, event) }
   _ = still_pointer_changes_nothing(edit board, at)
   _ = trembling_changes_nothing(edit board, at, at, [])
+  _ = lane_with_room_takes_the_drop(edit board, at, 0)
   cancel_restores(edit board, events)
+  _ = one_item_is_never_stranded(edit board, 0, 0)
 }
 
 pub fn with_int_keys(lanes: List<Lane<Int>>, options: Options, events: [Event<Int>], at: Position) {

@@ -29,3 +29,34 @@ internal proof fn lands_as_shown<K: Key + Copy + Owned>(
     }
   }
 }
+
+internal proof fn is_offered_its_place<K: Key + Copy + Owned>(
+  board: Board<K>,
+  lane: Size,
+  index: Size,
+) {
+  require lane < board.lanes.size and index < board.lanes[lane].items.size
+  require board.gesture is :dragging(drag)
+    and drag.load.is_of(board.lanes[lane].items[index].key, [])
+    and drag.steering is :keyboard(wanted)
+    and wanted == drag.load.home
+
+  claim board.slot() == Slot { lane, index }
+
+  if board.gesture is :dragging(drag) {
+    lanes = board.lanes
+    keys = drag.load.keys
+    key = drag.load.grabbed
+    home = drag.load.home
+    prove every other, item in lanes[home.lane].items {
+      if item.key == key { home.lane == lane and other == index }
+    } by {
+      lane_rules.key_has_one_place(lanes, lane, index, home.lane, other)
+    }
+
+    prove home.lane == lane
+    prove every item in lanes[lane].items[..index] { not keys.has(item.key) }
+    prove home.index == index
+    lane_rules.one_is_carried(lanes, keys, key, lane, index)
+  }
+}

@@ -54,3 +54,30 @@ pub proof fn key_has_one_place<K: Key + Copy + Owned>(
   prove at == other_at
   prove lanes[at].items.count(item => item.key == key) <= 1
 }
+
+pub proof fn one_is_carried<K: Key + Copy + Owned>(
+  lanes: [Lane<K>],
+  keys: Set<K>,
+  key: K,
+  at: Size,
+  index: Size,
+) {
+  require are_keys_unique(lanes) and every other: K { keys.has(other) == (other == key) }
+  require at < lanes.size and index < lanes[at].items.size and lanes[at].items[index].key == key
+
+  claim staying(lanes[at], keys).size + carried(lanes, keys).size <= lanes[at].items.size
+  claim staying(lanes[at], keys).size >= lanes[at].items.size - 1
+
+  prove every lane in lanes {
+    lane.items.count(item => keys.has(item.key)) == lane.items.count(item => item.key == key)
+  }
+
+  carried_count(lanes, keys)
+  prove carried(lanes, keys).size == copies(lanes, key)
+  prove copies(lanes, key) <= 1
+  prove lanes[at].items.count(item => item.key == key) == 1
+}
+
+proof fn carried_count<K: Key + Copy + Owned>(lanes: [Lane<K>], keys: Set<K>) {
+  claim carried(lanes, keys).size == lanes.sum(lane => lane.items.count(item => keys.has(item.key)))
+}
