@@ -1,5 +1,7 @@
-import draglists { Board, Options, Point, Scroll, Slot }
-import ./helpers { board_of, described, keys, move_to, placement_of, press_at, scroll_until_still }
+import draglists { Board, Lane, Options, Point, Rect, Scroll, Slot }
+import ./helpers {
+  board_of, column, described, keys, move_to, placement_of, press_at, scroll_until_still,
+}
 
 // The first lane is 1020 long, and is scrolled by 300. Its frame shows B and then C.
 fn long_board(options: Options = Options {}) -> Board<Text> {
@@ -46,6 +48,29 @@ test "an item that's picked up near an edge doesn't scroll until it's taken towa
   expect board.scroll_requests(16ms) == []
   move_to(edit board, 70, 290)
   expect board.scroll_requests(16ms) != []
+}
+
+test "an item that's taken away from an edge and back scrolls, once it's back by more than the slack" {
+  (start, away, toward) = each((280, 270, 1), (20, 30, -1))
+  var board = long_board()
+  press_at(edit board, 50, start)
+  move_to(edit board, 50, away)
+  move_to(edit board, 70, away + 4 * toward)
+  expect board.scroll_requests(16ms) == []
+
+  // This is within the slack of the last move, so it doesn't count.
+  move_to(edit board, 70, away + 5 * toward)
+  expect board.scroll_requests(16ms) == []
+  move_to(edit board, 50, away + 5 * toward)
+  expect board.scroll_requests(16ms) != []
+}
+
+test "the middle third of a frame never scrolls" {
+  (y, scrolls) = each((99, true), (100, false), (199, false), (200, true))
+  var board = long_board(Options { scroll_edge: 1000 })
+  press_at(edit board, 50, 150)
+  move_to(edit board, 50, y)
+  expect (board.scroll_requests(16ms) != []) == scrolls
 }
 
 test "under a still pointer, scrolling carries the gap through each slot in turn" {
@@ -95,4 +120,13 @@ test "a gap that's longer than its frame is shown from its start" {
   _ = board.handle(:step(:down))
   scroll_until_still(edit board)
   expect board.gap()?.y == 0
+}
+
+test "a gap is shown in the middle of its frame if the padding doesn't fit around it" {
+  lane = Lane { ..column(0, "ABCD"), frame: Rect { x: 0, y: 70, width: 100, height: 300 } }
+  var board = Board.new([lane], Options { padding: 80 })
+  _ = board.handle(:scrolled(:lane(0, each(0, 600))))
+  _ = board.handle(:pick_up("B", []))
+  expect scroll_until_still(edit board).size == 1
+  expect board.gap() == Rect { x: 0, y: 120, width: 100, height: 200 }
 }

@@ -65,3 +65,55 @@ test "the keyboard scrolls the lane and the window at once" {
   expect scroll_until_still(edit board).size == 1
   expect board.gap() == Rect { x: 100, y: 180, width: 100, height: 20 }
 }
+
+test "a pointer below the window stays with the lane at its edge" {
+  below = Lane { ..column(0, "b"), frame: Rect { x: 0, y: 300, width: 100, height: 300 } }
+  var board = Board.new([column(0, "a"), below], seen_through(100, 300))
+  press_at(edit board, 50, 10)
+  move_to(edit board, 50, 330)
+  expect board.slot() == Slot { lane: 0, index: 0 }
+}
+
+test "the window scrolls back to a lane that's before the board's corner" {
+  before = Lane { ..column(0, ""), frame: Rect { x: -120, y: 0, width: 100, height: 300 } }
+  var board = Board.new([before, column(0, "a")], seen_through(200, 300))
+  press_at(edit board, 10, 10)
+  move_to(edit board, 100, 10)
+  move_to(edit board, 10, 10)
+  scroll_until_still(edit board)
+  expect board.window_scroll() == Point { x: -120, y: 0 } and board.slot()?.lane == 0
+}
+
+test "a lane scrolls at its own edge, far from the window's" {
+  var board = board_of("aBCD", seen_through(100, 600))
+  press_at(edit board, 50, 10)
+  move_to(edit board, 50, 299)
+  expect board.scroll_requests(100ms) == [:lane(0, 90)]
+}
+
+test "a tremble at the limit of the reach doesn't stop the window" {
+  var board = board_of("a||", seen_through(200, 300))
+  press_at(edit board, 50, 10)
+  move_to(edit board, 263, 10)
+  move_to(edit board, 265, 10)
+  expect board.scroll_requests(100ms) == [:window(Point { x: 90, y: 0 })]
+}
+
+test "the keyboard scrolls the window no further than it has to" {
+  lower = Lane { ..column(1, ""), frame: Rect { x: 120, y: 900, width: 100, height: 300 } }
+  var board = Board.new([column(0, "aBCD"), lower], seen_through(100, 200))
+  _ = board.handle(:pick_up("a", []))
+  expect board.scroll_requests(16ms) == []
+  _ = board.handle(:step(:end))
+  expect board.scroll_requests(16ms) == [:lane(0, 320), :window(Point { x: 0, y: 100 })]
+}
+
+test "one request can scroll the window by more than a billion" {
+  billion = 1_000_000_000
+  far = Lane { ..column(0, "a"), frame: Rect { x: -billion, y: 0, width: 100, height: 300 } }
+  var board = Board.new([far, column(1, "")], seen_through(200, 300))
+  _ = board.handle(:scrolled(:window(Point { x: -billion, y: 0 })))
+  press_at(edit board, 50, 10)
+  move_to(edit board, 199, 10)
+  expect board.scroll_requests(1000h) == [:window(Point { x: 20, y: 0 })]
+}
