@@ -65,6 +65,15 @@ test "an item that's taken away from an edge and back scrolls, once it's back by
   expect board.scroll_requests(16ms) != []
 }
 
+test "a tremble at the start of the scrolling zone doesn't stop and start it" {
+  var board = long_board(Options { scroll_edge: 50 })
+  press_at(edit board, 50, 150)
+  move_to(edit board, 50, 251)
+  requests = board.scroll_requests(100ms)
+  move_to(edit board, 50, 248)
+  expect requests != [] and board.scroll_requests(100ms) == requests
+}
+
 test "the middle third of a frame never scrolls" {
   (y, scrolls) = each((99, true), (100, false), (199, false), (200, true))
   var board = long_board(Options { scroll_edge: 1000 })
