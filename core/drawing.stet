@@ -28,13 +28,11 @@ pub fn at_rest<K: Key + Copy + Owned>(lanes: [Lane<K>], layout: Layout) -> List<
 
   var placements = List<Placement<K>>()
   for at, lane in lanes {
-    invariant are_listed(placements, all_items(lanes[..at]))
     invariant every each in placements { is_at_rest(each, lanes, layout) }
 
     var start = 0
     for index, item in lane.items {
       invariant are_listed(placements, all_items(lanes[..at]) + lane.items[..index])
-      invariant every each in placements { is_at_rest(each, lanes, layout) }
       invariant start == length_of(lane.items[..index], layout.options.spacing)
 
       placements.push(Placement {
@@ -72,7 +70,6 @@ pub fn during<K: Key + Copy + Owned>(
     var start = 0, staying_count = 0
     for index, item in lane.items {
       invariant are_listed(placements, all_items(lanes[..at]) + lane.items[..index])
-      invariant every each in placements { is_previewed(each, drag, slot, lanes, layout) }
       invariant start == length_of(lane.items[..index], layout.options.spacing)
       invariant carried_count
         == carried(lanes[..at], drag.load.keys).size

@@ -90,19 +90,10 @@ pub fn Layout.lane_near(self, point: Point) -> Size? {
 
   var nearest: Size? = none, limit: Int = @options.reach
   for lane in 0..@frames.size {
-    invariant limit <= @options.reach
     invariant if nearest is some(best) {
       best < lane and limit == @distance(best, point.x, point.y)
     } else {
       limit == @options.reach
-    }
-
-    invariant every other in 0..lane {
-      if nearest is some(best) and other <= best {
-        @distance(other, point.x, point.y) >= limit
-      } else {
-        @distance(other, point.x, point.y) > limit
-      }
     }
 
     distance = @frame(lane).distance_to(point)

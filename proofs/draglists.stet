@@ -1,4 +1,4 @@
-// Why a drop leaves each item where the drag showed it.
+// The steps of the laws in proved.stet that have to look at a board's private fields.
 part of draglists
 
 internal proof fn lands_as_shown<K: Key + Copy + Owned>(
@@ -21,10 +21,6 @@ internal proof fn lands_as_shown<K: Key + Copy + Owned>(
         after, gap, held.lanes, dropped.lanes, drag.load.keys, move.to, held.layout,
       )
     } else {
-      prove identical(
-        dropped.lanes[before.lane].items,
-        lane_rules.after_drop(held.lanes, drag.load.keys, move.to, before.lane),
-      )
       drawing.has_one_place(before, after, dropped.lanes, held.layout)
     }
   }
@@ -54,9 +50,6 @@ internal proof fn is_offered_its_place<K: Key + Copy + Owned>(
       lane_rules.key_has_one_place(lanes, lane, index, home.lane, other)
     }
 
-    prove home.lane == lane
-    prove every item in lanes[lane].items[..index] { not keys.has(item.key) }
-    prove home.index == index
     lane_rules.one_is_carried(lanes, keys, key, lane, index)
   }
 }

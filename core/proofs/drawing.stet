@@ -27,8 +27,6 @@ proof fn where_it_stays<K: Key + Copy + Owned>(
 
   staying_order(lanes[at], load.keys, index)
   rest = staying(lanes[at], load.keys)
-  prove load.targets[at].track.start(ahead) == length_of(rest[..ahead], spacing)
-  prove load.block.length() == length_of(carried(lanes, load.keys), spacing)
   if at == gap.lane {
     around_a_gap(rest, carried(lanes, load.keys), gap.index, ahead, spacing)
   }
@@ -60,11 +58,11 @@ proof fn where_it_lands<K: Key + Copy + Owned>(
 
   carried_order(lanes, load.keys, at, index)
   rest = staying(lanes[gap.lane], load.keys)
-  prove load.gap_start(gap) == length_of(rest[..gap.index], spacing)
-  prove load.block.start(ahead) == length_of(carried(lanes, load.keys)[..ahead], spacing)
   inside_a_gap(rest, carried(lanes, load.keys), gap.index, ahead, spacing)
 }
 
+// Filtering keeps the order, so an item's index among those that stay is a count of those before
+// it.
 proof fn staying_order<K: Key + Copy + Owned>(lane: Lane<K>, keys: Set<K>, index: Size) {
   require index < lane.items.size and not keys.has(lane.items[index].key)
 
@@ -81,6 +79,7 @@ proof fn staying_order<K: Key + Copy + Owned>(lane: Lane<K>, keys: Set<K>, index
   )
 }
 
+// The same goes for the carried items, across all the lanes.
 proof fn carried_order<K: Key + Copy + Owned>(
   lanes: [Lane<K>],
   keys: Set<K>,
@@ -107,6 +106,7 @@ proof fn carried_order<K: Key + Copy + Owned>(
   )
 }
 
+// Putting `block` in at `cut` pushes the items after it along by its length.
 proof fn around_a_gap<K: Key + Copy + Owned>(
   rest: [Item<K>],
   block: [Item<K>],
@@ -123,12 +123,6 @@ proof fn around_a_gap<K: Key + Copy + Owned>(
   claim length_of(after[..position], spacing)
     == length_of(rest[..ahead], spacing)
       + (if ahead >= cut { length_of(block, spacing) } else { 0 })
-
-  if ahead >= cut {
-    prove identical(after[..position], rest[..cut] + block + rest[cut..ahead])
-  } else {
-    prove identical(after[..position], rest[..ahead])
-  }
 }
 
 proof fn inside_a_gap<K: Key + Copy + Owned>(
@@ -144,8 +138,6 @@ proof fn inside_a_gap<K: Key + Copy + Owned>(
 
   claim length_of(after[..cut + ahead], spacing)
     == length_of(rest[..cut], spacing) + length_of(block[..ahead], spacing)
-
-  prove identical(after[..cut + ahead], rest[..cut] + block[..ahead])
 }
 
 // No key is repeated, so there's only one place where an item can rest.
@@ -170,6 +162,7 @@ pub proof fn has_one_place<K: Key + Copy + Owned>(
   }
 }
 
+// After a drop, a carried item rests somewhere within the block, which is as long as the gap.
 pub proof fn lands_in_the_gap<K: Key + Copy + Owned>(
   placed: Placement<K>,
   gap: Rect,
@@ -193,7 +186,6 @@ pub proof fn lands_in_the_gap<K: Key + Copy + Owned>(
 
   claim is_inside(placed.rect, gap)
 
-  prove placed.lane == slot.lane
   rest = staying(before[slot.lane], keys)
   items = after[slot.lane].items
   start = length_of(rest[..slot.index], spacing)
@@ -204,16 +196,6 @@ pub proof fn lands_in_the_gap<K: Key + Copy + Owned>(
           <= start + length_of(block, spacing)
     }
   } by {
-    prove slot.index <= index < slot.index + block.size
     inside_a_gap(rest, block, slot.index, index - slot.index, spacing)
-    within_the_whole(block, index - slot.index, spacing)
   }
-}
-
-proof fn within_the_whole<K: Key + Copy + Owned>(items: [Item<K>], index: Int, spacing: Int) {
-  require 0 <= index < items.size and spacing >= 0
-
-  claim length_of(items[..index], spacing) >= 0
-  claim length_of(items[..index], spacing) + items[index].size + spacing
-    <= length_of(items, spacing)
 }

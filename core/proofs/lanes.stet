@@ -1,4 +1,4 @@
-// Why a move neither loses nor doubles an item.
+// Why a move neither loses nor doubles an item, and what follows from keys being unique.
 part of lanes
 
 // Each item is either carried or left where it is.
@@ -47,14 +47,9 @@ pub proof fn key_has_one_place<K: Key + Copy + Owned>(
 
   key = lanes[at].items[index].key
   prove copies(lanes, key) <= 1
-  prove lanes[at].items.count(item => item.key == key) >= 1
-  prove lanes[other_at].items.count(item => item.key == key) >= 1
-  cut = max(at, other_at)
-  prove copies(lanes, key) == copies(lanes[..cut], key) + copies(lanes[cut..], key)
-  prove at == other_at
-  prove lanes[at].items.count(item => item.key == key) <= 1
 }
 
+// A drag of one key brings nothing new to that key's own lane.
 pub proof fn one_is_carried<K: Key + Copy + Owned>(
   lanes: [Lane<K>],
   keys: Set<K>,
@@ -68,14 +63,8 @@ pub proof fn one_is_carried<K: Key + Copy + Owned>(
   claim staying(lanes[at], keys).size + carried(lanes, keys).size <= lanes[at].items.size
   claim staying(lanes[at], keys).size >= lanes[at].items.size - 1
 
-  prove every lane in lanes {
-    lane.items.count(item => keys.has(item.key)) == lane.items.count(item => item.key == key)
-  }
-
   carried_count(lanes, keys)
   prove carried(lanes, keys).size == copies(lanes, key)
-  prove copies(lanes, key) <= 1
-  prove lanes[at].items.count(item => item.key == key) == 1
 }
 
 proof fn carried_count<K: Key + Copy + Owned>(lanes: [Lane<K>], keys: Set<K>) {
