@@ -60,9 +60,14 @@ pub spec fn Board.is_pressed_at(self, at: Point, selection: [K]) -> Bool {
   }
 }
 
-// If an item is pressed, it's the same press as before.
-pub spec fn Board.keeps_press_of(self, before: Board<K>) -> Bool {
-  @gesture is not :pressed(_) or identical(@gesture, before.gesture)
+// A press lasts, unchanged, until it's released, canceled or turned into a drag.
+pub spec fn Board.keeps_press_of(self, before: Board<K>, event: Event<K>) -> Bool {
+  is_over = event is :release | :cancel or before.is_lifted_by(event)
+  if before.gesture is :pressed(_) and not is_over {
+    identical(@gesture, before.gesture)
+  } else {
+    @gesture is not :pressed(_)
+  }
 }
 
 pub spec fn Board.is_lifted_by(self, event: Event<K>) -> Bool {

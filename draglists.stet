@@ -178,7 +178,7 @@ pub fn Board.handle(edit self, event: Event<K>) -> Outcome<K> {
   claim if event is :press(at, selection) and not (old self).is_dragging() {
     @is_pressed_at(at, selection)
   } else {
-    @keeps_press_of(old self)
+    @keeps_press_of(old self, event)
   }
 
   // A drag starts with the item that was pressed or picked up, and its selection. It keeps them,
