@@ -55,16 +55,23 @@ pub fn during<K: Key + Copy + Owned>(
   lanes: [Lane<K>],
   layout: Layout,
 ) -> List<Placement<K>> {
-  proved require drag.load.is_from(lanes, layout.options.spacing)
+  // As a `proved require`, this would have to be proved again by each program that imports the
+  // package.
+  spec is_current = drag.load.is_from(lanes, layout.options.spacing)
 
   claim are_listed(result, all_items(lanes))
-  claim every each in result { is_previewed(each, drag, drag.slot(layout), lanes, layout) }
+  claim if is_current {
+    every each in result { is_previewed(each, drag, drag.slot(layout), lanes, layout) }
+  }
 
   slot = drag.slot(layout)
   var placements = List<Placement<K>>(), carried_count = 0
   for at, lane in lanes {
     invariant are_listed(placements, all_items(lanes[..at]))
-    invariant every each in placements { is_previewed(each, drag, slot, lanes, layout) }
+    invariant if is_current {
+      every each in placements { is_previewed(each, drag, slot, lanes, layout) }
+    }
+
     invariant carried_count == carried(lanes[..at], drag.load.keys).size
 
     var start = 0, staying_count = 0
@@ -86,18 +93,19 @@ pub fn during<K: Key + Copy + Owned>(
         rest
       }
 
-      if slot is some(gap) {
-        if is_dragged {
-          proof where_it_lands(drag.load, gap, lanes, at, index, layout.options.spacing)
-        } else {
-          proof where_it_stays(drag.load, gap, lanes, at, index, layout.options.spacing)
-        }
-      }
-
       offset = rect.corner().minus(rest.corner())
       placed = Placement { key: item.key, lane: at, rect, offset, is_dragged }
       prove is_offset_from_rest(placed, lane.items, layout)
-      prove is_previewed(placed, drag, slot, lanes, layout)
+      prove if is_current { is_previewed(placed, drag, slot, lanes, layout) } by {
+        if slot is some(gap) {
+          if is_dragged {
+            where_it_lands(drag.load, gap, lanes, at, index, layout.options.spacing)
+          } else {
+            where_it_stays(drag.load, gap, lanes, at, index, layout.options.spacing)
+          }
+        }
+      }
+
       placements.push(placed)
       if is_dragged { carried_count += 1 } else { staying_count += 1 }
       start += item.size + layout.options.spacing
