@@ -15,6 +15,8 @@ The code calls a list a *lane*, since `List` is the language's own type.
 4. I'm never offered a list that has no room for what I'm holding, and no drop overfills one.
 5. If I cancel, everything is where it was.
 6. The cards land in the gap that I was shown.
+7. Only the card that I took hold of comes along, with the rest of my selection if it's part of that.
+8. A list that has room is offered when I point at it or step to it.
 
 ## Other rules that a user would notice
 - The gap opens at the slot nearest to the carried items, so an item passes a neighbor once it has moved more than half of that neighbor's size and spacing. A tie goes to the earlier slot.

@@ -76,18 +76,39 @@ After a drop, `board.lanes` has the new arrangement. To make the move in your ow
 | `reach` | 64 | How far outside a frame a drop still counts |
 | `scroll_edge`, `scroll_speed` | 48, 900 | How near an edge scrolling starts, and its top speed in units a second |
 
-On ten lanes of 100,000 items, a pointer's move takes under a microsecond. A press, a pick-up, a drop and `placements` visit every item, and each takes under 100 ms for that million. `update` visits every item too.
+On ten lanes of 100,000 items, a pointer's move takes under a microsecond. A pick-up, a drop and `placements` visit every item, and each takes under 100 ms for that million. `update` visits every item too, and a press visits those in one lane.
 
 ## What's proved
-These hold for every call that returns, with Int or Text keys. The laws in proved.stet, on a run of events, are for Text keys.
+These hold for every call that returns, with Int or Text keys. Other types of key run the same code, but aren't proved. The claims are in draglists.stet, their terms in definitions.stet, and the laws about several calls in proved.stet.
+
+**What moves**
 - No event loses or doubles an item, and no board has a key twice.
-- A drop puts the dragged items side by side at `slot()`, in the order they had, and the move that it returns has those keys and that slot. Every other item keeps its lane and its order.
+- A press between drags takes hold of the item that's showing there, if there is one. A drag starts when that pointer goes beyond the slack, or when the keyboard picks up an item that's on the board. It carries that item, with the selection if the item is in it, and no event changes what it carries.
+- A drop puts those items side by side at `slot()`, in the order they had. Every other item keeps its lane and its order. The move has those keys and that slot, and `before` is the item that follows them.
 - Letting go drops the items exactly when there's a slot, and nothing else changes the lanes, apart from `update`. So canceling leaves them as they were.
-- `slot()` never names a lane that lacks room, and no drop takes a lane over its capacity, or further over.
+
+**What's offered**
+- `slot()` names a lane exactly when the user asks for that lane and it has room. No drop takes a lane over its capacity, or further over.
+- A pointer asks for the nearest lane within reach, measured from where it last moved by more than the slack. So items that are let go well inside a lane with room land in it, unless the window or a later lane hides that spot.
+- The keyboard starts at the grabbed item's own place, which is always offered to an item that's picked up alone. A key moves the gap by one, to an end, or to the next lane on the screen that has room.
+- While a drag goes on, an event returns `:gap_moved` exactly when `slot()` has changed.
 - A pointer that reports the same place again changes nothing. Once it has gone from one place to another within the slack, going back and forth between them never moves the gap.
-- The search within a lane finds the slot nearest to the position that it's given, and a later position never gives an earlier slot.
+- The search within a lane finds the slot nearest to the position that it's given, and a later position never gives an earlier slot. Working out that position from the pointer is only tested.
+
+**What's drawn**
+- `placements()` has each item once, in the board's order, and marks just those that are carried. Between drags, as after a cancel, each is drawn at rest.
+- During a drag, each item is drawn where letting go would leave it, unless it's following a pointer. Every `offset` leads from the item's resting corner to its `rect`.
+- `gap()` is there exactly when `slot()` is, starts at that slot, and is just long enough for the carried items. After the drop they're drawn inside it, and no other item has jumped.
+
+**Changing the lanes**
+- `Board.new` and `update` fail exactly when a key is repeated, or all the items together, with spacing and padding, are over a billion units long. A failed `update` changes nothing.
+- `update` keeps the window's scroll and each lane's, and keeps the options unless it's given new ones. A drag carries on exactly when the grabbed item is still there, with the carried items that are left and no others. It returns `:canceled` if the drag ended, and otherwise `:gap_moved` exactly when `slot()` has changed.
 
 ## What's only tested
-Everything to do with the screen: which items get picked up, which lane and position the pointer stands for, where the keys send the gap, the offsets, that the gap is drawn where the items land, and scrolling, including that it stops and never turns the gap back within a lane. So are `move.before`, that a lane with room does get offered, and that valid lanes are accepted. The tests have worked examples, and random sessions that are compared with a plain model.
+- Which slot of its lane a pointer chooses, and where the items that follow a pointer are drawn.
+- Which of `:nothing`, `:clicked` and `:canceled` an event returns when it leaves no drag under way.
+- Scrolling: that a `:scrolled` event is recorded, the calls that report it, `frame`, `max_scroll` and `scroll_requests`, including that scrolling stops and never turns the gap back within a lane.
 
-A number's range and a lane's position are checked as the program runs, and a bad one panics. That nothing else panics is only tested. `Board.new` and `update` fail if a key is repeated, or if all the items together are over a billion units long.
+The tests have worked examples, and random sessions of events and updates, some of which change the options. After each step, the outcome and everything that the board reports, apart from `scroll_requests`, is compared with a plain board (tests/model.tests) that's given only the same input.
+
+A number's range and a lane's position are checked as the program runs, and a bad one panics. That nothing else panics is only tested.
