@@ -1,5 +1,7 @@
 import draglists { Board, Extent, Options, Point, Rect, Slot }
-import ./helpers { board_of, column, described, keys, move_to, placement_of, press_at }
+import ./helpers {
+  board_of, column, described, keys, move_to, placement_of, press_at, scroll_until_still,
+}
 
 // a is held, with b, over the top of the second lane.
 fn mid_drag() -> Board<Text> {
@@ -96,4 +98,25 @@ test "an item that was deleted during a drag doesn't rejoin it" {
   _ = board.update([column(0, "acb"), column(1, "d")])
   _ = board.handle(:release)
   expect described(board) == "cb|ad"
+}
+
+test "an item that shrinks while it's held can still be taken to the end of a long lane" {
+  var board = board_of("Abcdefghijklmnopqrstuvwxyz")
+  press_at(edit board, 50, 190)
+  if each(false, true) { move_to(edit board, 50, 199) }
+  var collapsed = board.lanes
+  collapsed[0].items[0].size = 20
+  _ = board.update(collapsed)
+  move_to(edit board, 50, 299)
+  scroll_until_still(edit board)
+  _ = board.handle(:release)
+  expect described(board) == "bcdefghijklmnopqrstuvwxyzA"
+}
+
+test "an item stays under the pointer when its lane narrows" {
+  var board = mid_drag()
+  var narrowed = board.lanes
+  narrowed[0].frame = Rect { x: 0, y: 0, width: 30, height: 300 }
+  _ = board.update(narrowed)
+  expect placement_of(board, "a").rect == Rect { x: 141, y: 0, width: 30, height: 20 }
 }
