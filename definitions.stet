@@ -50,6 +50,15 @@ pub spec fn Board.draws(self, placed: Placement<K>) -> Bool {
   drawing.is_previewed(placed, drag, @slot(), @lanes, @layout)
 }
 
+// If a pointer is holding this item, it's on it. In a lane with no width, it's on the item's edge.
+pub spec fn Board.keeps_hold_of(self, placed: Placement<K>) -> Bool {
+  :dragging(drag) = @gesture else return true
+  :pointer(pointer) = drag.steering else return true
+  placed.key != drag.load.grabbed
+    or (0 <= pointer.at.x - placed.rect.x < max(1, placed.rect.width)
+      and 0 <= pointer.at.y - placed.rect.y < max(1, placed.rect.height))
+}
+
 pub spec fn Board.is_pressed_at(self, at: Point, selection: [K]) -> Bool {
   match @gesture {
     :idle => every key: K { not drawing.is_showing_at(at, key, @lanes, @layout) }

@@ -229,6 +229,9 @@ pub fn Board.placements(self) -> List<Placement<K>> {
   claim drawing.are_listed(result, all_items(@lanes))
   claim every each in result { @draws(each) }
 
+  // Whatever has changed since the press, a pointer is still on the item that it took hold of.
+  claim every each in result { @keeps_hold_of(each) }
+
   :dragging(drag) = @gesture else return drawing.at_rest(@lanes, @layout)
   drawing.during(drag, @lanes, @layout)
 }
