@@ -31,4 +31,5 @@ The code calls a list a *lane*, since `List` is the language's own type.
 - A drag by keyboard keeps asking for its gap to be scrolled into view, all at once.
 - Canceling doesn't undo scrolling.
 - `update` matches lanes by position. A drag carries on unless the grabbed item has gone, and the keyboard's gap goes back to that item if the number of lanes has changed.
+- If `update` shrinks the item that a pointer holds, it's held at its nearest point to where it was pressed.
 - No item joins a drag that's under way, even if it was selected, or was carried until an earlier `update` removed it.

@@ -98,6 +98,7 @@ These hold for every call that returns, with Int or Text keys. Other types of ke
 **What's drawn**
 - `placements()` has each item once, in the board's order, and marks just those that are carried. Between drags, as after a cancel, each is drawn at rest.
 - During a drag, each item is drawn where letting go would leave it, unless it's following a pointer. Every `offset` leads from the item's resting corner to its `rect`.
+- A pointer is always on the item that it holds, even after an `update` has resized it. The other carried items line up around that one, in order.
 - `gap()` is there exactly when `slot()` is, starts at that slot, and is just long enough for the carried items. After the drop they're drawn inside it, and no other item has jumped.
 
 **Changing the lanes**
@@ -105,7 +106,7 @@ These hold for every call that returns, with Int or Text keys. Other types of ke
 - `update` keeps the window's scroll and each lane's, and keeps the options unless it's given new ones. A drag carries on exactly when the grabbed item is still there, with the carried items that are left and no others. It returns `:canceled` if the drag ended, and otherwise `:gap_moved` exactly when `slot()` has changed.
 
 ## What's only tested
-- Which slot of its lane a pointer chooses, and where the items that follow a pointer are drawn.
+- Which slot of its lane a pointer chooses.
 - Which of `:nothing`, `:clicked` and `:canceled` an event returns when it leaves no drag under way.
 - Scrolling: that a `:scrolled` event is recorded, the calls that report it, `frame`, `max_scroll` and `scroll_requests`, including that scrolling stops and never turns the gap back within a lane.
 

@@ -230,7 +230,7 @@ pub fn Board.placements(self) -> List<Placement<K>> {
   claim every each in result { @draws(each) }
 
   // Whatever has changed since the press, a pointer is still on the item that it took hold of.
-  claim every each in result { @keeps_hold_of(each) }
+  claim every each in result { @keeps_hold_of(each) } by { is_under_the_pointer(self, each) }
 
   :dragging(drag) = @gesture else return drawing.at_rest(@lanes, @layout)
   drawing.during(drag, @lanes, @layout)

@@ -9,6 +9,7 @@ import ./lanes {
 }
 import ./layout { Layout }
 import ./load { Load }
+import ./pointer { Pointer }
 
 pub data Placement<K: Key + Copy + Owned> {
   key: K,
@@ -128,7 +129,7 @@ fn carried_rect<K: Key + Copy + Owned>(
   start = drag.load.block.start(index)
   match drag.steering {
     :pointer(pointer) => {
-      held = pointer.held_corner()
+      held = pointer.held_corner(drag.load, layout)
       along = Span { ..rest.span(axis), start: held.along(axis) - drag.load.grabbed_start + start }
       axis.rect(along, Span { ..rest.span(axis.other()), start: held.along(axis.other()) })
     }
@@ -219,10 +220,34 @@ pub spec fn is_previewed<K: Key + Copy + Owned>(
   home = lanes.get(placed.lane) else return false
   if placed.is_dragged != drag.load.keys.has(placed.key) { return false }
   if not is_offset_from_rest(placed, home.items, layout) { return false }
-  if placed.is_dragged and drag.steering is :pointer(_) { return true }
+  if placed.is_dragged and drag.steering is :pointer(pointer) {
+    return follows(placed, pointer, drag.load, lanes, layout)
+  }
+
   gap = slot else return is_laid_out(placed, placed.lane, home.items, layout)
   lane = if placed.is_dragged { gap.lane } else { placed.lane }
   is_laid_out(placed, lane, after_drop(lanes, drag.load.keys, gap, lane), layout)
+}
+
+// The item keeps its size, and is lined up with the other carried ones under the pointer.
+pub spec fn follows<K: Key + Copy + Owned>(
+  placed: Placement<K>,
+  pointer: Pointer,
+  load: Load<K>,
+  lanes: [Lane<K>],
+  layout: Layout,
+) -> Bool {
+  items = carried(lanes, load.keys)
+  any index, item in items {
+    item.key == placed.key
+      and layout.is_sized(placed.rect, placed.lane, item.size)
+      and pointer.is_trailed_by(
+        placed.rect,
+        length_of(items[..index], layout.options.spacing),
+        load,
+        layout,
+      )
+  }
 }
 
 // The item is one of its lane's `items`, and its offset leads from where it rests among them.

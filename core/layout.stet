@@ -125,9 +125,14 @@ pub spec fn Layout.is_corner(self, x: Int, y: Int, lane: Int, start: Int) -> Boo
 
 // `rect` starts at such a point, has this length, and is as wide as the lane.
 pub spec fn Layout.is_rect(self, rect: Rect, lane: Int, start: Int, length: Int) -> Bool {
-  @is_corner(rect.x, rect.y, lane, start) and match @options.axis {
-    :vertical => rect.width == @frames[lane].width and rect.height == length
-    :horizontal => rect.width == length and rect.height == @frames[lane].height
+  @is_corner(rect.x, rect.y, lane, start) and @is_sized(rect, lane, length)
+}
+
+pub spec fn Layout.is_sized(self, rect: Rect, lane: Int, length: Int) -> Bool {
+  frame = @frames.get(lane) else return false
+  match @options.axis {
+    :vertical => rect.width == frame.width and rect.height == length
+    :horizontal => rect.width == length and rect.height == frame.height
   }
 }
 

@@ -1,7 +1,10 @@
 // What a drag carries, and what each lane would be like without it. This is worked out once, when
 // the items are picked up.
 import ./geometry { Length }
-import ./lanes { Lane, Slot, carried, carried_items, can_hold, has_room, is_on_board, staying }
+import ./lanes {
+  Item, ItemSize, Lane, Slot, carried, carried_items, can_hold, has_room, is_on_board, length_of,
+  staying,
+}
 import ./track { Track }
 
 // A lane as a place to drop. `track` has the items that stay in it.
@@ -15,6 +18,7 @@ pub type Load<K: Key + Copy + Owned> {
   pub readonly block: Track,
   // Where the grabbed item starts in `block`.
   pub readonly grabbed_start: Int,
+  pub readonly grabbed_size: ItemSize,
   // Where the grabbed item came from.
   pub readonly home: Slot,
   pub readonly targets: List<Target>,
@@ -33,10 +37,9 @@ pub fn Load.of(lanes: [Lane<K>], grabbed: K, selection: [K], spacing: Length) ->
   items = carried_items(lanes, keys)
   targets = lanes.map(lane => target_of(lane, keys, items.size, spacing))
   block = Track.of(items, spacing)
-  grabbed_start = block.start(
-    items.find_where(item => item.key == grabbed) else panic("the grabbed item is carried")
-  )
-  Load { grabbed, keys, block, grabbed_start, home, targets }
+  index = items.find_where(item => item.key == grabbed) else panic("the grabbed item is carried")
+  (grabbed_start, grabbed_size) = (block.start(index), items[index].size)
+  Load { grabbed, keys, block, grabbed_start, grabbed_size, home, targets }
 }
 
 fn target_of<K: Key + Copy + Owned>(
@@ -88,6 +91,7 @@ pub spec fn Load.is_from(self, lanes: [Lane<K>], spacing: Int) -> Bool {
   @block.measures(carried(lanes, @keys), spacing)
     and @keys.has(@grabbed)
     and is_slot_of(@home, @grabbed, @keys, lanes)
+    and @measures_grabbed(carried(lanes, @keys), spacing)
     and @targets.size == lanes.size
     and every at, lane in lanes {
       @targets[at].describes(lane, @keys, carried(lanes, @keys).size, spacing)
@@ -96,6 +100,14 @@ pub spec fn Load.is_from(self, lanes: [Lane<K>], spacing: Int) -> Bool {
 
 pub spec fn Load.has_slot(self, slot: Slot) -> Bool {
   slot.lane < @targets.size and slot.index <= @targets[slot.lane].track.count()
+}
+
+spec fn Load.measures_grabbed(self, items: [Item<K>], spacing: Int) -> Bool {
+  any index, item in items {
+    item.key == @grabbed
+      and @grabbed_start == length_of(items[..index], spacing)
+      and @grabbed_size == item.size
+  }
 }
 
 // The slot is where the item with this key is now.

@@ -3,7 +3,7 @@
 // A gap flickers when it's chosen by what's drawn under the pointer, since opening it changes
 // what's drawn there. So the choice is made from the lanes as they'd be with no gap at all, and
 // nothing here is told where the gap is now.
-import ./geometry { Axis, Length, Point }
+import ./geometry { Axis, Length, Point, Rect }
 import ./lanes { Slot }
 import ./layout { Layout }
 import ./load { Load }
@@ -13,7 +13,7 @@ pub type Pointer {
   // The point that chooses the slot. It only catches up with `at` once that's more than the slack
   // away, so that a trembling hand doesn't shake the gap.
   pub readonly aim: Point,
-  // Where the grabbed item is held, measured from its corner.
+  // Where the grabbed item was pressed, measured from its corner.
   grip: Point,
   // The corners of the box around every point that has been aimed at.
   least: Point,
@@ -40,15 +40,47 @@ pub fn Pointer.travel(self, axis: Axis, sign: Int) -> Int {
 }
 
 // The corner of the grabbed item, as it's drawn.
-pub fn Pointer.held_corner(self) -> Point { @at.minus(@grip) }
+pub fn Pointer.held_corner<K: Key + Copy + Owned>(self, load: Load<K>, layout: Layout) -> Point {
+  @at.minus(@grip_on(load, layout))
+}
 
 // The slot whose gap would be nearest to the carried items, in the lane that's aimed at.
 pub fn Pointer.wanted<K: Key + Copy + Owned>(self, load: Load<K>, layout: Layout) -> Slot? {
   lane = try layout.lane_near(try layout.in_window(@aim))
-  block_start = @aim.minus(@grip).along(layout.options.axis) - load.grabbed_start
+  block_start = @aim.minus(@grip_on(load, layout)).along(layout.options.axis) - load.grabbed_start
   Slot { lane, index: load.targets[lane].track.nearest(block_start - layout.origin(lane)) }
 }
+
+// Where the grabbed item is held now. If an update has shrunk it, that's the nearest point to the
+// press that it still has.
+fn Pointer.grip_on<K: Key + Copy + Owned>(self, load: Load<K>, layout: Layout) -> Point {
+  item = layout.rect(load.home.lane, 0, load.grabbed_size)
+  Rect { ..item, x: 0, y: 0 }.nearest_point(@grip)
+}
+
+// The claims are written in terms of these definitions, which are never compiled.
 
 pub spec fn Pointer.is_near(self, at: Point, slack: Int) -> Bool {
   (at.x - @aim.x).abs() + (at.y - @aim.y).abs() <= slack
 }
+
+// `rect` is in line with the grabbed item, and starts this far into the carried items.
+pub spec fn Pointer.is_trailed_by<K: Key + Copy + Owned>(
+  self,
+  rect: Rect,
+  start: Int,
+  load: Load<K>,
+  layout: Layout,
+) -> Bool {
+  home = layout.frames.get(load.home.lane) else return false
+  ahead = start - load.grabbed_start
+  match layout.options.axis {
+    :vertical => rect.x == @at.x - nearest_in(@grip.x, home.width)
+      and rect.y == @at.y - nearest_in(@grip.y, load.grabbed_size) + ahead
+    :horizontal => rect.x == @at.x - nearest_in(@grip.x, load.grabbed_size) + ahead
+      and rect.y == @at.y - nearest_in(@grip.y, home.height)
+  }
+}
+
+// The nearest position in a stretch that starts at 0.
+spec fn nearest_in(position: Int, length: Int) -> Int { max(0, min(position, length - 1)) }

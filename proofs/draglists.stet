@@ -1,4 +1,4 @@
-// The steps of the laws in proved.stet that have to look at a board's private fields.
+// The steps of proofs that have to look at a board's private fields.
 part of draglists
 
 internal proof fn lands_as_shown<K: Key + Copy + Owned>(
@@ -51,5 +51,25 @@ internal proof fn is_offered_its_place<K: Key + Copy + Owned>(
     }
 
     lane_rules.one_is_carried(lanes, keys, key, lane, index)
+  }
+}
+
+// Only one item has the grabbed key, so the one that's drawn is the one that the load measured.
+proof fn is_under_the_pointer<K: Key + Copy + Owned>(board: Board<K>, placed: Placement<K>) {
+  require board.draws(placed)
+
+  claim board.keeps_hold_of(placed)
+
+  if board.gesture is :dragging(drag) and placed.key == drag.load.grabbed {
+    lanes = board.lanes
+    home = drag.load.home.lane
+    lane_rules.key_is_carried_once(lanes, drag.load.keys, placed.key)
+    prove every index, item in lanes[home].items {
+      every other_index, other in lanes[placed.lane].items {
+        if item.key == other.key { home == placed.lane }
+      }
+    } by {
+      lane_rules.key_has_one_place(lanes, home, index, placed.lane, other_index)
+    }
   }
 }

@@ -94,10 +94,11 @@ pub fn Model.placements(self) -> List<Placement<Text>> {
     if is_dragged and @hold is :pointer(hand) {
       lined_up = @laid_out(@after_drop(Slot { lane: 0, index: 0 }))
       (own, grabbed) = (rect_of(lined_up, rest.key), rect_of(lined_up, @grabbed))
+      grip = @grip_of(hand)
       rect = Rect {
         ..rest.rect,
-        x: hand.at.x - hand.grip.x + own.x - grabbed.x,
-        y: hand.at.y - hand.grip.y + own.y - grabbed.y,
+        x: hand.at.x - grip.x + own.x - grabbed.x,
+        y: hand.at.y - grip.y + own.y - grabbed.y,
       }
     }
 
@@ -180,6 +181,15 @@ fn Model.home(self) -> Slot {
   panic("the grabbed item is on the board")
 }
 
+// The hand stays on the grabbed item, even if that has shrunk.
+fn Model.grip_of(self, hand: Hand) -> Point {
+  rect = rect_of(@laid_out(@lanes), @grabbed)
+  Point {
+    x: min(hand.grip.x, max(0, rect.width - 1)),
+    y: min(hand.grip.y, max(0, rect.height - 1)),
+  }
+}
+
 // Tries every slot of the nearest lane, to see which would move the grabbed item least.
 fn Model.aimed_at(self, hand: Hand) -> Slot? {
   var point = hand.aim
@@ -192,9 +202,10 @@ fn Model.aimed_at(self, hand: Hand) -> Slot? {
   lane = try lanes.min_by(each => distance(@frame(each), point))
   if distance(@frame(lane), point) > @options.reach { return none }
   slots = List.filled_by(@staying(lane).size + 1, index => Slot { lane, index })
+  grip = @grip_of(hand)
   try slots.min_by(slot => {
     landed = rect_of(@laid_out(@after_drop(slot)), @grabbed)
-    @along(hand.aim.x - hand.grip.x - landed.x, hand.aim.y - hand.grip.y - landed.y).abs()
+    @along(hand.aim.x - grip.x - landed.x, hand.aim.y - grip.y - landed.y).abs()
   })
 }
 

@@ -70,3 +70,16 @@ pub proof fn one_is_carried<K: Key + Copy + Owned>(
 proof fn carried_count<K: Key + Copy + Owned>(lanes: [Lane<K>], keys: Set<K>) {
   claim carried(lanes, keys).size == lanes.sum(lane => lane.items.count(item => keys.has(item.key)))
 }
+
+pub proof fn key_is_carried_once<K: Key + Copy + Owned>(lanes: [Lane<K>], keys: Set<K>, key: K) {
+  require are_keys_unique(lanes)
+
+  claim every index, item in carried(lanes, keys) {
+    every other_index, other in carried(lanes, keys) {
+      if item.key == key and other.key == key { index == other_index }
+    }
+  }
+
+  carried_or_staying(lanes, keys, key)
+  prove carried(lanes, keys).count(item => item.key == key) <= 1
+}
