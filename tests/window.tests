@@ -57,6 +57,19 @@ test "a lane doesn't scroll against the window" {
   expect board.window_scroll().y == 50 and board.lane_scroll(1) == 80
 }
 
+test "a short lane at the window's foot scrolls back, once the window has no further to go" {
+  strip = Lane { ..column(0, "bcdefgh"), frame: Rect { x: 0, y: 355, width: 100, height: 45 } }
+  height = u16(each(400, 350))
+  var board = Board.new([column(0, "a"), strip], seen_through(100, height))
+  _ = board.handle(:scrolled(:lane(1, 80)))
+  press_at(edit board, 50, 10)
+  move_to(edit board, 50, height - 22)
+  scroll_until_still(edit board)
+  move_to(edit board, 50, board.frame(1).y)
+  scroll_until_still(edit board)
+  expect board.lane_scroll(1) == 0 and board.slot() == Slot { lane: 1, index: 0 }
+}
+
 test "the keyboard scrolls the lane and the window at once" {
   var board = board_of("a||BCD", seen_through(200, 200))
   _ = board.handle(:pick_up("a", []))
