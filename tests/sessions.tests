@@ -286,6 +286,47 @@ test "a pointer that trembles within the slack moves the gap at most once" (
   }
 }
 
+test "taking items to the edge of a lane that has more beyond it always scrolls something" (
+  seed: u64,
+) {
+  var rng = random.new(seed)
+  options = Options {
+    ..random_options(edit rng, 4, false),
+    window: Extent { width: 1 + rng.below(250), height: 1 + rng.below(250) },
+    scroll_edge: 1 + rng.below(100),
+  }
+
+  var board = Board.new(random_lanes(edit rng, options.axis), options)
+  for _ in 0..10 {
+    if start_drag(edit rng, edit board) { break }
+  }
+
+  for _ in 0..40 {
+    lane = rng.below(board.lanes.size)
+    _ = board.handle(:scrolled(:lane(lane, rng.below(board.max_scroll(lane) + 1))))
+
+    // Come from far away to the frame's first or last corner.
+    frame = board.frame(lane)
+    is_forward = rng.below(2) == 0
+    (from, to) = if is_forward {
+      (-1000, Point { x: frame.x + frame.width - 1, y: frame.y + frame.height - 1 })
+    } else {
+      (1000, frame.corner())
+    }
+
+    _ = board.handle(:move(Point { x: from, y: from }))
+    _ = board.handle(:move(to))
+    end = if is_forward { board.max_scroll(lane) } else { 0 }
+    if board.slot()?.lane == lane
+        and frame.width * frame.height > 0
+        and board.lane_scroll(lane) != end {
+      expect board.scroll_requests(16ms) != []
+    }
+
+    check_scrolling(edit board)
+  }
+}
+
 // Here Stet chooses the numbers, which lean toward the ends of their ranges.
 test "no numbers that the types allow make it panic" (
   lanes: List<Lane<u8>>,
