@@ -27,7 +27,7 @@ The code calls a list a *lane*, since `List` is the language's own type.
 - Keys in a selection that aren't on the board are ignored, and so is an event that makes no sense at the time.
 - A press cancels a drag by keyboard, and does nothing more. A drag by pointer ignores other presses, and every key but cancel.
 - The arrows go through the lanes in their order on the screen, skip those that lack room, and stop at the ends. They keep the gap's index, even across a shorter lane.
-- A pointer scrolls toward an edge only once it has moved toward that edge by more than the slack. It scrolls the window before a lane, and only the lane that has the gap, and never that lane against the window.
+- A pointer scrolls toward an edge only once it has moved toward that edge by more than the slack. It scrolls the window before a lane, and only the lane that has the gap. Once it has scrolled the window one way, it has to move before it scrolls a lane the other way.
 - A drag by keyboard keeps asking for its gap to be scrolled into view, all at once.
 - Canceling doesn't undo scrolling.
 - `update` matches lanes by position. A drag carries on unless the grabbed item has gone, and the keyboard's gap goes back to that item if the number of lanes has changed.

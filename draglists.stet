@@ -291,24 +291,23 @@ fn Board.press(edit self, at: Point, selection: [K]) -> Outcome<K> {
 
   @gesture = :idle
   item = drawing.item_at(at, @lanes, @layout) else return :nothing
-  pointer = Pointer.new(at, grip: at.minus(item.rect.corner()))
+  pointer = Pointer.new(at, at.minus(item.rect.corner()), @layout)
   @gesture = :pressed(Press { key: item.key, selection, pointer })
   :nothing
 }
 
 fn Board.move(edit self, at: Point) -> Outcome<K> {
-  options = @layout.options
   if @gesture is :pressed(press) {
     var pointer = press.pointer
-    if not pointer.move_to(at, options.slack) { return :nothing }
-    load = Load.of(@lanes, press.key, press.selection, options.spacing)
+    if not pointer.move_to(at, @layout) { return :nothing }
+    load = Load.of(@lanes, press.key, press.selection, @layout.options.spacing)
       else panic("a pressed item is on the board")
     @gesture = :dragging(Drag { load, steering: :pointer(pointer) })
     return :picked_up
   }
 
   shown = @slot()
-  if edit @gesture is :dragging(drag) { drag.move_pointer(at, options.slack) }
+  if edit @gesture is :dragging(drag) { drag.move_pointer(at, @layout) }
   @change_since(shown)
 }
 

@@ -35,8 +35,8 @@ pub fn Drag.step(edit self, step: Step, layout: Layout) {
   @steering = :keyboard(keyboard.stepped(wanted, step, @load.targets, layout))
 }
 
-pub fn Drag.move_pointer(edit self, at: Point, slack: Length) {
-  if edit @steering is :pointer(pointer) { _ = pointer.move_to(at, slack) }
+pub fn Drag.move_pointer(edit self, at: Point, layout: Layout) {
+  if edit @steering is :pointer(pointer) { _ = pointer.move_to(at, layout) }
 }
 
 // The same drag over lanes that have changed, or none if the grabbed item has gone.

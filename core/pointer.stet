@@ -3,7 +3,7 @@
 // A gap flickers when it's chosen by what's drawn under the pointer, since opening it changes
 // what's drawn there. So the choice is made from the lanes as they'd be with no gap at all, and
 // nothing here is told where the gap is now.
-import ./geometry { Axis, Length, Point, Rect }
+import ./geometry { Axis, Point, Rect }
 import ./lanes { Slot }
 import ./layout { Layout }
 import ./load { Load }
@@ -18,17 +18,20 @@ pub type Pointer {
   // The corners of the box around every point that has been aimed at.
   least: Point,
   greatest: Point,
+  // How far the window was scrolled when the pointer last took aim.
+  window_scroll: Point,
 }
 
-pub fn Pointer.new(at: Point, grip: Point) -> Pointer {
-  Pointer { at, aim: at, grip, least: at, greatest: at }
+pub fn Pointer.new(at: Point, grip: Point, layout: Layout) -> Pointer {
+  Pointer { at, aim: at, grip, least: at, greatest: at, window_scroll: layout.window_scroll }
 }
 
 // Returns true if the pointer has moved far enough to count.
-pub fn Pointer.move_to(edit self, at: Point, slack: Length) -> Bool {
+pub fn Pointer.move_to(edit self, at: Point, layout: Layout) -> Bool {
   @at = at
-  if at.distance_to(@aim) <= slack { return false }
+  if at.distance_to(@aim) <= layout.options.slack { return false }
   @aim = at
+  @window_scroll = layout.window_scroll
   @least = Point { x: min(@least.x, at.x), y: min(@least.y, at.y) }
   @greatest = Point { x: max(@greatest.x, at.x), y: max(@greatest.y, at.y) }
   true
@@ -37,6 +40,11 @@ pub fn Pointer.move_to(edit self, at: Point, slack: Length) -> Bool {
 // How far the pointer has come along an axis: forward if `sign` is positive, and otherwise back.
 pub fn Pointer.travel(self, axis: Axis, sign: Int) -> Int {
   (if sign > 0 { @aim.minus(@least) } else { @greatest.minus(@aim) }).along(axis)
+}
+
+// How far the window has scrolled along an axis while the pointer has been still.
+pub fn Pointer.window_travel(self, axis: Axis, layout: Layout) -> Int {
+  layout.window_scroll.minus(@window_scroll).along(axis)
 }
 
 // The corner of the grabbed item, as it's drawn.

@@ -75,7 +75,9 @@ fn lane_distance(pointer: Pointer, lane: Size, layout: Layout, elapsed: Duration
 
   // If a lane scrolled one way after the window had gone the other, the gap would turn back under a
   // still pointer.
-  if layout.window() is some(window) {
+  is_against_window = pointer.window_travel(options.axis, layout).sign() * push.depth.sign() < 0
+  if is_against_window and layout.window() is some(window) {
+    // A window that something else has scrolled, such as a wheel, doesn't hold the lane up.
     window_push = pressure(pointer, options.axis, window.span(options.axis), options)
     if window_push.depth.sign() * push.depth.sign() < 0 { return 0 }
   }

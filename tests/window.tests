@@ -104,6 +104,14 @@ test "a lane scrolls at its own edge, far from the window's" {
   expect board.scroll_requests(100ms) == [:lane(0, 90)]
 }
 
+test "a wheel that scrolls the window back doesn't stop a lane from scrolling on" {
+  var board = board_of("aBCD", seen_through(100, 600))
+  press_at(edit board, 50, 10)
+  move_to(edit board, 50, 310)
+  _ = board.handle(:scrolled(:window(Point { x: 0, y: -5 })))
+  expect board.scroll_requests(100ms) == [:lane(0, 90)]
+}
+
 test "a tremble at the limit of the reach doesn't stop the window" {
   var board = board_of("a||", seen_through(200, 300))
   press_at(edit board, 50, 10)
