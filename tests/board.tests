@@ -32,6 +32,11 @@ test "the items may be a billion units long in all, and no more" {
   expect Board.new(lanes, Options { spacing: 11, padding: 5 }) fails :too_long
 }
 
+test "the padding counts toward that length, even if there are no items" {
+  expect board_of("", Options { padding: 500_000_000, spacing: 9 }) succeeds
+  expect board_of("", Options { padding: 500_000_001, spacing: 9 }) fails :too_long
+}
+
 test "a drag works with every number at its limit" {
   billion = 1_000_000_000
   lanes = [-billion, 0].map(start => Lane<Int> {
