@@ -151,10 +151,8 @@ internal spec fn Board.is_settled_at(self, at: Point) -> Bool {
 
 // No key is repeated, and the items would fit in one lane.
 pub spec fn are_valid<K: Key + Copy + Owned>(lanes: [Lane<K>], options: Options) -> Bool {
-  items = all_items(lanes)
-  are_keys_unique(lanes)
-    and (items.is_empty()
-      or length_of(items, options.spacing) - options.spacing + 2 * options.padding <= 1_000_000_000)
+  length = max(0, length_of(all_items(lanes), options.spacing) - options.spacing)
+  are_keys_unique(lanes) and length + 2 * options.padding <= 1_000_000_000
 }
 
 pub spec fn Board.is_carrying(self, key: K) -> Bool {
