@@ -365,18 +365,19 @@ fn check_lanes<K: Key + Copy + Owned>(lanes: [Lane<K>], options: Options) {
   if repeated_key(lanes) is some(key) { fail Problem<K>.repeated_key(key) }
 
   // Drops could gather every item in one lane, and its end would have to be in range too.
+  if 2 * options.padding > max_length { fail Problem<K>.too_long }
   var length = 2 * options.padding - options.spacing
   spec start = length
   for at, lane in lanes {
     invariant length == start + length_of(all_items(lanes[..at]), options.spacing)
-    invariant all_items(lanes[..at]).is_empty() or length <= max_length
+    invariant length <= max_length
 
     for index, item in lane.items {
       invariant length
         == start
           + length_of(all_items(lanes[..at]), options.spacing)
           + length_of(lane.items[..index], options.spacing)
-      invariant (index == 0 and all_items(lanes[..at]).is_empty()) or length <= max_length
+      invariant length <= max_length
 
       length += item.size + options.spacing
       if length > max_length {
