@@ -37,3 +37,17 @@ test "holding a card at the foot of a lane scrolls it to the end" {
 
   expect demo.screen().contains("To do, position 8") and demo.screen().contains("Borrow an urn")
 }
+
+test "clicking another button doesn't drop the card" {
+  button: tui.Button = each(:right, :middle, :other(8))
+  var demo = Demo {}
+  demo.mouse(:press(:left), 5, 3)
+  demo.mouse(:drag(:left), 25, 3)
+  demo.mouse(:press(button), 25, 3)
+  demo.mouse(:release(button), 25, 3)
+  demo.mouse(:drag(:left), 65, 3)
+
+  // The oldest terminals don't say which button came up.
+  demo.mouse(:release(each(:left, none)), 65, 3)
+  expect demo.screen().contains("Moved 1 card to Done.")
+}
