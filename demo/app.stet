@@ -83,7 +83,7 @@ fn App.take_mouse(edit self, mouse: tui.MouseEvent) {
   match mouse.act {
     :press(:left) => @send(:press(at, @selection))
     :drag(:left) => @send(:move(at))
-    :release(_) => @send(:release)
+    :release(some(:left) | none) => @send(:release)
     :scroll_up => @turn_wheel(at, -1)
     :scroll_down => @turn_wheel(at, 1)
     else => {}
