@@ -90,10 +90,10 @@ These hold for every call that returns, with Int or Text keys. Other types of ke
 **What's offered**
 - `slot()` names a lane exactly when the user asks for that lane and it has room. No drop takes a lane over its capacity, or further over.
 - A pointer asks for the nearest lane within reach, measured from where it last moved by more than the slack. So items that are let go well inside a lane with room land in it, unless the window or a later lane hides that spot.
+- Within that lane, it gets the slot nearest to the carried items, held where they were pressed. A tie goes to the earlier slot.
 - The keyboard starts at the grabbed item's own place, which is always offered to an item that's picked up alone. A key moves the gap by one, to an end, or to the next lane on the screen that has room.
 - While a drag goes on, an event returns `:gap_moved` exactly when `slot()` has changed.
 - A pointer that reports the same place again changes nothing. Once it has gone from one place to another within the slack, going back and forth between them never moves the gap.
-- The search within a lane finds the slot nearest to the position that it's given, and a later position never gives an earlier slot. Working out that position from the pointer is only tested.
 
 **What's drawn**
 - `placements()` has each item once, in the board's order, and marks just those that are carried. Between drags, as after a cancel, each is drawn at rest.
@@ -106,7 +106,6 @@ These hold for every call that returns, with Int or Text keys. Other types of ke
 - `update` keeps the window's scroll and each lane's, and keeps the options unless it's given new ones. A drag carries on exactly when the grabbed item is still there, with the carried items that are left and no others. It returns `:canceled` if the drag ended, and otherwise `:gap_moved` exactly when `slot()` has changed.
 
 ## What's only tested
-- Which slot of its lane a pointer chooses.
 - Which of `:nothing`, `:clicked` and `:canceled` an event returns when it leaves no drag under way.
 - Scrolling: that a `:scrolled` event is recorded, the calls that report it, `frame`, `max_scroll` and `scroll_requests`, including that scrolling stops and never turns the gap back within a lane.
 

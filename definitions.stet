@@ -18,6 +18,34 @@ pub spec fn Board.is_asked_for(self, lane: Int) -> Bool {
   @gesture is :dragging(drag) and drag.asks_for(lane, @layout)
 }
 
+pub spec fn Board.is_place_asked_for(self, slot: Slot) -> Bool {
+  :dragging(drag) = @gesture else return false
+  lane = @lanes.get(slot.lane) else return false
+  rest = staying(lane, drag.load.keys)
+  match drag.steering {
+    :keyboard(wanted) => slot.index == min(wanted.index, rest.size)
+    :pointer(pointer) => {
+      position = pointer.block_position(slot.lane, drag.load, @layout)
+      is_nearest_gap(slot.index, position, rest, @layout.options.spacing)
+    }
+  }
+}
+
+// No gap among these items would start nearer to the position, and no earlier one as near.
+spec fn is_nearest_gap<K: Key + Copy + Owned>(
+  index: Int,
+  position: Int,
+  items: [Item<K>],
+  spacing: Int,
+) -> Bool {
+  if not (0 <= index <= items.size) { return false }
+  own = (length_of(items[..index], spacing) - position).abs()
+  every other in 0..=items.size {
+    distance = (length_of(items[..other], spacing) - position).abs()
+    if other < index { distance > own } else { distance >= own }
+  }
+}
+
 // The move names the dragged items, the slot that's on offer and the item that stays just after
 // that slot. `after` has the items there.
 pub spec fn Board.leads_to(self, move: Move<K>, after: [Lane<K>]) -> Bool {
@@ -65,7 +93,18 @@ pub spec fn Board.is_pressed_at(self, at: Point, selection: [K]) -> Bool {
     :pressed(press) => drawing.is_showing_at(at, press.key, @lanes, @layout)
       and press.selection == selection
       and press.pointer.aim == at
+      and @rests_at(press.key, at.x - press.pointer.grip.x, at.y - press.pointer.grip.y)
     :dragging(_) => false
+  }
+}
+
+// Between drags, this is the corner of the item with this key.
+spec fn Board.rests_at(self, key: K, x: Int, y: Int) -> Bool {
+  any at, lane in @lanes {
+    any index, item in lane.items {
+      item.key == key
+        and @layout.is_corner(x, y, at, length_of(lane.items[..index], @layout.options.spacing))
+    }
   }
 }
 
@@ -98,7 +137,9 @@ pub spec fn Board.lifts(self, event: Event<K>, after: Board<K>) -> Bool {
     :move(at) => @gesture is :pressed(press)
       and drag.load.is_of(press.key, press.selection)
       and drag.steering is :pointer(pointer)
+      and pointer.at == at
       and pointer.aim == at
+      and pointer.grip == press.pointer.grip
     else => false
   }
 }
@@ -112,6 +153,7 @@ pub spec fn Board.carries_on(self, event: Event<K>, after: Board<K>) -> Bool {
       and keyboard.is_step(from, to, step, drag.load.targets, @layout)
     (:pointer(from), :move(at)) => next.steering is :pointer(to)
       and to.at == at
+      and to.grip == from.grip
       and to.aim == if from.is_near(at, @layout.options.slack) { from.aim } else { at }
     else => identical(next.steering, drag.steering)
   }

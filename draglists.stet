@@ -220,6 +220,10 @@ pub fn Board.slot(self) -> Slot? {
     (result is some(slot) and slot.lane == lane) == (@is_asked_for(lane) and @has_room_in(lane))
   }
 
+  // Within that lane, it's the place that the keys have chosen, or the nearest to a pointer's
+  // items.
+  claim if result is some(slot) { @is_place_asked_for(slot) }
+
   :dragging(drag) = @gesture else return none
   drag.slot(@layout)
 }

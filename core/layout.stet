@@ -138,13 +138,18 @@ pub spec fn Layout.is_sized(self, rect: Rect, lane: Int, length: Int) -> Bool {
 
 // Along the lane, the point is within a stretch that starts at such a corner and has this length.
 pub spec fn Layout.is_within(self, point: Point, lane: Int, start: Int, length: Int) -> Bool {
-  frame = @frames.get(lane) else return false
+  0 <= lane < @frames.size and start <= @position_in(lane, point) < start + length
+}
+
+// How far a point is along a lane, from the place for its first item.
+pub spec fn Layout.position_in(self, lane: Int, point: Point) -> Int {
+  frame = @frames.get(lane) else return 0
   inset = match @options.axis {
     :vertical => point.y + @window_scroll.y - frame.y
     :horizontal => point.x + @window_scroll.x - frame.x
   }
 
-  start <= inset + @lane_scrolls[lane] - @options.padding < start + length
+  inset + @lane_scrolls[lane] - @options.padding
 }
 
 // The point is in the window and in this lane's frame, and no later frame covers it.

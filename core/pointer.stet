@@ -14,7 +14,7 @@ pub type Pointer {
   // away, so that a trembling hand doesn't shake the gap.
   pub readonly aim: Point,
   // Where the grabbed item was pressed, measured from its corner.
-  grip: Point,
+  pub readonly grip: Point,
   // The corners of the box around every point that has been aimed at.
   least: Point,
   greatest: Point,
@@ -88,6 +88,17 @@ pub spec fn Pointer.is_trailed_by<K: Key + Copy + Owned>(
     :horizontal => rect.x == @at.x - nearest_in(@grip.x, load.grabbed_size) + ahead
       and rect.y == @at.y - nearest_in(@grip.y, home.height)
   }
+}
+
+// How far along a lane the carried items start, when the pointer is where it last took aim.
+pub spec fn Pointer.block_position<K: Key + Copy + Owned>(
+  self,
+  lane: Int,
+  load: Load<K>,
+  layout: Layout,
+) -> Int {
+  grip = if layout.options.axis == :vertical { @grip.y } else { @grip.x }
+  layout.position_in(lane, @aim) - nearest_in(grip, load.grabbed_size) - load.grabbed_start
 }
 
 // The nearest position in a stretch that starts at 0.
