@@ -86,6 +86,7 @@ These hold for every call that returns, with Int or Text keys. Other types of ke
 - A press between drags takes hold of the item that's showing there, if there is one. A drag starts when that pointer goes beyond the slack, or when the keyboard picks up an item that's on the board. It carries that item, with the selection if the item is in it, and no event changes what it carries.
 - A drop puts those items side by side at `slot()`, in the order they had. Every other item keeps its lane and its order. The move has those keys and that slot, and `before` is the item that follows them.
 - Letting go drops the items exactly when there's a slot, and nothing else changes the lanes, apart from `update`. So canceling leaves them as they were.
+- An event returns `:canceled` exactly when it ends a drag without a drop, and `:clicked` exactly when it releases a pressed item that wasn't dragged.
 
 **What's offered**
 - `slot()` names a lane exactly when the user asks for that lane and it has room. No drop takes a lane over its capacity, or further over.
@@ -106,7 +107,6 @@ These hold for every call that returns, with Int or Text keys. Other types of ke
 - `update` keeps the window's scroll and each lane's, and keeps the options unless it's given new ones. A drag carries on exactly when the grabbed item is still there, with the carried items that are left and no others. It returns `:canceled` if the drag ended, and otherwise `:gap_moved` exactly when `slot()` has changed.
 
 ## What's only tested
-- Which of `:nothing`, `:clicked` and `:canceled` an event returns when it leaves no drag under way.
 - Scrolling: that a `:scrolled` event is recorded, the calls that report it, `frame`, `max_scroll` and `scroll_requests`, including that scrolling stops and never turns the gap back within a lane.
 
 The tests have worked examples, and random sessions of events and updates, some of which change the options. After each step, the outcome and everything that the board reports, apart from `scroll_requests`, is compared with a plain board (tests/model.tests) that's given only the same input.

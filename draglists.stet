@@ -192,6 +192,16 @@ pub fn Board.handle(edit self, event: Event<K>) -> Outcome<K> {
     not @is_dragging()
   }
 
+  // A drag that ends without a drop is reported, and a press that ends without a drag is a click.
+  claim (result is :canceled) == ((old self).is_ended_by(event) and result is not :dropped(_))
+  claim if event is :release and (old self).gesture is :pressed(press) {
+    result is :clicked(key) and key == press.key
+  } else {
+    result is not :clicked(_)
+  }
+
+  claim if result is :gap_moved { @is_dragging() }
+
   // Only a report of scrolling moves the lanes on the screen.
   claim event is :scrolled(_) or identical(@layout, old @layout)
 
