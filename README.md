@@ -101,13 +101,14 @@ These hold for every call that returns, with Int or Text keys. Other types of ke
 - During a drag, each item is drawn where letting go would leave it, unless it's following a pointer. Every `offset` leads from the item's resting corner to its `rect`.
 - A pointer is always on the item that it holds, even after an `update` has resized it. The other carried items line up around that one, in order.
 - `gap()` is there exactly when `slot()` is, starts at that slot, and is just long enough for the carried items. After the drop they're drawn inside it, and no other item has jumped.
+- A new board isn't scrolled. A `:scrolled` event sets the one offset that it names, and `frame` moves with the window.
 
 **Changing the lanes**
 - `Board.new` and `update` fail exactly when a key is repeated, or all the items together, with spacing and padding, are over a billion units long. A failed `update` changes nothing.
 - `update` keeps the window's scroll and each lane's, and keeps the options unless it's given new ones. A drag carries on exactly when the grabbed item is still there, with the carried items that are left and no others. It returns `:canceled` if the drag ended, and otherwise `:gap_moved` exactly when `slot()` has changed.
 
 ## What's only tested
-- Scrolling: that a `:scrolled` event is recorded, the calls that report it, `frame`, `max_scroll` and `scroll_requests`, including that scrolling stops and never turns the gap back within a lane.
+- `max_scroll` and `scroll_requests`, including that scrolling starts at a lane's edge, that it stops, and that it never turns the gap back within a lane under a still pointer.
 
 The tests have worked examples, and random sessions of events and updates, some of which change the options. After each step, the outcome and everything that the board reports, apart from `scroll_requests`, is compared with a plain board (tests/model.tests) that's given only the same input.
 

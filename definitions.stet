@@ -159,6 +159,18 @@ pub spec fn Board.carries_on(self, event: Event<K>, after: Board<K>) -> Bool {
   }
 }
 
+// What the report names is scrolled as it says, and everything else as it was.
+pub spec fn Board.has_recorded(self, scroll: Scroll, before: Board<K>) -> Bool {
+  window = if scroll is :window(corner) { corner } else { before.window_scroll() }
+  @window_scroll() == window and @lanes.size == before.lanes.size and every lane in 0..@lanes.size {
+    if scroll is :lane(scrolled, offset) and scrolled == lane {
+      @lane_scroll(lane) == offset
+    } else {
+      @lane_scroll(lane) == before.lane_scroll(lane)
+    }
+  }
+}
+
 pub spec fn Board.is_change_reported(self, before: Board<K>, outcome: Outcome<K>) -> Bool {
   if @slot() == before.slot() { outcome is :nothing } else { outcome is :gap_moved }
 }

@@ -104,7 +104,12 @@ pub fn Board.new(take lanes: List<Lane<K>>, options: Options = Options {}) -> Bo
     fails Problem<K> {
   claim succeeds == are_valid(old lanes, options)
   claim if succeeds {
-    identical(result.lanes, old lanes) and result.options() == options and not result.is_dragging()
+    identical(result.lanes, old lanes) and result.options() == options and result.gesture is :idle
+  }
+
+  claim if succeeds {
+    result.window_scroll() == Point { x: 0, y: 0 }
+      and every lane in 0..result.lanes.size { result.lane_scroll(lane) == 0 }
   }
 
   check_lanes(lanes, options)
@@ -203,7 +208,11 @@ pub fn Board.handle(edit self, event: Event<K>) -> Outcome<K> {
   claim if result is :gap_moved { @is_dragging() }
 
   // Only a report of scrolling moves the lanes on the screen.
-  claim event is :scrolled(_) or identical(@layout, old @layout)
+  claim if event is :scrolled(scroll) {
+    @has_recorded(scroll, old self) and @options() == (old self).options()
+  } else {
+    identical(@layout, old @layout)
+  }
 
   match event {
     :press(at, selection) => @press(at, selection)
@@ -272,6 +281,11 @@ pub fn Board.scroll_requests(self, elapsed: Duration) -> List<Scroll> {
 // Where to draw a lane. That's its own frame, unless the window is scrolled.
 pub fn Board.frame(self, lane: Size) -> Rect {
   require lane < @lanes.size
+
+  spec own = @lanes[lane].frame
+
+  claim result.x == own.x - @window_scroll().x and result.y == own.y - @window_scroll().y
+  claim result.width == own.width and result.height == own.height
 
   @layout.frame(lane)
 }
