@@ -109,6 +109,7 @@ These hold for every call that returns, with Int or Text keys. Other types of ke
 
 ## What's only tested
 - `max_scroll` and `scroll_requests`, including that scrolling starts at a lane's edge, that it stops, and that it never turns the gap back within a lane under a still pointer.
+- That giving the board the same lanes or offsets again changes nothing that it reports.
 
 The tests have worked examples, and random sessions of events and updates, some of which change the options. After each step, the outcome and everything that the board reports, apart from `scroll_requests`, is compared with a plain board (tests/model.tests) that's given only the same input.
 

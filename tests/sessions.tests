@@ -152,6 +152,19 @@ fn check_scrolling(edit board: Board<Text>) {
   }
 }
 
+// Some apps report their lanes and offsets again in every frame, which mustn't shake the gap.
+fn check_redraw(board: Board<Text>) {
+  var redrawn = board
+  expect redrawn.update(board.lanes, board.options()) == :nothing
+  expect redrawn.handle(:scrolled(:window(board.window_scroll()))) == :nothing
+  for lane in 0..board.lanes.size {
+    expect redrawn.handle(:scrolled(:lane(lane, board.lane_scroll(lane)))) == :nothing
+  }
+
+  expect redrawn.gap() == board.gap() and redrawn.placements() == board.placements()
+  expect redrawn.scroll_requests(16ms) == board.scroll_requests(16ms)
+}
+
 test "the rules hold through a random session" (seed: u64, has_window: Bool) {
   var rng = random.new(seed)
   var (board, options) = random_board(edit rng, 4, has_window)
@@ -164,6 +177,7 @@ test "the rules hold through a random session" (seed: u64, has_window: Bool) {
     }
 
     check_offer(board, options.axis)
+    check_redraw(board)
   }
 }
 
