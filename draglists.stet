@@ -313,6 +313,8 @@ fn Board.is_keyboard_drag(self) -> Bool {
 }
 
 fn Board.press(edit self, at: Point, selection: [K]) -> Outcome<K> {
+  claim if not (old self).is_dragging() { @is_pressed_at(at, selection) }
+
   // Reaching for the pointer gives up a drag by keyboard, but a second finger disturbs nothing.
   if @is_keyboard_drag() { return @cancel() }
   if @is_dragging() { return :nothing }

@@ -154,7 +154,7 @@ pub fn item_at<K: Key + Copy + Owned>(
   layout: Layout,
 ) -> Placement<K>? {
   claim if result is some(placed) {
-    is_showing_at(point, placed.key, lanes, layout)
+    is_showing_at(point, placed.key, lanes, layout) and is_at_rest(placed, lanes, layout)
   } else {
     every key: K { not is_showing_at(point, key, lanes, layout) }
   }
