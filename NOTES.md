@@ -7,6 +7,10 @@ The code calls a list a *lane*, since `List` is the language's own type.
 - **May a list that's already at or over its capacity be reordered?** Yes. A list lacks room only if the drop would bring it items from elsewhere and leave it over its capacity.
 - **Where do items go if they're let go over a full list, or over no list?** Back where they were. They don't land in the last list that was offered, since the user is no longer pointing at it.
 - **What's the order of items that were picked up from several lists?** The order of the lists as the caller gave them, and then each list's own. The order in which they were selected doesn't count.
+- **May a list whose frame has no area take a drop?** Yes, by keyboard or from within reach, so that an empty list that has shrunk to nothing can be filled. But so does one that the caller has hidden that way, unless its capacity is 0. The alternative is never to offer such a list.
+- **May the gap open in a part of a list that isn't showing?** Yes. It stays nearest to the carried items when they're held past the end of the frame or the window, so they can land out of sight. The alternative is the nearest slot that shows.
+- **When `update` adds or removes items ahead of the keyboard's gap, does the gap keep its index or its neighbors?** Its index. So an item that's picked up and put straight down can change places with a neighbor. The alternative is to stay beside the item that follows the gap.
+- **May scrolling be faster than `scroll_speed`?** Yes, since each request is rounded up to a whole unit. A speed of 20 gives 125 units a second at 125 frames a second. The alternative is to carry the remainder over, for which `scroll_requests` would have to change the board.
 
 ## Rules that must always hold
 1. No card is ever lost or doubled: each is in exactly one list.
@@ -29,7 +33,8 @@ The code calls a list a *lane*, since `List` is the language's own type.
 - The arrows go through the lanes in their order on the screen, skip those that lack room, and stop at the ends. They keep the gap's index, even across a shorter lane.
 - A pointer scrolls toward an edge only once it has moved toward that edge by more than the slack. It scrolls the window before a lane, and only the lane that has the gap. Once it has scrolled the window one way, it has to move before it scrolls a lane the other way.
 - A drag by keyboard keeps asking for its gap to be scrolled into view, all at once.
-- Canceling doesn't undo scrolling.
+- A pointer doesn't scroll a frame or a window that's less than three units long.
+- Canceling doesn't undo scrolling, and nor does an `update` that takes the window away.
 - `update` matches lanes by position. A drag carries on unless the grabbed item has gone, and the keyboard's gap goes back to that item if the number of lanes has changed.
 - If `update` shrinks the item that a pointer holds, it's held at its nearest point to where it was pressed.
 - No item joins a drag that's under way, even if it was selected, or was carried until an earlier `update` removed it.

@@ -65,7 +65,7 @@ After a drop, `board.lanes` has the new arrangement. To make the move in your ow
 | `frame(lane)`, `lane_scroll(lane)`, `max_scroll(lane)`, `window_scroll()` | Where a lane is, and how things are scrolled |
 
 - Lengths are whole numbers up to a billion, in any unit. For fractions of a pixel, use a smaller unit and scale the options.
-- A lane's frame is all of the area that accepts drops. Don't resize it to fit the gap, since that would move lanes under the pointer. If the items and the gap overflow it, let it scroll as far as `max_scroll`, and pull it back if that shrinks, as a browser does.
+- A lane accepts drops in its frame and within `reach` of it, even if the frame has no area. Don't resize a frame to fit the gap, since that would move lanes under the pointer. If the items and the gap overflow it, let it scroll as far as `max_scroll`, and pull it back if that shrinks, as a browser does.
 
 | Option | Default | What it sets |
 |-|-|-|
@@ -74,9 +74,9 @@ After a drop, `board.lanes` has the new arrangement. To make the move in your ow
 | `window` | none | The size of the part that shows, if the whole board scrolls |
 | `slack` | 4 | How far the pointer can tremble without starting a drag or moving the gap |
 | `reach` | 64 | How far outside a frame a drop still counts |
-| `scroll_edge`, `scroll_speed` | 48, 900 | How near an edge scrolling starts, and its top speed in units a second |
+| `scroll_edge`, `scroll_speed` | 48, 900 | How near an edge scrolling starts, and its top speed in units a second. Each request is rounded up to a whole unit |
 
-On ten lanes of 100,000 items, a pointer's move takes under a microsecond. A pick-up, a drop and `placements` visit every item, and each takes under 100 ms for that million. `update` visits every item too, and a press visits those in one lane.
+On ten lanes of 100,000 items, a pointer's move takes under a microsecond. A pick-up, a drop and `placements` visit every item, and each takes under 100 ms for that million. `update` visits every item too, and a press, `max_scroll` and `scroll_requests` visit those in one lane.
 
 ## What's proved
 These hold for every call that returns, with Int or Text keys. Other types of key run the same code, but aren't proved. The claims are in draglists.stet, their terms in definitions.stet, and the laws about several calls in proved.stet.
