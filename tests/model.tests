@@ -56,13 +56,13 @@ pub fn Model.handle(edit self, event: Event<Text>) -> Outcome<Text> {
 
 pub fn Model.update(edit self, lanes: List<Lane<Text>>, options: Options?) -> Outcome<Text> {
   shown = @slot()
-  old_count = @lanes.size
+  before = copy self
   @lanes = lanes
   @options = options else @options
   @lane_scrolls.retain((lane, _) => lane < lanes.size)
   if not keys_in(lanes).has(@grabbed) { return @cancel() }
   if @is_dragging() { @lift() }
-  if @hold is :keyboard(_) and lanes.size != old_count { @hold = :keyboard(@home()) }
+  if @hold is :keyboard(wanted) { @hold = :keyboard(@kept(wanted, before)) }
   if @slot() == shown { :nothing } else { :gap_moved }
 }
 
@@ -179,6 +179,22 @@ fn Model.home(self) -> Slot {
   }
 
   panic("the grabbed item is on the board")
+}
+
+// What the keyboard asks for after an update.
+fn Model.kept(self, wanted: Slot, before: Model) -> Slot {
+  if @lanes.size != before.lanes.size { return @home() }
+  lane = wanted.lane
+  if keys_in([@lanes[lane]]) == keys_in([before.lanes[lane]]) { return wanted }
+  index = min(wanted.index, before.staying(lane).size)
+  if before.home() == (Slot { lane, index }) { return @home() }
+  for follower in before.staying(lane)[index..] {
+    for at, item in @staying(lane) {
+      if item.key == follower.key { return Slot { lane, index: at } }
+    }
+  }
+
+  Slot { lane, index: @staying(lane).size }
 }
 
 // The hand stays on the grabbed item, even if that has shrunk.

@@ -248,6 +248,89 @@ test "the board agrees with a plain model through a random session" (seed: u64, 
   }
 }
 
+// Other people add, remove and move a few items, and change capacities. The lanes themselves stay.
+fn shared_edits(edit rng: Rng, take lanes: List<Lane<Text>>) -> List<Lane<Text>> {
+  for _ in 0..rng.below(4) {
+    key = keys("abcdefghijkl")[rng.below(12)]
+    for edit lane in lanes { lane.items.retain(item => item.key != key) }
+    edit lane = lanes[rng.below(lanes.size)]
+    if rng.below(4) == 0 {
+      lane.capacity = if rng.below(2) == 0 { rng.below(7) } else { none }
+    } else {
+      lane.items.insert(rng.below(lane.items.size + 1), Item { key, size: 20 })
+    }
+  }
+
+  lanes
+}
+
+// Unless a drag is under way, picks up a random item by keyboard, with a random selection.
+fn random_key_event(edit rng: Rng, board: Board<Text>) -> Event<Text> {
+  if board.is_dragging() { return :step(Step.all[rng.below(Step.all.size)]) }
+  selection = keys("abcdefghijkl").filter(_ => rng.below(5) == 0)
+  :pick_up(rng.choice(selection) else "a", selection)
+}
+
+test "a drag by keyboard agrees with the plain model through many edits" (seed: u64) {
+  var rng = random.new(seed)
+  var (board, options) = random_board(edit rng, 4, false)
+  var model = Model.new(board.lanes, options)
+  for _ in 0..60 {
+    if rng.below(2) == 0 {
+      lanes = shared_edits(edit rng, model.lanes)
+      expect board.update(lanes) == model.update(lanes, none)
+    } else {
+      event = random_key_event(edit rng, board)
+      expect board.handle(event) == model.handle(event)
+    }
+
+    check_against(model, board)
+  }
+}
+
+test "an item that's picked up and put straight down leaves the lanes as last given" (seed: u64) {
+  var rng = random.new(seed)
+  var (board, options) = random_board(edit rng, 4, false)
+  var lanes = board.lanes
+  for key in keys("abcdefghijkl") {
+    _ = board.handle(:pick_up(key, []))
+    for _ in 0..rng.below(5) {
+      lanes = shared_edits(edit rng, edited_lanes(edit rng, lanes, options.axis))
+      _ = board.update(lanes)
+    }
+
+    _ = board.handle(:drop)
+    expect board.lanes == lanes
+  }
+}
+
+// The item that would follow the carried ones, if they were dropped now.
+fn key_after_gap(take board: Board<Text>) -> Text? {
+  if board.handle(:drop) is :dropped(move) { move.before } else { none }
+}
+
+test "a gap that was stepped to just ahead of an item stays ahead of it" (seed: u64) {
+  var rng = random.new(seed)
+  (start, _) = random_board(edit rng, 4, false)
+  for key in keys("abcdefghijkl") {
+    var board = copy start
+    _ = board.handle(:pick_up(key, []))
+    for _ in 0..3 { _ = board.handle(:step(Step.all[rng.below(Step.all.size)])) }
+    slot = board.slot() else continue
+    chosen = key_after_gap(board) else continue
+    if after_drop(board, slot) == arrangement(board) { continue }
+
+    _ = board.update(shared_edits(edit rng, board.lanes))
+    left = arrangement(board)[slot.lane]
+    is_full = board.lanes[slot.lane].capacity is some(limit) and left.size >= limit
+    if arrangement(board).any(list => list.has(key))
+        and left.has(chosen)
+        and (left.has(key) or not is_full) {
+      expect key_after_gap(board) == chosen
+    }
+  }
+}
+
 // Presses the corner of a random item, with a random selection, and starts a drag if it's showing.
 fn start_drag(edit rng: Rng, edit board: Board<Text>) -> Bool {
   placements = board.placements()
