@@ -203,6 +203,27 @@ internal spec fn Board.is_settled_at(self, at: Point) -> Bool {
   }
 }
 
+// Any drag is by keyboard, carries just this item, and asks for the item's own place.
+internal spec fn Board.leaves_in_place(self, key: K) -> Bool {
+  :dragging(drag) = @gesture else return true
+  drag.steering is :keyboard(wanted)
+    and wanted == drag.load.home
+    and every other: K { @is_carrying(other) == (other == key) }
+}
+
+// A drag by keyboard has its gap somewhere other than the grabbed item's own place.
+internal spec fn Board.is_stepped_away(self) -> Bool {
+  @gesture is :dragging(drag) and drag.steering is :keyboard(_) and @slot() != drag.load.home
+}
+
+// The gap is in this lane, just ahead of the item with this key.
+internal spec fn Board.is_gap_ahead_of(self, key: K, at: Int) -> Bool {
+  :dragging(drag) = @gesture else return false
+  slot = @slot() else return false
+  lane = @lanes.get(at) else return false
+  slot.lane == at and staying(lane, drag.load.keys).get(slot.index)?.key == key
+}
+
 // No key is repeated, and the items would fit in one lane.
 pub spec fn are_valid<K: Key + Copy + Owned>(lanes: [Lane<K>], options: Options) -> Bool {
   length = max(0, length_of(all_items(lanes), options.spacing) - options.spacing)
@@ -226,8 +247,9 @@ pub spec fn Board.resumes(self, before: Board<K>) -> Bool {
     :dragging(drag) => {
       if not is_on_board(@lanes, drag.load.grabbed) { return @gesture is :idle }
       :dragging(next) = @gesture else return false
-      is_steered = if drag.steering is :keyboard(_) and @lanes.size != before.lanes.size {
-        next.steering is :keyboard(wanted) and wanted == next.load.home
+      is_steered = if drag.steering is :keyboard(from) {
+        next.steering is :keyboard(to)
+          and keyboard.is_resumed(from, to, before.lanes, drag.load, @lanes, next.load)
       } else {
         identical(next.steering, drag.steering)
       }

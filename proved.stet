@@ -107,6 +107,56 @@ fn one_item_is_never_stranded<K: Key + Copy + Owned>(
   outcome is :picked_up and board.slot() == Slot { lane, index }
 }
 
+// An item that the keyboard picks up alone and puts down without a step leaves the lanes as they
+// were last given, whatever updates came in between.
+fn putting_straight_down_moves_nothing<K: Key + Copy + Owned>(
+  edit board: Board<K>,
+  key: K,
+  updates: [(List<Lane<K>>, Options?)],
+) -> ProofOnly<Bool> {
+  require not board.is_dragging()
+
+  claim result
+
+  var given = copy board.lanes
+  _ = board.handle(:pick_up(key, []))
+  for (lanes, options) in updates {
+    invariant identical(board.lanes, given) and board.leaves_in_place(key)
+
+    _ = board.update(lanes, options) catch _ { continue }
+    given = lanes
+  }
+
+  _ = board.handle(:drop)
+  proof_only(identical(board.lanes, given))
+}
+
+// Items whose gap was stepped to just ahead of another land just ahead of it, after any update that
+// keeps the number of lanes and the drag, and leaves that item in its lane with room for them.
+fn gap_stays_ahead_of_the_chosen_item<K: Key + Copy + Owned>(
+  edit board: Board<K>,
+  chosen: K,
+  lanes: List<Lane<K>>,
+  options: Options?,
+) -> ProofOnly<Bool> {
+  claim result
+
+  slot = board.slot() else return proof_only(true)
+  spec held = board
+  _ = board.update(lanes, options) catch _ { return proof_only(true) }
+  spec is_fair = held.is_stepped_away()
+    and held.is_gap_ahead_of(chosen, slot.lane)
+    and lanes.size == held.lanes.size
+    and lanes[slot.lane].items.any(item => item.key == chosen)
+    and board.has_room_in(slot.lane)
+
+  outcome = board.handle(:drop)
+  proof_only(
+    not is_fair
+      or (outcome is :dropped(move) and move.to.lane == slot.lane and move.before == chosen)
+  )
+}
+
 // The items land in the gap that was shown, and no other item jumps as they do.
 fn drop_matches_what_was_shown<K: Key + Copy + Owned>(
   edit board: Board<K>,
@@ -158,6 +208,9 @@ fn call_everything<K: Key + Copy + Owned>(
   _ = lane_with_room_takes_the_drop(edit board, at, 0)
   cancel_restores(edit board, events)
   _ = one_item_is_never_stranded(edit board, 0, 0)
+  key = lanes[0].items[0].key
+  _ = gap_stays_ahead_of_the_chosen_item(edit board, key, lanes, options)
+  _ = putting_straight_down_moves_nothing(edit board, key, [])
 }
 
 pub fn with_int_keys(lanes: List<Lane<Int>>, options: Options, events: [Event<Int>], at: Position) {

@@ -1,8 +1,8 @@
-// Where a key sends the gap.
+// Where a key sends the gap, and where an update leaves it.
 import ./geometry { Axis }
-import ./lanes { Slot }
+import ./lanes { Item, Lane, Slot, keys_of, staying }
 import ./layout { Layout }
-import ./load { Target }
+import ./load { Load, Target }
 
 // The four arrows, and the keys for the start and the end of a lane.
 pub type Step = up | down | left | right | home | end
@@ -95,5 +95,44 @@ spec fn comes_before(first: Int, second: Int, layout: Layout) -> Bool {
   match layout.options.axis {
     :vertical => one.x < other.x or (one.x == other.x and one.y < other.y)
     :horizontal => one.y < other.y or (one.y == other.y and one.x < other.x)
+  }
+}
+
+// An update from `old_lanes` to `lanes` takes the slot that's wanted from `from` to `to`.
+pub spec fn is_resumed<K: Key + Copy + Owned>(
+  from: Slot,
+  to: Slot,
+  old_lanes: [Lane<K>],
+  old_load: Load<K>,
+  lanes: [Lane<K>],
+  load: Load<K>,
+) -> Bool {
+  if lanes.size != old_lanes.size { return to == load.home }
+  old_lane = old_lanes.get(from.lane) else return false
+  lane = lanes[from.lane]
+  if keys_of(lane.items) == keys_of(old_lane.items) { return to == from }
+
+  rest = staying(old_lane, old_load.keys)
+  index = min(from.index, rest.size)
+  if from.lane == old_load.home.lane and index == old_load.home.index { return to == load.home }
+  to.lane == from.lane and is_ahead_of(to.index, rest[index..], staying(lane, load.keys))
+}
+
+// The item at `index` is the first of `followers` that's among `items`. If none is, it's the end.
+spec fn is_ahead_of<K: Key + Copy + Owned>(
+  index: Int,
+  followers: [Item<K>],
+  items: [Item<K>],
+) -> Bool {
+  if index == items.size { return are_gone(followers, items) }
+  next = items.get(index) else return false
+  any at, follower in followers {
+    follower.key == next.key and are_gone(followers[..at], items)
+  }
+}
+
+spec fn are_gone<K: Key + Copy + Owned>(followers: [Item<K>], items: [Item<K>]) -> Bool {
+  every follower in followers {
+    every item in items { item.key != follower.key }
   }
 }

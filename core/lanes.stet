@@ -141,6 +141,8 @@ pub spec fn after_drop<K: Key + Copy + Owned>(
   rest[..slot.index] + carried(lanes, keys) + rest[slot.index..]
 }
 
+pub spec fn keys_of<K: Key + Copy + Owned>(items: [Item<K>]) -> [K] { items.map(item => item.key) }
+
 // How many items on the board have this key.
 pub spec fn copies<K: Key + Copy + Owned>(lanes: [Lane<K>], key: K) -> Int {
   lanes.sum(lane => lane.items.count(item => item.key == key))
