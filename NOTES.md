@@ -3,13 +3,13 @@
 The code calls a list a *lane*, since `List` is the language's own type.
 
 ## Open questions about the spec
+- **If an update brings the grabbed item's own place to a gap that was stepped away, which does the gap follow after that?** The grabbed item, as if the user had stepped back. With 1 2 3 4, pick up 2 and step to just ahead of 4. One update removes 3, and another gives 1 2 9 4. A drop leaves 1 2 9 4. The alternative is to stay ahead of the chosen item until the next step, which gives 1 9 2 4.
 - **Does a capacity count items, or add up their sizes?** It counts items, as a task board's limit on work in progress does.
 - **May a list that's already at or over its capacity be reordered?** Yes. A list lacks room only if the drop would bring it items from elsewhere and leave it over its capacity.
 - **Where do items go if they're let go over a full list, or over no list?** Back where they were. They don't land in the last list that was offered, since the user is no longer pointing at it.
 - **What's the order of items that were picked up from several lists?** The order of the lists as the caller gave them, and then each list's own. The order in which they were selected doesn't count.
 - **May a list whose frame has no area take a drop?** Yes, by keyboard or from within reach, so that an empty list that has shrunk to nothing can be filled. But so does one that the caller has hidden that way, unless its capacity is 0. The alternative is never to offer such a list.
 - **May the gap open in a part of a list that isn't showing?** Yes. It stays nearest to the carried items when they're held past the end of the frame or the window, so they can land out of sight. The alternative is the nearest slot that shows.
-- **When `update` adds or removes items ahead of the keyboard's gap, does the gap keep its index or its neighbors?** Its index. So an item that's picked up and put straight down can change places with a neighbor. The alternative is to stay beside the item that follows the gap.
 - **May scrolling be faster than `scroll_speed`?** Yes, since each request is rounded up to a whole unit. A speed of 20 gives 125 units a second at 125 frames a second. The alternative is to carry the remainder over, for which `scroll_requests` would have to change the board.
 
 ## Rules that must always hold
@@ -21,6 +21,8 @@ The code calls a list a *lane*, since `List` is the language's own type.
 6. The cards land in the gap that I was shown.
 7. Only the card that I took hold of comes along, with the rest of my selection if it's part of that.
 8. A list that has room is offered when I point at it or step to it.
+9. If I pick up one card by keyboard and put it down without a step, the lists are exactly as they were last given, whatever updates came in between.
+10. When I've stepped the gap to just ahead of a card, away from my own card's place, it's still just ahead of that card after any update that keeps the number of lists, keeps my card, and leaves that card's list holding it with room for mine.
 
 ## Other rules that a user would notice
 - The gap opens at the slot nearest to the carried items, so an item passes a neighbor once it has moved more than half of that neighbor's size and spacing. A tie goes to the earlier slot.
@@ -36,5 +38,6 @@ The code calls a list a *lane*, since `List` is the language's own type.
 - A pointer doesn't scroll a frame or a window that's less than three units long.
 - Canceling doesn't undo scrolling, and nor does an `update` that takes the window away.
 - `update` matches lanes by position. A drag carries on unless the grabbed item has gone, and the keyboard's gap goes back to that item if the number of lanes has changed.
+- The arrows keep their remembered index over an `update` that leaves the gap's lane with the same keys in the same order. Carried items count in that, and sizes don't. After any other, they go on from the gap's new index.
 - If `update` shrinks the item that a pointer holds, it's held at its nearest point to where it was pressed.
 - No item joins a drag that's under way, even if it was selected, or was carried until an earlier `update` removed it.

@@ -56,6 +56,12 @@ demo/ is a task board for the terminal, with the mouse, the keyboard, selection 
 
 After a drop, `board.lanes` has the new arrangement. To make the move in your own data, remove `move.keys` from their lists, and then insert them at `move.to`, or just ahead of the key `move.before`. If your data or your layout changes, call `board.update(lanes)`, even in the middle of a drag.
 
+In a drag by keyboard, an update keeps the gap in its place:
+- A gap at the grabbed item's own place goes wherever that item does, even to another lane.
+- Any other gap stays in its lane, just ahead of the first item that came after it and is still there, or else at the end. Carried items don't count.
+- While its lane lacks room there's no gap, but the place is still kept, and the gap opens there if room comes back.
+- Lanes are matched by position. If their number changes, the gap goes back to the grabbed item.
+
 ## Drawing
 | Call | What it returns |
 |-|-|

@@ -45,10 +45,8 @@ pub fn Drag.resumed(self, before: [Lane<K>], lanes: [Lane<K>], spacing: Length) 
   // never picked up.
   held = carried_keys(before, @load.keys)
   load = try Load.of(lanes, @load.grabbed, held, spacing)
-
-  // If lanes have come or gone, the position that was asked for may now mean another lane.
-  is_lost = @steering is :keyboard(_) and lanes.size != @load.targets.size
-  Drag { steering: if is_lost { :keyboard(load.home) } else { @steering }, load }
+  :keyboard(wanted) = @steering else return Drag { steering: @steering, load }
+  Drag { steering: :keyboard(keyboard.resumed(wanted, before, @load, lanes, load)), load }
 }
 
 // The claims are written in terms of this definition, which is never compiled.

@@ -1,6 +1,6 @@
 // Where a key sends the gap, and where an update leaves it.
 import ./geometry { Axis }
-import ./lanes { Item, Lane, Slot, keys_of, staying }
+import ./lanes { Item, Lane, Slot, has_same_keys, keys_of, staying, staying_items }
 import ./layout { Layout }
 import ./load { Load, Target }
 
@@ -54,6 +54,38 @@ fn rank(lane: Size, sign: Int, layout: Layout) -> (Int, Int, Int) {
   frame = layout.frame(lane)
   axis = layout.options.axis
   (sign * frame.span(axis.other()).start, sign * frame.span(axis).start, sign * lane)
+}
+
+// The slot that the user wants once `lanes` have replaced `old_lanes`.
+pub fn resumed<K: Key + Copy + Owned>(
+  wanted: Slot,
+  old_lanes: [Lane<K>],
+  old_load: Load<K>,
+  lanes: [Lane<K>],
+  load: Load<K>,
+) -> Slot {
+  claim is_resumed(wanted, result, old_lanes, old_load, lanes, load)
+
+  // If lanes have come or gone, the position that was asked for may now mean another lane.
+  if lanes.size != old_lanes.size { return load.home }
+
+  // The gap has no reason to move, and this keeps an index that's past the lane's end.
+  lane = wanted.lane
+  if has_same_keys(old_lanes[lane], lanes[lane]) { return wanted }
+
+  rest = staying_items(old_lanes[lane], old_load.keys)
+  place = Slot { lane, index: min(wanted.index, rest.size) }
+  if place == old_load.home { return load.home }
+  Slot { lane, index: index_ahead_of(rest[place.index..], staying_items(lanes[lane], load.keys)) }
+}
+
+// The index of the first of `followers` that's among `items`, or the end if none is.
+fn index_ahead_of<K: Key + Copy + Owned>(followers: [Item<K>], items: [Item<K>]) -> Size {
+  claim is_ahead_of(result, followers, items)
+
+  keys = Set.of(items.map(item => item.key))
+  next = followers.first_where(item => keys.has(item.key)) else return items.size
+  items.find_where(item => item.key == next.key) else panic("each of the keys has an item")
 }
 
 // The claims are written in terms of these definitions, which are never compiled.

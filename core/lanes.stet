@@ -58,6 +58,16 @@ pub fn carried_keys<K: Key + Copy + Owned>(lanes: [Lane<K>], keys: Set<K>) -> Li
   carried_items(lanes, keys).map(item => item.key)
 }
 
+// The items that a drag of `keys` leaves in a lane.
+pub fn staying_items<K: Key + Copy + Owned>(lane: Lane<K>, keys: Set<K>) -> List<Item<K>> {
+  lane.items.filter(item => not keys.has(item.key))
+}
+
+// Whether two lanes have the same items in the same order, whatever their sizes.
+pub fn has_same_keys<K: Key + Copy + Owned>(one: Lane<K>, other: Lane<K>) -> Bool {
+  one.items.map(item => item.key) == other.items.map(item => item.key)
+}
+
 // Whether a drop may leave this lane with `count` items. A lane that gains nothing always has room,
 // so one that's over its capacity can still be reordered.
 pub fn has_room<K: Key + Copy + Owned>(lane: Lane<K>, count: Int) -> Bool {

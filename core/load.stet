@@ -3,7 +3,7 @@
 import ./geometry { Length }
 import ./lanes {
   Item, ItemSize, Lane, Slot, carried, carried_items, can_hold, has_room, is_on_board, length_of,
-  staying,
+  staying, staying_items,
 }
 import ./track { Track }
 
@@ -50,7 +50,7 @@ fn target_of<K: Key + Copy + Owned>(
 ) -> Target {
   claim result.describes(lane, keys, carried_count, spacing)
 
-  items = lane.items.filter(item => not keys.has(item.key))
+  items = staying_items(lane, keys)
   Target { has_room: has_room(lane, items.size + carried_count), track: Track.of(items, spacing) }
 }
 

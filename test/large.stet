@@ -12,7 +12,7 @@ fn check(is_right: Bool, about: Str) {
   if not is_right { fail WrongAnswer { about } }
 }
 
-fn timed(name: Str, calls: Int, work: fn()) {
+fn timed<E>(name: Str, calls: Int, work: fn() fails E) {
   start = Clock.monotonic()
   for _ in 0..calls { work() }
   Console.print("{name}: {calls.with_noun("call", "calls")} in {Clock.monotonic() - start}")
@@ -55,4 +55,19 @@ fn main() {
   timed("drop", 1, () => { _ = board.handle(:release) })
   check(board.lanes[9].items[lane_size / 2..].map(item => item.key) == evens, "the order")
   check(board.lanes.sum(each => each.items.size) == lane_count * lane_size, "the count")
+  update_under_the_keyboard(edit board)
+}
+
+// The last lane now has 550,000 items. An update replaces all but the last of those after the gap.
+fn update_under_the_keyboard(edit board: Board<Int>) {
+  _ = board.handle(:pick_up(board.lanes[9].items[0].key, []))
+  _ = board.handle(:step(:down))
+  var lanes = copy board.lanes
+  timed("update with no change", 1, () => { _ = board.update(lanes) })
+  check(board.slot() == Slot { lane: 9, index: 1 }, "the slot after no change")
+
+  last = lanes[9].items.size - 1
+  for at in 2..last { lanes[9].items[at].key = -at }
+  timed("update", 1, () => { _ = board.update(lanes) })
+  check(board.slot() == Slot { lane: 9, index: last - 1 }, "the slot after an update")
 }
