@@ -112,6 +112,9 @@ These hold for every call that returns, with Int or Text keys. Other types of ke
 **Changing the lanes**
 - `Board.new` and `update` fail exactly when a key is repeated, or all the items together, with spacing and padding, are over a billion units long. A failed `update` changes nothing.
 - `update` keeps the window's scroll and each lane's, and keeps the options unless it's given new ones. A drag carries on exactly when the grabbed item is still there, with the carried items that are left and no others. It returns `:canceled` if the drag ended, and otherwise `:gap_moved` exactly when `slot()` has changed.
+- If `update` keeps the number of lanes, and leaves the lane of the keyboard's gap with the same keys in the same order, the gap keeps its index, and so do the arrows. Any other update places the gap by the rules under Events, whether or not there's room, and the arrows go on from there.
+- An item that the keyboard picks up alone and puts down without a step leaves the lanes as they were last accepted, whatever updates came in between.
+- Say that the keyboard's gap is just ahead of an item, away from the grabbed item's own place. After an update that keeps the number of lanes and the grabbed item, and leaves that item in its lane with room for those that are carried, a drop puts them just ahead of it.
 
 ## What's only tested
 - `max_scroll` and `scroll_requests`, including that scrolling starts at a lane's edge, that it stops, and that it never turns the gap back within a lane under a still pointer.

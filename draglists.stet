@@ -10,7 +10,7 @@ import ./core/keyboard
 import ./core/geometry { is_inside, max_length }
 import ./core/lanes as lane_rules {
   all_items, are_keys_unique, can_hold, carried, carried_keys, copies, has_key, is_moved,
-  is_on_board, length_of, move_items, repeated_key, staying,
+  is_on_board, keys_of, length_of, move_items, repeated_key, staying,
 }
 import ./core/layout as screen { Layout }
 import ./core/load { Load }

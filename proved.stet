@@ -1,7 +1,7 @@
 // Laws about several calls. This file is only here for its proofs, and users can't import it.
 import ./draglists {
   Board, Event, Lane, Options, Placement, Position, Rect, Slot, is_offered_its_place,
-  lands_as_shown,
+  lands_as_shown, lands_in_place, stays_ahead, stays_in_place,
 }
 import ./core/geometry { is_inside }
 
@@ -123,11 +123,18 @@ fn putting_straight_down_moves_nothing<K: Key + Copy + Owned>(
   for (lanes, options) in updates {
     invariant identical(board.lanes, given) and board.leaves_in_place(key)
 
+    spec before = board
     _ = board.update(lanes, options) catch _ { continue }
+    proof stays_in_place(before, board, key)
     given = lanes
   }
 
-  _ = board.handle(:drop)
+  spec held = board
+  outcome = board.handle(:drop)
+  if outcome is :dropped(move) {
+    proof lands_in_place(held, key, move, board.lanes)
+  }
+
   proof_only(identical(board.lanes, given))
 }
 
@@ -149,6 +156,10 @@ fn gap_stays_ahead_of_the_chosen_item<K: Key + Copy + Owned>(
     and lanes.size == held.lanes.size
     and lanes[slot.lane].items.any(item => item.key == chosen)
     and board.has_room_in(slot.lane)
+
+  prove if is_fair { board.is_gap_ahead_of(chosen, slot.lane) } by {
+    stays_ahead(held, board, slot.lane, chosen)
+  }
 
   outcome = board.handle(:drop)
   proof_only(

@@ -40,17 +40,141 @@ internal proof fn is_offered_its_place<K: Key + Copy + Owned>(
   claim board.slot() == Slot { lane, index }
 
   if board.gesture is :dragging(drag) {
-    lanes = board.lanes
-    keys = drag.load.keys
-    key = drag.load.grabbed
-    home = drag.load.home
-    prove every other, item in lanes[home.lane].items {
-      if item.key == key { home.lane == lane and other == index }
+    home_is_at(board, lane, index)
+    lane_rules.one_is_carried(board.lanes, drag.load.keys, drag.load.grabbed, lane, index)
+  }
+}
+
+// If an update leaves a lane with the same keys, the same ones stay in it, so each of its slots
+// means what it did.
+proof fn same_keys_keep_slots<K: Key + Copy + Owned>(held: Board<K>, updated: Board<K>, at: Size) {
+  require updated.resumes(held) and at < held.lanes.size and at < updated.lanes.size
+  require keys_of(updated.lanes[at].items) == keys_of(held.lanes[at].items)
+
+  claim if held.gesture is :dragging(drag) and updated.gesture is :dragging(next) {
+    keys_of(staying(updated.lanes[at], next.load.keys))
+        == keys_of(staying(held.lanes[at], drag.load.keys))
+      and (drag.load.home.lane != at or next.load.home == drag.load.home)
+  }
+
+  if held.gesture is :dragging(drag) and updated.gesture is :dragging(next) {
+    (old_items, items) = (held.lanes[at].items, updated.lanes[at].items)
+    (old_keys, keys) = (drag.load.keys, next.load.keys)
+    prove every index, item in items {
+      item.key == old_items[index].key and keys.has(item.key) == old_keys.has(item.key)
     } by {
-      lane_rules.key_has_one_place(lanes, lane, index, home.lane, other)
+      prove keys_of(items)[index] == keys_of(old_items)[index]
+      prove is_on_board(held.lanes, item.key) and is_on_board(updated.lanes, item.key)
+      prove updated.is_carrying(item.key) == held.is_carrying(item.key)
     }
 
-    lane_rules.one_is_carried(lanes, keys, key, lane, index)
+    lane_rules.same_ones_stay(old_items, old_keys, items, keys)
+    key = drag.load.grabbed
+    if drag.load.home.lane == at and old_items.find_where(item => item.key == key) is some(index) {
+      home_is_at(held, at, index)
+      home_is_at(updated, at, index)
+      lane_rules.same_ones_stay(old_items[..index], old_keys, items[..index], keys)
+    }
+  }
+}
+
+// Only one item has the grabbed key, so the load's home is that item's slot.
+proof fn home_is_at<K: Key + Copy + Owned>(board: Board<K>, lane: Size, index: Size) {
+  require lane < board.lanes.size and index < board.lanes[lane].items.size
+  require board.gesture is :dragging(drag)
+    and drag.load.grabbed == board.lanes[lane].items[index].key
+
+  claim board.gesture is :dragging(drag)
+    and drag.load.home.lane == lane
+    and drag.load.home.index
+      == board.lanes[lane].items[..index].count(item => not drag.load.keys.has(item.key))
+
+  if board.gesture is :dragging(drag) {
+    home = drag.load.home
+    prove every other, item in board.lanes[home.lane].items {
+      if item.key == drag.load.grabbed { home.lane == lane and other == index }
+    } by {
+      lane_rules.key_has_one_place(board.lanes, lane, index, home.lane, other)
+    }
+  }
+}
+
+internal proof fn stays_in_place<K: Key + Copy + Owned>(held: Board<K>, updated: Board<K>, key: K) {
+  require updated.resumes(held) and held.leaves_in_place(key)
+
+  claim updated.leaves_in_place(key)
+
+  if held.gesture is :dragging(drag) and updated.lanes.size == held.lanes.size {
+    at = drag.load.home.lane
+    items = held.lanes[at].items
+    if keys_of(updated.lanes[at].items) == keys_of(items) {
+      same_keys_keep_slots(held, updated, at)
+    } else if items.find_where(item => item.key == drag.load.grabbed) is some(index) {
+      home_is_at(held, at, index)
+      prove identical(items, items[..index] + items[index..])
+      prove drag.load.home.index <= staying(held.lanes[at], drag.load.keys).size
+    }
+  }
+}
+
+internal proof fn stays_ahead<K: Key + Copy + Owned>(
+  held: Board<K>,
+  updated: Board<K>,
+  at: Size,
+  key: K,
+) {
+  require updated.resumes(held) and updated.lanes.size == held.lanes.size
+  require held.is_stepped_away() and held.is_gap_ahead_of(key, at)
+  require updated.has_room_in(at) and updated.lanes[at].items.any(item => item.key == key)
+
+  claim updated.is_gap_ahead_of(key, at)
+
+  if held.gesture is :dragging(drag)
+      and updated.gesture is :dragging(next)
+      and drag.steering is :keyboard(from) {
+    (old_rest, rest) =
+      (staying(held.lanes[at], drag.load.keys), staying(updated.lanes[at], next.load.keys))
+    prove from.lane == at and from.index < old_rest.size and old_rest[from.index].key == key
+    if keys_of(updated.lanes[at].items) == keys_of(held.lanes[at].items) {
+      same_keys_keep_slots(held, updated, at)
+      prove keys_of(rest)[from.index] == key
+    } else {
+      prove not held.is_carrying(key) and is_on_board(updated.lanes, key)
+      prove not next.load.keys.has(key)
+      prove rest.any(item => item.key == key)
+      prove old_rest[from.index..][0].key == key
+    }
+  }
+}
+
+internal proof fn lands_in_place<K: Key + Copy + Owned>(
+  held: Board<K>,
+  key: K,
+  move: Move<K>,
+  after: [Lane<K>],
+) {
+  require held.leaves_in_place(key) and held.leads_to(move, after)
+
+  claim identical(after, held.lanes)
+
+  if held.gesture is :dragging(drag) {
+    lanes = held.lanes
+    lane = drag.load.home.lane
+    if lanes[lane].items.find_where(item => item.key == key) is some(index) {
+      prove held.is_carrying(drag.load.grabbed)
+      home_is_at(held, lane, index)
+      prove every at, each in lanes {
+        every other, item in each.items {
+          drag.load.keys.has(item.key) == (at == lane and other == index)
+        }
+      } by {
+        prove held.is_carrying(item.key) == drag.load.keys.has(item.key)
+        if item.key == key { lane_rules.key_has_one_place(lanes, lane, index, at, other) }
+      }
+
+      prove move.to.index == index
+      lane_rules.moving_in_place_changes_nothing(lanes, after, drag.load.keys, move.to)
+    }
   }
 }
 

@@ -67,6 +67,57 @@ pub proof fn one_is_carried<K: Key + Copy + Owned>(
   prove carried(lanes, keys).size == copies(lanes, key)
 }
 
+// The only item that's carried is dropped where it already is.
+pub proof fn moving_in_place_changes_nothing<K: Key + Copy + Owned>(
+  before: [Lane<K>],
+  after: [Lane<K>],
+  keys: Set<K>,
+  slot: Slot,
+) {
+  require is_moved(before, after, keys, slot) and slot.index < before[slot.lane].items.size
+  require every at, lane in before {
+    every index, item in lane.items {
+      keys.has(item.key) == (at == slot.lane and index == slot.index)
+    }
+  }
+
+  claim identical(after, before)
+
+  items = before[slot.lane].items
+  (ahead, own, behind) = (items[..slot.index], items[slot.index], items[slot.index + 1..])
+  prove identical(items, ahead + [own] + behind)
+  carried_count(before, keys)
+  prove items.count(item => keys.has(item.key)) == 1
+  prove carried(before, keys).size == 1
+  prove identical(carried(before, keys), [own])
+  prove identical(ahead.filter(item => not keys.has(item.key)), ahead)
+  prove identical(behind.filter(item => not keys.has(item.key)), behind)
+  prove identical(staying(before[slot.lane], keys), ahead + behind)
+  prove every at, lane in before { identical(after[at].items, lane.items) }
+}
+
+pub proof fn same_ones_stay<K: Key + Copy + Owned>(
+  old_items: [Item<K>],
+  old_keys: Set<K>,
+  items: [Item<K>],
+  keys: Set<K>,
+) {
+  require items.size == old_items.size
+  require every index, item in items {
+    item.key == old_items[index].key and keys.has(item.key) == old_keys.has(item.key)
+  }
+
+  claim keys_of(items.filter(item => not keys.has(item.key)))
+    == keys_of(old_items.filter(item => not old_keys.has(item.key)))
+  claim items.count(item => not keys.has(item.key))
+    == old_items.count(item => not old_keys.has(item.key))
+
+  last = items.size - 1
+  if last >= 0 {
+    same_ones_stay(old_items[..last], old_keys, items[..last], keys)
+  }
+}
+
 proof fn carried_count<K: Key + Copy + Owned>(lanes: [Lane<K>], keys: Set<K>) {
   claim carried(lanes, keys).size == lanes.sum(lane => lane.items.count(item => keys.has(item.key)))
 }
