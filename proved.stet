@@ -121,6 +121,7 @@ fn putting_straight_down_moves_nothing<K: Key + Copy + Owned>(
   var given = copy board.lanes
   _ = board.handle(:pick_up(key, []))
   for (lanes, options) in updates {
+    // Each update leaves the gap at the item's own place, or else ends the drag.
     invariant identical(board.lanes, given) and board.leaves_in_place(key)
 
     spec before = board

@@ -58,22 +58,12 @@ proof fn same_keys_keep_slots<K: Key + Copy + Owned>(held: Board<K>, updated: Bo
   }
 
   if held.gesture is :dragging(drag) and updated.gesture is :dragging(next) {
-    (old_items, items) = (held.lanes[at].items, updated.lanes[at].items)
-    (old_keys, keys) = (drag.load.keys, next.load.keys)
-    prove every index, item in items {
-      item.key == old_items[index].key and keys.has(item.key) == old_keys.has(item.key)
-    } by {
-      prove keys_of(items)[index] == keys_of(old_items)[index]
-      prove is_on_board(held.lanes, item.key) and is_on_board(updated.lanes, item.key)
-      prove updated.is_carrying(item.key) == held.is_carrying(item.key)
-    }
-
-    lane_rules.same_ones_stay(old_items, old_keys, items, keys)
+    old_items = held.lanes[at].items
+    lane_rules.same_ones_stay(old_items, drag.load.keys, updated.lanes[at].items, next.load.keys)
     key = drag.load.grabbed
     if drag.load.home.lane == at and old_items.find_where(item => item.key == key) is some(index) {
       home_is_at(held, at, index)
       home_is_at(updated, at, index)
-      lane_rules.same_ones_stay(old_items[..index], old_keys, items[..index], keys)
     }
   }
 }
@@ -88,15 +78,6 @@ proof fn home_is_at<K: Key + Copy + Owned>(board: Board<K>, lane: Size, index: S
     and drag.load.home.lane == lane
     and drag.load.home.index
       == board.lanes[lane].items[..index].count(item => not drag.load.keys.has(item.key))
-
-  if board.gesture is :dragging(drag) {
-    home = drag.load.home
-    prove every other, item in board.lanes[home.lane].items {
-      if item.key == drag.load.grabbed { home.lane == lane and other == index }
-    } by {
-      lane_rules.key_has_one_place(board.lanes, lane, index, home.lane, other)
-    }
-  }
 }
 
 internal proof fn stays_in_place<K: Key + Copy + Owned>(held: Board<K>, updated: Board<K>, key: K) {
@@ -112,7 +93,6 @@ internal proof fn stays_in_place<K: Key + Copy + Owned>(held: Board<K>, updated:
     } else if items.find_where(item => item.key == drag.load.grabbed) is some(index) {
       home_is_at(held, at, index)
       prove identical(items, items[..index] + items[index..])
-      prove drag.load.home.index <= staying(held.lanes[at], drag.load.keys).size
     }
   }
 }
@@ -129,20 +109,11 @@ internal proof fn stays_ahead<K: Key + Copy + Owned>(
 
   claim updated.is_gap_ahead_of(key, at)
 
-  if held.gesture is :dragging(drag)
-      and updated.gesture is :dragging(next)
-      and drag.steering is :keyboard(from) {
-    (old_rest, rest) =
-      (staying(held.lanes[at], drag.load.keys), staying(updated.lanes[at], next.load.keys))
-    prove from.lane == at and from.index < old_rest.size and old_rest[from.index].key == key
+  if held.gesture is :dragging(drag) and drag.steering is :keyboard(from) {
+    rest = staying(held.lanes[at], drag.load.keys)
+    prove from.lane == at and from.index < rest.size and rest[from.index].key == key
     if keys_of(updated.lanes[at].items) == keys_of(held.lanes[at].items) {
       same_keys_keep_slots(held, updated, at)
-      prove keys_of(rest)[from.index] == key
-    } else {
-      prove not held.is_carrying(key) and is_on_board(updated.lanes, key)
-      prove not next.load.keys.has(key)
-      prove rest.any(item => item.key == key)
-      prove old_rest[from.index..][0].key == key
     }
   }
 }
@@ -168,7 +139,6 @@ internal proof fn lands_in_place<K: Key + Copy + Owned>(
           drag.load.keys.has(item.key) == (at == lane and other == index)
         }
       } by {
-        prove held.is_carrying(item.key) == drag.load.keys.has(item.key)
         if item.key == key { lane_rules.key_has_one_place(lanes, lane, index, at, other) }
       }
 
