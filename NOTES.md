@@ -4,13 +4,6 @@ The code calls a list a *lane*, since `List` is the language's own type.
 
 ## Open questions about the spec
 - **If an update brings the grabbed item's own place to a gap that was stepped away, which does the gap follow after that?** The grabbed item, as if the user had stepped back. With 1 2 3 4, pick up 2 and step to just ahead of 4. One update removes 3, and another gives 1 2 9 4. A drop leaves 1 2 9 4. The alternative is to stay ahead of the chosen item until the next step, which gives 1 9 2 4.
-- **Does a capacity count items, or add up their sizes?** It counts items, as a task board's limit on work in progress does.
-- **May a list that's already at or over its capacity be reordered?** Yes. A list lacks room only if the drop would bring it items from elsewhere and leave it over its capacity.
-- **Where do items go if they're let go over a full list, or over no list?** Back where they were. They don't land in the last list that was offered, since the user is no longer pointing at it.
-- **What's the order of items that were picked up from several lists?** The order of the lists as the caller gave them, and then each list's own. The order in which they were selected doesn't count.
-- **May a list whose frame has no area take a drop?** Yes, by keyboard or from within reach, so that an empty list that has shrunk to nothing can be filled. But so does one that the caller has hidden that way, unless its capacity is 0. The alternative is never to offer such a list.
-- **May the gap open in a part of a list that isn't showing?** Yes. It stays nearest to the carried items when they're held past the end of the frame or the window, so they can land out of sight. The alternative is the nearest slot that shows.
-- **May scrolling be faster than `scroll_speed`?** Yes, since each request is rounded up to a whole unit. A speed of 20 gives 125 units a second at 125 frames a second. The alternative is to carry the remainder over, for which `scroll_requests` would have to change the board.
 
 ## Rules that must always hold
 1. No card is ever lost or doubled: each is in exactly one list.
@@ -25,6 +18,13 @@ The code calls a list a *lane*, since `List` is the language's own type.
 10. When I've stepped the gap to just ahead of a card, away from my own card's place, it's still just ahead of that card after any update that keeps the number of lists, keeps my card, and leaves that card's list holding it with room for mine.
 
 ## Other rules that a user would notice
+- A capacity counts items, whatever their sizes.
+- A lane that's at or over its capacity can be reordered. It lacks room only if the drop would bring it items from elsewhere and leave it over its capacity.
+- Items that are let go over a full lane, or over none, go back where they were.
+- Items from several lanes keep the board's order: that of the lanes as the caller gave them, and then each lane's own. The order in which they were selected doesn't count.
+- A lane whose frame has no area takes drops, by keyboard or from within reach.
+- The gap may open out of sight when items are held past the end of a frame or the window. That's how they're dropped at the end of a lane whose frame just fits its items.
+- Scrolling may be faster than `scroll_speed`, since each request is rounded up to a whole unit.
 - The gap opens at the slot nearest to the carried items, so an item passes a neighbor once it has moved more than half of that neighbor's size and spacing. A tie goes to the earlier slot.
 - The gap is as long as all the carried items together, even if that's longer than the frame.
 - The pointer chooses the nearest lane, and the later of two that are equally near. If that lane is full, no other is offered in its place. Distances, including the slack and the reach, are the steps across plus the steps down.

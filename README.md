@@ -71,7 +71,7 @@ In a drag by keyboard, an update keeps the gap in its place:
 | `frame(lane)`, `lane_scroll(lane)`, `max_scroll(lane)`, `window_scroll()` | Where a lane is, and how things are scrolled |
 
 - Lengths are whole numbers up to a billion, in any unit. For fractions of a pixel, use a smaller unit and scale the options.
-- A lane accepts drops in its frame and within `reach` of it, even if the frame has no area. Don't resize a frame to fit the gap, since that would move lanes under the pointer. If the items and the gap overflow it, let it scroll as far as `max_scroll`, and pull it back if that shrinks, as a browser does.
+- A lane accepts drops in its frame and within `reach` of it. Don't resize a frame to fit the gap, since that would move lanes under the pointer. If the items and the gap overflow it, let it scroll as far as `max_scroll`, and pull it back if that shrinks, as a browser does.
 
 | Option | Default | What it sets |
 |-|-|-|
@@ -80,9 +80,14 @@ In a drag by keyboard, an update keeps the gap in its place:
 | `window` | none | The size of the part that shows, if the whole board scrolls |
 | `slack` | 4 | How far the pointer can tremble without starting a drag or moving the gap |
 | `reach` | 64 | How far outside a frame a drop still counts |
-| `scroll_edge`, `scroll_speed` | 48, 900 | How near an edge scrolling starts, and its top speed in units a second. Each request is rounded up to a whole unit |
+| `scroll_edge`, `scroll_speed` | 48, 900 | How near an edge scrolling starts, and its top speed in units a second |
 
 On ten lanes of 100,000 items, a pointer's move takes under a microsecond. A pick-up, a drop and `placements` visit every item, and each takes under 100 ms for that million. `update` visits every item too, and a press, `max_scroll` and `scroll_requests` visit those in one lane.
+
+## Limits
+- **A frame with no area still takes drops,** by keyboard or from within `reach`, so that an empty lane that has shrunk to nothing can be filled. To hide a lane, leave it out of the lanes that you give. Or give it a `capacity` of 0, so that it takes no items from other lanes.
+- **The gap may open out of sight** when items are held past the end of a frame or the window. That's how a user drops at the end of a lane whose frame just fits its items. Carry out `scroll_requests`, which scrolls toward it. If `gap()` is still outside `frame(lane)` or the window, draw a marker at that edge. Spare room at the end of a frame lets its last gap show.
+- **Scrolling may be faster than `scroll_speed`,** by less than one unit for each request, since each is rounded up to a whole unit. A speed of 20 gives 125 units a second at 125 frames a second. For slow scrolling, use a smaller unit and scale the options, or call `scroll_requests` less often, with all the time since the last call.
 
 ## What's proved
 These hold for every call that returns, with Int or Text keys. Other types of key run the same code, but aren't proved. The claims are in draglists.stet, their terms in definitions.stet, and the laws about several calls in proved.stet.

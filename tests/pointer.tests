@@ -61,6 +61,38 @@ test "a full lane isn't offered, and nor is its neighbor in its place" {
   expect board.handle(:release) == :canceled and described(board) == "ab|c"
 }
 
+test "a frame with no area takes drops, unless its capacity is 0" {
+  is_closed = each(false, true)
+  shrunk = Lane {
+    ..column(1, "", capacity: if is_closed { 0 } else { none }),
+    frame: Rect { x: 120, y: 0, width: 0, height: 0 },
+  }
+
+  var board = Board.new([column(0, "a"), shrunk])
+  if each(false, true) {
+    press_at(edit board, 50, 10)
+    move_to(edit board, 130, 5)
+    _ = board.handle(:release)
+  } else {
+    _ = board.handle(:pick_up("a", []))
+    _ = board.handle(:step(:right))
+    _ = board.handle(:drop)
+  }
+
+  expect described(board) == if is_closed { "a|" } else { "|a" }
+}
+
+test "the gap opens past the end of a frame that just fits its items" {
+  snug = Lane { ..column(1, "bc"), frame: Rect { x: 120, y: 0, width: 100, height: 40 } }
+  var board = Board.new([column(0, "a"), snug])
+  press_at(edit board, 50, 10)
+  move_to(edit board, 170, 50)
+  expect board.gap() == Rect { x: 120, y: 40, width: 100, height: 20 }
+  expect board.scroll_requests(1s) == [:lane(1, 20)]
+  _ = board.handle(:release)
+  expect described(board) == "|bca"
+}
+
 test "a hand that trembles on the line between two slots doesn't shake the gap" {
   var board = board_of("aB")
   press_at(edit board, 50, 10)

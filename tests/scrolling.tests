@@ -34,6 +34,18 @@ test requests_at {
   0, 10000h   => [:lane(0, 0)]
 }
 
+test "rounding exceeds a slow speed, unless the requests are far enough apart" {
+  (calls, distance) = each((125, 125), (20, 20))
+  var board = long_board(Options { scroll_speed: 20 })
+  press_at(edit board, 50, 150)
+  move_to(edit board, 50, 299)
+  for _ in 0..calls {
+    for request in board.scroll_requests(1s / calls) { _ = board.handle(:scrolled(request)) }
+  }
+
+  expect board.lane_scroll(0) == 300 + distance
+}
+
 test "a scrolled lane is drawn and pressed where it shows" {
   var board = long_board()
   expect placement_of(board, "C").rect.y == 100
