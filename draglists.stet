@@ -119,7 +119,8 @@ pub fn Board.new(take lanes: List<Lane<K>>, options: Options = Options {}) -> Bo
 
 // Replaces the lanes, and the options if you give any, as when someone else has edited the board or
 // it has been resized. A drag carries on with those of its items that are left, unless the one that
-// was grabbed has gone.
+// was grabbed has gone. The keyboard's gap stays with that item if it's at the item's own place,
+// however it came to be there, and otherwise stays ahead of the items that came after it.
 pub fn Board.update(edit self, take lanes: List<Lane<K>>, options: Options? = none) -> Outcome<K>
     fails Problem<K> {
   spec wanted_options = options else old @layout.options

@@ -130,3 +130,10 @@ test "the item's own place is kept while its lane has no room for the selection"
   expect board.update(lanes_of([[2, 3], [11]], capacity: 3)) == :gap_moved
   expect dropped(board) == [[2, 11, 3], []]
 }
+
+test "once an update brings the item's own place to the gap, the gap stays with the item" {
+  var board = holding(lanes_of([[1, 2, 3, 4]]), [2], [:down])
+  _ = board.update(lanes_of([[1, 2, 4]]))
+  _ = board.update(lanes_of([[1, 2, 9, 4]]))
+  expect dropped(board) == [[1, 2, 9, 4]]
+}
