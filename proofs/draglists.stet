@@ -132,7 +132,6 @@ internal proof fn lands_in_place<K: Key + Copy + Owned>(
     lanes = held.lanes
     lane = drag.load.home.lane
     if lanes[lane].items.find_where(item => item.key == key) is some(index) {
-      prove held.is_carrying(drag.load.grabbed)
       home_is_at(held, lane, index)
       prove every at, each in lanes {
         every other, item in each.items {
