@@ -3,7 +3,7 @@
 The code calls a list a *lane*, since `List` is the language's own type.
 
 ## Open questions about the spec
-- **If an update brings the grabbed item's own place to a gap that was stepped away, which does the gap follow after that?** The grabbed item, as if the user had stepped back. With 1 2 3 4, pick up 2 and step to just ahead of 4. One update removes 3, and another gives 1 2 9 4. A drop leaves 1 2 9 4. The alternative is to stay ahead of the chosen item until the next step, which gives 1 9 2 4.
+None.
 
 ## Rules that must always hold
 1. No card is ever lost or doubled: each is in exactly one list.
@@ -11,14 +11,17 @@ The code calls a list a *lane*, since `List` is the language's own type.
 3. The gap never flickers while I hold the pointer still, however unequal the cards are.
 4. I'm never offered a list that has no room for what I'm holding, and no drop overfills one.
 5. If I cancel, everything is where it was.
-6. The cards land in the gap that I was shown.
+6. The cards land in the gap that I was shown. Only a pile's neighbors may shift to make room.
 7. Only the card that I took hold of comes along, with the rest of my selection if it's part of that.
 8. A list that has room is offered when I point at it or step to it.
 9. If I pick up one card by keyboard and put it down without a step, the lists are exactly as they were last given, whatever updates came in between.
 10. When I've stepped the gap to just ahead of a card, away from my own card's place, it's still just ahead of that card after any update that keeps the number of lists, keeps my card, and leaves that card's list holding it with room for mine.
+11. However many cards a pile has, its gap is only as long as the card that I took hold of, and they all land, in order, between the cards that were drawn on either side of it.
+12. Whenever a pile's gap is at the grabbed card's own place, it's exactly where that card rests.
+13. A drag that isn't a pile is exactly as it would be with the pile limit off.
 
 ## Other rules that a user would notice
-- A capacity counts items, whatever their sizes.
+- A capacity counts items, whatever their sizes, and a pile counts as all of its items.
 - A lane that's at or over its capacity can be reordered. It lacks room only if the drop would bring it items from elsewhere and leave it over its capacity.
 - Items that are let go over a full lane, or over none, go back where they were.
 - Items from several lanes keep the board's order: that of the lanes as the caller gave them, and then each lane's own. The order in which they were selected doesn't count.
@@ -26,7 +29,14 @@ The code calls a list a *lane*, since `List` is the language's own type.
 - The gap may open out of sight when items are held past the end of a frame or the window. That's how they're dropped at the end of a lane whose frame just fits its items.
 - Scrolling may be faster than `scroll_speed`, since each request is rounded up to a whole unit.
 - The gap opens at the slot nearest to the carried items, so an item passes a neighbor once it has moved more than half of that neighbor's size and spacing. A tie goes to the earlier slot.
-- The gap is as long as all the carried items together, even if that's longer than the frame.
+- Unless they're a pile, the gap is as long as all the carried items together, even if that's longer than the frame.
+- Two or more carried items are a pile when, lined up with the spacing between them, they're longer than the pile limit, which is off unless it's set. Each `update` decides that afresh.
+- Every item of a pile is drawn in the grabbed item's rectangle. A pointer holds it as it would that item alone. The keyboard puts it in the gap or, if there's none, where the grabbed item rests.
+- The grabbed item has depth 0 in its pile, and the rest have 1, 2 and so on in the board's order. Other items have no depth.
+- A pointer gives a pile the slot whose gap, as drawn, would start nearest to the pile's start. A tie goes to the earlier slot.
+- While a pile has a gap anywhere, the grabbed item's lane starts with empty room, as long as the carried items ahead of it in that lane, each with its spacing. Other lanes close up toward their start.
+- A pile at a lane's edge scrolls it back only as far as the length of its empty room, and forward only until the last item or the gap shows, with the padding after it. A lane that's already past such a stop isn't pulled back.
+- A lane has to be able to scroll as far as it needs at rest or as drawn, whichever is greater.
 - The pointer chooses the nearest lane, and the later of two that are equally near. If that lane is full, no other is offered in its place. Distances, including the slack and the reach, are the steps across plus the steps down.
 - While there's no gap, the items that stay are drawn at rest.
 - A drop that leaves the items where they were still returns a move.
@@ -38,6 +48,7 @@ The code calls a list a *lane*, since `List` is the language's own type.
 - A pointer doesn't scroll a frame or a window that's less than three units long.
 - Canceling doesn't undo scrolling, and nor does an `update` that takes the window away.
 - `update` matches lanes by position. A drag carries on unless the grabbed item has gone, and the keyboard's gap goes back to that item if the number of lanes has changed.
+- Once an `update` brings the grabbed item's own place to the keyboard's gap, the gap follows that item. With 1 2 3 4, pick up 2 and step to just ahead of 4. If updates give 1 2 4 and then 1 2 9 4, a drop leaves 1 2 9 4.
 - The arrows keep their remembered index over an `update` that leaves the gap's lane with the same keys in the same order. Carried items count in that, and sizes don't. After any other, they go on from the gap's new index.
 - If `update` shrinks the item that a pointer holds, it's held at its nearest point to where it was pressed.
 - No item joins a drag that's under way, even if it was selected, or was carried until an earlier `update` removed it.
