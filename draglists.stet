@@ -98,7 +98,7 @@ pub type Board<K: Key + Copy + Owned> {
   // What's worked out from the lanes and the options is never out of date.
   claim @layout.frames.size == @lanes.size
     and every at, lane in @lanes { @layout.frames[at] == lane.frame }
-  claim if @gesture is :dragging(drag) { drag.load.is_from(@lanes, @layout.options.spacing) }
+  claim if @gesture is :dragging(drag) { drag.load.is_from(@lanes, @layout.options) }
 
 pub fn Board.new(take lanes: List<Lane<K>>, options: Options = Options {}) -> Board<K>
     fails Problem<K> {
@@ -149,7 +149,7 @@ pub fn Board.update(edit self, take lanes: List<Lane<K>>, options: Options? = no
   gesture: Gesture<K> = match @gesture {
     :idle => :idle
     :pressed(press) => if has_key(lanes, press.key) { :pressed(press) } else { :idle }
-    :dragging(drag) => if drag.resumed(@lanes, lanes, new_options.spacing) is some(next) {
+    :dragging(drag) => if drag.resumed(@lanes, lanes, new_options) is some(next) {
       :dragging(next)
     } else {
       :idle
@@ -272,6 +272,12 @@ pub fn Board.gap(self) -> Rect? {
   drag.gap(@layout)
 }
 
+// How many items are being carried as a pile, or none if there's no pile.
+pub fn Board.pile_size(self) -> Size? {
+  :dragging(drag) = @gesture else return none
+  if drag.load.is_pile { drag.load.block.count() } else { none }
+}
+
 // What to scroll now. Call this for each frame of a drag, with the time since the last. Nothing has
 // scrolled until you send a request back, as `:scrolled(request)`.
 pub fn Board.scroll_requests(self, elapsed: Duration) -> List<Scroll> {
@@ -331,7 +337,7 @@ fn Board.move(edit self, at: Point) -> Outcome<K> {
   if @gesture is :pressed(press) {
     var pointer = press.pointer
     if not pointer.move_to(at, @layout) { return :nothing }
-    load = Load.of(@lanes, press.key, press.selection, @layout.options.spacing)
+    load = Load.of(@lanes, press.key, press.selection, @layout.options)
       else panic("a pressed item is on the board")
     @gesture = :dragging(Drag { load, steering: :pointer(pointer) })
     return :picked_up
@@ -354,7 +360,7 @@ fn Board.release(edit self) -> Outcome<K> {
 
 fn Board.pick_up(edit self, key: K, selection: [K]) -> Outcome<K> {
   if @is_dragging() { return :nothing }
-  load = Load.of(@lanes, key, selection, @layout.options.spacing) else return :nothing
+  load = Load.of(@lanes, key, selection, @layout.options) else return :nothing
   @gesture = :dragging(Drag { steering: :keyboard(load.home), load })
   :picked_up
 }

@@ -1,9 +1,10 @@
 // A drag that's under way.
-import ./geometry { Length, Point, Rect }
+import ./geometry { Point, Rect }
 import ./keyboard { Step }
 import ./lanes { Lane, Slot, carried_keys }
 import ./layout { Layout }
 import ./load { Load }
+import ./options { Options }
 import ./pointer { Pointer }
 
 // The keyboard remembers the slot that was asked for.
@@ -40,11 +41,11 @@ pub fn Drag.move_pointer(edit self, at: Point, layout: Layout) {
 }
 
 // The same drag over lanes that have changed, or none if the grabbed item has gone.
-pub fn Drag.resumed(self, before: [Lane<K>], lanes: [Lane<K>], spacing: Length) -> Drag<K>? {
+pub fn Drag.resumed(self, before: [Lane<K>], lanes: [Lane<K>], options: Options) -> Drag<K>? {
   // The load's keys can include some that no item had. An item that arrives with one of those was
   // never picked up.
   held = carried_keys(before, @load.keys)
-  load = try Load.of(lanes, @load.grabbed, held, spacing)
+  load = try Load.of(lanes, @load.grabbed, held, options)
   :keyboard(wanted) = @steering else return Drag { steering: @steering, load }
   Drag { steering: :keyboard(keyboard.resumed(wanted, before, @load, lanes, load)), load }
 }

@@ -9,6 +9,7 @@ import ./lanes {
 }
 import ./layout { Layout }
 import ./load { Load }
+import ./options { Options }
 import ./pointer { Pointer }
 
 pub data Placement<K: Key + Copy + Owned> {
@@ -20,6 +21,9 @@ pub data Placement<K: Key + Copy + Owned> {
   // How far `rect` is from where the item would be if nothing were being dragged.
   offset: Point = Point { x: 0, y: 0 },
   is_dragged: Bool = false,
+  // How far down a pile it is: 0 for the grabbed item, and then 1, 2 and so on in the board's
+  // order. It's none unless the item is in a pile.
+  depth: Size? = none,
 }
 
 // Where every item is when nothing is being dragged, in the board's order.
@@ -58,7 +62,7 @@ pub fn during<K: Key + Copy + Owned>(
 ) -> List<Placement<K>> {
   // As a `proved require`, this would have to be proved again by each program that imports the
   // package.
-  spec is_current = drag.load.is_from(lanes, layout.options.spacing)
+  spec is_current = drag.load.is_from(lanes, layout.options)
 
   claim are_listed(result, all_items(lanes))
   claim if is_current {
@@ -95,14 +99,15 @@ pub fn during<K: Key + Copy + Owned>(
       }
 
       offset = rect.corner().minus(rest.corner())
-      placed = Placement { key: item.key, lane: at, rect, offset, is_dragged }
+      depth = if is_dragged { drag.load.depth(carried_count) } else { none }
+      placed = Placement { key: item.key, lane: at, rect, offset, is_dragged, depth }
       prove is_offset_from_rest(placed, lane.items, layout)
       prove if is_current { is_previewed(placed, drag, slot, lanes, layout) } by {
         if slot is some(gap) {
           if is_dragged {
-            where_it_lands(drag.load, gap, lanes, at, index, layout.options.spacing)
+            where_it_lands(drag.load, gap, lanes, at, index, layout.options)
           } else {
-            where_it_stays(drag.load, gap, lanes, at, index, layout.options.spacing)
+            where_it_stays(drag.load, gap, lanes, at, index, layout.options)
           }
         }
       }

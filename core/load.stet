@@ -5,6 +5,7 @@ import ./lanes {
   Item, ItemSize, Lane, Slot, carried, carried_items, can_hold, has_room, is_on_board, length_of,
   staying, staying_items,
 }
+import ./options { Options }
 import ./track { Track }
 
 // A lane as a place to drop. `track` has the items that stay in it.
@@ -16,22 +17,26 @@ pub type Load<K: Key + Copy + Owned> {
   pub readonly keys: Set<K>,
   // The carried items, closed up as they'll be when they land.
   pub readonly block: Track,
-  // Where the grabbed item starts in `block`.
+  // Which of them is the grabbed item, and where it starts in `block`.
+  pub readonly grabbed_index: Size,
   pub readonly grabbed_start: Int,
   pub readonly grabbed_size: ItemSize,
   // Where the grabbed item came from.
   pub readonly home: Slot,
   pub readonly targets: List<Target>,
+  // The items are stacked under the grabbed one, since they're too long to line up.
+  pub readonly is_pile: Bool,
 }
 
 // Picks up an item, with the rest of the selection if it's part of that. Returns none if there's no
 // such item.
-pub fn Load.of(lanes: [Lane<K>], grabbed: K, selection: [K], spacing: Length) -> Load<K>? {
+pub fn Load.of(lanes: [Lane<K>], grabbed: K, selection: [K], options: Options) -> Load<K>? {
   claim (result is not none) == is_on_board(lanes, grabbed)
   claim if result is some(load) {
-    load.is_from(lanes, spacing) and load.is_of(grabbed, selection)
+    load.is_from(lanes, options) and load.is_of(grabbed, selection)
   }
 
+  spacing = options.spacing
   keys = if selection.has(grabbed) { Set.of(selection) } else { Set.of([grabbed]) }
   home = try slot_of(lanes, grabbed, keys)
   items = carried_items(lanes, keys)
@@ -39,7 +44,19 @@ pub fn Load.of(lanes: [Lane<K>], grabbed: K, selection: [K], spacing: Length) ->
   block = Track.of(items, spacing)
   index = items.find_where(item => item.key == grabbed) else panic("the grabbed item is carried")
   (grabbed_start, grabbed_size) = (block.start(index), items[index].size)
-  Load { grabbed, keys, block, grabbed_start, grabbed_size, home, targets }
+  is_pile =
+    items.size >= 2 and options.pile_limit is some(limit) and block.length() - spacing > limit
+  Load {
+    grabbed,
+    keys,
+    block,
+    grabbed_index: index,
+    grabbed_start,
+    grabbed_size,
+    home,
+    targets,
+    is_pile,
+  }
 }
 
 fn target_of<K: Key + Copy + Owned>(
@@ -77,6 +94,12 @@ pub fn Load.offer(self, wanted: Slot) -> Slot? {
 // Where the gap starts, measured from its lane's origin.
 pub fn Load.gap_start(self, slot: Slot) -> Int { @targets[slot.lane].track.start(slot.index) }
 
+// How far down the pile the carried item with this index is, or none if there's no pile.
+pub fn Load.depth(self, index: Size) -> Size? {
+  if not @is_pile { return none }
+  if index == @grabbed_index { 0 } else if index < @grabbed_index { index + 1 } else { index }
+}
+
 // The claims are written in terms of these definitions, which are never compiled.
 
 // The load has the grabbed item, and the rest of the selection if that item is part of it.
@@ -86,16 +109,24 @@ pub spec fn Load.is_of(self, grabbed: K, selection: [K]) -> Bool {
   }
 }
 
-// The load is up to date with these lanes.
-pub spec fn Load.is_from(self, lanes: [Lane<K>], spacing: Int) -> Bool {
+// The load is up to date with these lanes and options.
+pub spec fn Load.is_from(self, lanes: [Lane<K>], options: Options) -> Bool {
+  spacing = options.spacing
   @block.measures(carried(lanes, @keys), spacing)
     and @keys.has(@grabbed)
     and is_slot_of(@home, @grabbed, @keys, lanes)
     and @measures_grabbed(carried(lanes, @keys), spacing)
+    and @is_pile == are_piled(carried(lanes, @keys), options)
     and @targets.size == lanes.size
     and every at, lane in lanes {
       @targets[at].describes(lane, @keys, carried(lanes, @keys).size, spacing)
     }
+}
+
+// There are two or more items, and with the spacing between them they're longer than the limit.
+pub spec fn are_piled<K: Key + Copy + Owned>(items: [Item<K>], options: Options) -> Bool {
+  limit = options.pile_limit else return false
+  items.size >= 2 and length_of(items, options.spacing) - options.spacing > limit
 }
 
 pub spec fn Load.has_slot(self, slot: Slot) -> Bool {
@@ -103,11 +134,10 @@ pub spec fn Load.has_slot(self, slot: Slot) -> Bool {
 }
 
 spec fn Load.measures_grabbed(self, items: [Item<K>], spacing: Int) -> Bool {
-  any index, item in items {
-    item.key == @grabbed
-      and @grabbed_start == length_of(items[..index], spacing)
-      and @grabbed_size == item.size
-  }
+  item = items.get(@grabbed_index) else return false
+  item.key == @grabbed
+    and @grabbed_start == length_of(items[..@grabbed_index], spacing)
+    and @grabbed_size == item.size
 }
 
 // The slot is where the item with this key is now.

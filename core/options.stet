@@ -19,4 +19,6 @@ pub data Options {
   scroll_edge: Length = 48,
   // Units a second, at the edge itself. It falls off evenly from there.
   scroll_speed: Length = 900,
+  // Two or more items are carried as a pile if, lined up, they'd be longer than this.
+  pile_limit: Length? = none,
 }

@@ -9,9 +9,11 @@ proof fn where_it_stays<K: Key + Copy + Owned>(
   lanes: [Lane<K>],
   at: Size,
   index: Size,
-  spacing: Int,
+  options: Options,
 ) {
-  require load.is_from(lanes, spacing) and load.has_slot(gap)
+  spec spacing = options.spacing
+
+  require load.is_from(lanes, options) and load.has_slot(gap)
   require at < lanes.size and index < lanes[at].items.size
   require not load.keys.has(lanes[at].items[index].key)
 
@@ -40,9 +42,11 @@ proof fn where_it_lands<K: Key + Copy + Owned>(
   lanes: [Lane<K>],
   at: Size,
   index: Size,
-  spacing: Int,
+  options: Options,
 ) {
-  require load.is_from(lanes, spacing) and load.has_slot(gap)
+  spec spacing = options.spacing
+
+  require load.is_from(lanes, options) and load.has_slot(gap)
   require at < lanes.size and index < lanes[at].items.size
   require load.keys.has(lanes[at].items[index].key)
 
