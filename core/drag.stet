@@ -25,10 +25,11 @@ pub fn Drag.slot(self, layout: Layout) -> Slot? {
   }
 }
 
-// The space that the items would fill if they were dropped now.
-pub fn Drag.gap(self, layout: Layout) -> Rect? {
-  slot = try @slot(layout)
-  layout.rect(slot.lane, @load.gap_start(slot), @load.block.length() - layout.options.spacing)
+// The space that has opened for the items, if any has.
+pub fn Drag.gap(self, layout: Layout) -> Rect? { @gap_at(try @slot(layout), layout) }
+
+pub fn Drag.gap_at(self, slot: Slot, layout: Layout) -> Rect {
+  layout.rect(slot.lane, @load.gap_start(slot), @load.displacement - layout.options.spacing)
 }
 
 pub fn Drag.step(edit self, step: Step, layout: Layout) {

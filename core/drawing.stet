@@ -90,7 +90,9 @@ pub fn during<K: Key + Copy + Owned>(
 
       rest = layout.rect(at, start, item.size)
       is_dragged = drag.load.keys.has(item.key)
-      rect = if is_dragged {
+      rect = if is_dragged and drag.load.is_pile {
+        pile_rect(drag, slot, layout)
+      } else if is_dragged {
         carried_rect(drag, slot, carried_count, rest, layout)
       } else if slot is some(gap) {
         layout.rect(at, shifted_start(drag.load, gap, at, staying_count), item.size)
@@ -121,8 +123,20 @@ pub fn during<K: Key + Copy + Owned>(
   placements
 }
 
-// Where the carried item with this index is drawn. Under a pointer, the items line up around the
-// one that's held. The keyboard puts them in the gap.
+// Where every item of a pile is drawn. With no gap, the keyboard leaves it where the grabbed item
+// rests, which is where a gap at that item's own place would be.
+fn pile_rect<K: Key + Copy + Owned>(drag: Drag<K>, slot: Slot?, layout: Layout) -> Rect {
+  match drag.steering {
+    :pointer(pointer) => {
+      Point { x, y } = pointer.held_corner(drag.load, layout)
+      Rect { ..drag.gap_at(drag.load.home, layout), x, y }
+    }
+    :keyboard(_) => drag.gap_at(slot else drag.load.home, layout)
+  }
+}
+
+// Where the carried item with this index is drawn, if there's no pile. Under a pointer, the items
+// line up around the one that's held. The keyboard puts them in the gap.
 fn carried_rect<K: Key + Copy + Owned>(
   drag: Drag<K>,
   slot: Slot?,
@@ -149,7 +163,7 @@ fn carried_rect<K: Key + Copy + Owned>(
 // `index` counts only the items that stay.
 fn shifted_start<K: Key + Copy + Owned>(load: Load<K>, gap: Slot, lane: Size, index: Size) -> Int {
   is_after_gap = lane == gap.lane and index >= gap.index
-  load.targets[lane].track.start(index) + (if is_after_gap { load.block.length() } else { 0 })
+  load.gap_start(Slot { lane, index }) + (if is_after_gap { load.displacement } else { 0 })
 }
 
 // The item that's showing at a point, when nothing is being dragged.

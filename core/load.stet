@@ -26,6 +26,10 @@ pub type Load<K: Key + Copy + Owned> {
   pub readonly targets: List<Target>,
   // The items are stacked under the grabbed one, since they're too long to line up.
   pub readonly is_pile: Bool,
+  // The length of the carried items that are ahead of the grabbed one in its lane.
+  length_ahead: Int,
+  // How far the gap pushes the items after it, which is its own length and one spacing.
+  pub readonly displacement: Int,
 }
 
 // Picks up an item, with the rest of the selection if it's part of that. Returns none if there's no
@@ -38,7 +42,7 @@ pub fn Load.of(lanes: [Lane<K>], grabbed: K, selection: [K], options: Options) -
 
   spacing = options.spacing
   keys = if selection.has(grabbed) { Set.of(selection) } else { Set.of([grabbed]) }
-  home = try slot_of(lanes, grabbed, keys)
+  (home, length_ahead) = try place_of(lanes, grabbed, keys, spacing)
   items = carried_items(lanes, keys)
   targets = lanes.map(lane => target_of(lane, keys, items.size, spacing))
   block = Track.of(items, spacing)
@@ -46,6 +50,7 @@ pub fn Load.of(lanes: [Lane<K>], grabbed: K, selection: [K], options: Options) -
   (grabbed_start, grabbed_size) = (block.start(index), items[index].size)
   is_pile =
     items.size >= 2 and options.pile_limit is some(limit) and block.length() - spacing > limit
+  displacement = if is_pile { grabbed_size + spacing } else { block.length() }
   Load {
     grabbed,
     keys,
@@ -56,6 +61,8 @@ pub fn Load.of(lanes: [Lane<K>], grabbed: K, selection: [K], options: Options) -
     home,
     targets,
     is_pile,
+    length_ahead,
+    displacement,
   }
 }
 
@@ -71,13 +78,20 @@ fn target_of<K: Key + Copy + Owned>(
   Target { has_room: has_room(lane, items.size + carried_count), track: Track.of(items, spacing) }
 }
 
-fn slot_of<K: Key + Copy + Owned>(lanes: [Lane<K>], key: K, keys: Set<K>) -> Slot? {
+// An item's slot, and the length of the carried items that are ahead of it in its lane.
+fn place_of<K: Key + Copy + Owned>(
+  lanes: [Lane<K>],
+  key: K,
+  keys: Set<K>,
+  spacing: Length,
+) -> (Slot, Int)? {
   claim (result is not none) == is_on_board(lanes, key)
-  claim if result is some(slot) { is_slot_of(slot, key, keys, lanes) }
+  claim if result is some((slot, length)) { is_place_of(slot, length, key, keys, lanes, spacing) }
 
   for at, lane in lanes {
     position = lane.items.find_where(item => item.key == key) else continue
-    return Slot { lane: at, index: lane.items[..position].count(item => not keys.has(item.key)) }
+    ahead = lane.items[..position].filter(item => keys.has(item.key))
+    return (Slot { lane: at, index: position - ahead.size }, ahead.sum(item => item.size + spacing))
   }
 
   none
@@ -91,8 +105,16 @@ pub fn Load.offer(self, wanted: Slot) -> Slot? {
   Slot { lane: wanted.lane, index: min(wanted.index, target.track.count()) }
 }
 
+// The space that a lane starts with while there's a gap. A pile leaves some in the grabbed item's
+// lane, so that closing the holes doesn't slide that item's place away from under the user's hand.
+pub fn Load.empty_room(self, lane: Size) -> Int {
+  if @is_pile and lane == @home.lane { @length_ahead } else { 0 }
+}
+
 // Where the gap starts, measured from its lane's origin.
-pub fn Load.gap_start(self, slot: Slot) -> Int { @targets[slot.lane].track.start(slot.index) }
+pub fn Load.gap_start(self, slot: Slot) -> Int {
+  @empty_room(slot.lane) + @targets[slot.lane].track.start(slot.index)
+}
 
 // How far down the pile the carried item with this index is, or none if there's no pile.
 pub fn Load.depth(self, index: Size) -> Size? {
@@ -114,9 +136,10 @@ pub spec fn Load.is_from(self, lanes: [Lane<K>], options: Options) -> Bool {
   spacing = options.spacing
   @block.measures(carried(lanes, @keys), spacing)
     and @keys.has(@grabbed)
-    and is_slot_of(@home, @grabbed, @keys, lanes)
+    and is_place_of(@home, @length_ahead, @grabbed, @keys, lanes, spacing)
     and @measures_grabbed(carried(lanes, @keys), spacing)
     and @is_pile == are_piled(carried(lanes, @keys), options)
+    and @displacement == (if @is_pile { @grabbed_size + spacing } else { @block.length() })
     and @targets.size == lanes.size
     and every at, lane in lanes {
       @targets[at].describes(lane, @keys, carried(lanes, @keys).size, spacing)
@@ -140,16 +163,21 @@ spec fn Load.measures_grabbed(self, items: [Item<K>], spacing: Int) -> Bool {
     and @grabbed_size == item.size
 }
 
-// The slot is where the item with this key is now.
-spec fn is_slot_of<K: Key + Copy + Owned>(
+// The slot is where the item with this key is now, and the carried items ahead of it in its lane
+// have this length.
+spec fn is_place_of<K: Key + Copy + Owned>(
   slot: Slot,
+  length_ahead: Int,
   key: K,
   keys: Set<K>,
   lanes: [Lane<K>],
+  spacing: Int,
 ) -> Bool {
   lane = lanes.get(slot.lane) else return false
   any index, item in lane.items {
-    item.key == key and slot.index == lane.items[..index].count(each => not keys.has(each.key))
+    item.key == key
+      and slot.index == lane.items[..index].count(each => not keys.has(each.key))
+      and length_ahead == length_of(lane.items[..index].filter(each => keys.has(each.key)), spacing)
   }
 }
 

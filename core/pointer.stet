@@ -55,8 +55,10 @@ pub fn Pointer.held_corner<K: Key + Copy + Owned>(self, load: Load<K>, layout: L
 // The slot whose gap would be nearest to the carried items, in the lane that's aimed at.
 pub fn Pointer.wanted<K: Key + Copy + Owned>(self, load: Load<K>, layout: Layout) -> Slot? {
   lane = try layout.lane_near(try layout.in_window(@aim))
-  block_start = @aim.minus(@grip_on(load, layout)).along(layout.options.axis) - load.grabbed_start
-  Slot { lane, index: load.targets[lane].track.nearest(block_start - layout.origin(lane)) }
+  held_start = @aim.minus(@grip_on(load, layout)).along(layout.options.axis)
+  block_start = if load.is_pile { held_start } else { held_start - load.grabbed_start }
+  track_start = layout.origin(lane) + load.empty_room(lane)
+  Slot { lane, index: load.targets[lane].track.nearest(block_start - track_start) }
 }
 
 // Where the grabbed item is held now. If an update has shrunk it, that's the nearest point to the

@@ -3,6 +3,7 @@ import ./drag { Drag }
 import ./geometry { Axis, Point, Rect, Span, max_length }
 import ./lanes { Lane }
 import ./layout { Layout, Scroll }
+import ./load { Load }
 import ./options { Options }
 import ./pointer { Pointer }
 
@@ -21,10 +22,13 @@ pub fn limit_during<K: Key + Copy + Owned>(
 ) -> Int {
   at_rest = limit_at_rest(lanes, lane, layout)
   if drag.slot(layout)?.lane != lane { return at_rest }
-  max(
-    at_rest,
-    limit_for(drag.load.targets[lane].track.length() + drag.load.block.length(), lane, layout),
-  )
+  max(at_rest, limit_with_gap(drag.load, lane, layout))
+}
+
+// How far the lane that has the gap has to scroll to show the end of what's drawn in it.
+fn limit_with_gap<K: Key + Copy + Owned>(load: Load<K>, lane: Size, layout: Layout) -> Int {
+  length = load.empty_room(lane) + load.targets[lane].track.length() + load.displacement
+  limit_for(length, lane, layout)
 }
 
 // `length` includes the spacing after each item.

@@ -1,5 +1,5 @@
 // Carrying a large selection as a pile.
-import draglists { Board, Item, ItemSize, Lane, Options, Placement, Point, Rect }
+import draglists { Board, Item, ItemSize, Lane, Options, Placement, Point, Rect, Slot }
 
 const piling = Options { pile_limit: 120 }
 
@@ -36,6 +36,25 @@ fn holding_four() -> Board<Int> {
 
 fn card(board: Board<Int>, key: Int) -> Placement<Int> {
   board.placements().first_where(each => each.key == key) else panic("no such card")
+}
+
+fn tops(board: Board<Int>, keys: [Int]) -> List<Int> { keys.map(key => card(board, key).rect.y) }
+
+// Every rectangle in which a carried card is drawn.
+fn carried_rects(board: Board<Int>) -> List<Rect> {
+  var rects = board.placements().filter(each => each.is_dragged).map(each => each.rect)
+  rects.dedup()
+  rects
+}
+
+fn rect(x: Int, y: Int, height: Int) -> Rect { Rect { x, y, width: 200, height } }
+
+fn staying_in_view(board: Board<Int>) -> Int {
+  board.placements().count(each => not each.is_dragged and -each.rect.height < each.rect.y < 600)
+}
+
+fn arrangement(board: Board<Int>) -> List<List<Int>> {
+  board.lanes.map(lane => lane.items.map(item => item.key))
 }
 
 // Each card that has a depth, with that depth.
@@ -91,4 +110,116 @@ test "an update decides afresh, from the cards that are left and the new sizes a
   expect board.pile_size() is none
   _ = board.update(board.lanes, Options { pile_limit: 122, spacing: 1 })
   expect board.pile_size() == 3
+}
+
+test "a pile is drawn as the grabbed card, over a gap where that card rests" {
+  var board = holding_thirty()
+  expect carried_rects(board) == [rect(0, 285, 40)]
+  expect [0, 7, 29].map(key => card(board, key).offset.y) == [285, 5, -875]
+  expect board.slot() == Slot { lane: 0, index: 0 } and board.gap() == rect(0, 280, 40)
+  expect tops(board, [30]) == [320]
+  expect board.handle(:release) is :dropped(_)
+  expect board.lanes == playlist().lanes
+}
+
+test "far down a list, a pile leaves the other cards in view" {
+  var board = holding_thirty()
+  _ = board.handle(:scrolled(:lane(0, 3000)))
+  _ = board.handle(:move(Point { x: 100, y: 300 }))
+  expect board.slot() == Slot { lane: 0, index: 75 } and board.gap() == rect(0, 280, 40)
+  expect tops(board, [104, 105]) == [240, 320] and staying_in_view(board) == 14
+  _ = board.handle(:release)
+  expect arrangement(board) == [numbers(30, 105) + numbers(0, 30) + numbers(105, 200)]
+  expect tops(board, [7]) == [280]
+}
+
+test "with the limit off, the same selection fills the view" {
+  var board = holding_thirty(Options {})
+  _ = board.handle(:scrolled(:lane(0, 3000)))
+  _ = board.handle(:move(Point { x: 100, y: 300 }))
+  expect board.slot() == Slot { lane: 0, index: 75 } and board.gap() == rect(0, 0, 1200)
+  expect staying_in_view(board) == 0 and board.pile_size() is none
+}
+
+fn holding_unequal_cards_at(y: Int) -> Board<Int> {
+  lanes = [
+    lane_of(0, [(1, 100), (2, 40), (3, 60), (4, 30)]),
+    lane_of(1, [(11, 50), (12, 80), (13, 20)]),
+  ]
+
+  var board = Board.new(lanes, Options { ..piling, spacing: 10 })
+  _ = board.handle(:press(Point { x: 100, y: 160 }, [2, 3, 4]))
+  _ = board.handle(:move(Point { x: 320, y }))
+  board
+}
+
+test "a pile gets the nearest gap in another list, and a tie goes to the earlier" {
+  var board = holding_unequal_cards_at(105)
+  expect carried_rects(board) == [rect(220, 105, 60)] and tops(board, [1, 12]) == [50, 130]
+  expect board.slot() == Slot { lane: 1, index: 1 } and board.gap() == rect(220, 60, 60)
+  _ = board.handle(:release)
+  expect arrangement(board) == [[1], [11, 2, 3, 4, 12, 13]]
+  expect holding_unequal_cards_at(106).slot() == Slot { lane: 1, index: 2 }
+}
+
+test "while a pile has no gap, the cards that stay are at rest" {
+  board = holding_unequal_cards_at(900)
+  expect board.gap() is none and carried_rects(board) == [rect(220, 900, 60)]
+  expect tops(board, [1, 11, 12, 13]) == [0, 0, 60, 150]
+}
+
+test "the keyboard carries a pile in its gap" {
+  var board = holding_four()
+  expect tops(board, [0, 5, 7]) == [80, 200, 280] and carried_rects(board) == [rect(0, 240, 40)]
+  expect board.slot() == Slot { lane: 0, index: 4 } and board.gap() == rect(0, 240, 40)
+  _ = board.handle(:step(:down))
+  expect carried_rects(board) == [rect(0, 280, 40)]
+  _ = board.handle(:drop)
+  expect arrangement(board)[0][..10] == [0, 1, 3, 5, 7, 2, 4, 6, 8, 9]
+}
+
+test "cards that an update leaves no longer than the limit are lined up again" {
+  var board = holding_four()
+  expect board.update([even_lane(0, numbers(0, 8) + numbers(9, 200))]) == :nothing
+  expect board.pile_size() is none and depths(board) == []
+  expect board.slot() == Slot { lane: 0, index: 4 } and board.gap() == rect(0, 160, 120)
+  expect tops(board, [0, 2, 4, 6]) == [0, 160, 200, 240]
+}
+
+test "a pile counts as all of its cards, and with no gap it's where the grabbed card rests" {
+  lanes = [Lane { ..even_lane(0, [1, 2, 3]), capacity: 5 }, even_lane(1, [11, 12, 13])]
+  var board = Board.new(lanes, piling)
+  _ = board.handle(:pick_up(2, [2, 11, 12, 13]))
+  expect board.gap() is none and board.pile_size() == 4
+  expect carried_rects(board) == [rect(0, 40, 40)] and tops(board, [3]) == [80]
+  _ = board.handle(:step(:right))
+  expect board.gap() == rect(220, 0, 40) and carried_rects(board) == [rect(220, 0, 40)]
+  expect tops(board, [3]) == [40]
+  _ = board.handle(:drop)
+  expect arrangement(board) == [[1, 3], [2, 11, 12, 13]]
+}
+
+test "only the grabbed card's list has empty room, and cards from other lists add none" {
+  var board = Board.new([even_lane(0, [1, 2, 3]), even_lane(1, [11, 12, 13, 14])], piling)
+  _ = board.handle(:pick_up(13, [1, 2, 12, 13]))
+  expect tops(board, [3, 11, 13, 14]) == [0, 40, 80, 120]
+}
+
+test "a pile is as wide as the grabbed card under a pointer, and as its gap by keyboard" {
+  narrow = Lane { ..even_lane(1, [11]), frame: Rect { x: 220, y: 0, width: 50, height: 600 } }
+  var pointed = Board.new([even_lane(0, [1, 2, 3]), narrow], piling), stepped = copy pointed
+  _ = pointed.handle(:press(Point { x: 0, y: 0 }, [1, 2, 3, 11]))
+  _ = pointed.handle(:move(Point { x: 230, y: 0 }))
+  expect carried_rects(pointed) == [rect(230, 0, 40)]
+  _ = stepped.handle(:pick_up(1, [1, 2, 3, 11]))
+  _ = stepped.handle(:step(:right))
+  expect carried_rects(stepped) == [Rect { x: 220, y: 0, width: 50, height: 40 }]
+}
+
+test "another list grows by just the pile's gap" {
+  var board = Board.new([even_lane(0, numbers(0, 200)), even_lane(1, numbers(200, 220))], piling)
+  _ = board.handle(:pick_up(7, numbers(0, 30)))
+  expect (board.max_scroll(0), board.max_scroll(1)) == (7400, 200)
+  _ = board.handle(:step(:right))
+  expect (board.max_scroll(0), board.max_scroll(1)) == (7400, 240)
 }
