@@ -130,8 +130,24 @@ fn lane_request<K: Key + Copy + Owned>(
 ) -> Scroll? {
   if distance == 0 { return none }
   now = layout.lane_scroll(lane)
-  offset = advanced(now, distance, 0, limit_during(drag, lanes, lane, layout))
+  (low, high) = stops(drag, lanes, lane, layout)
+  offset = advanced(now, distance, low, high)
   if offset == now { none } else { :lane(lane, offset) }
+}
+
+// How far back and how far forward a drag scrolls the lane that has its gap. A pile that's held at
+// an edge stops where there'd be only empty space to bring into view.
+fn stops<K: Key + Copy + Owned>(
+  drag: Drag<K>,
+  lanes: [Lane<K>],
+  lane: Size,
+  layout: Layout,
+) -> (Int, Int) {
+  if drag.load.is_pile and drag.steering is :pointer(_) {
+    (drag.load.empty_room(lane), limit_with_gap(drag.load, lane, layout))
+  } else {
+    (0, limit_during(drag, lanes, lane, layout))
+  }
 }
 
 // Returns none if the window can't scroll that way on either axis.

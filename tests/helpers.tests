@@ -43,7 +43,7 @@ pub fn press_at(
 }
 
 // Carries out the board's requests until it has no more, and returns the slot after each frame.
-pub fn scroll_until_still(edit board: Board<Text>) -> ignorable List<Slot?> {
+pub fn scroll_until_still<K: Key + Copy + Owned>(edit board: Board<K>) -> ignorable List<Slot?> {
   var slots = List<Slot?>()
   loop {
     requests = board.scroll_requests(50ms)

@@ -1,5 +1,6 @@
 // Carrying a large selection as a pile.
-import draglists { Board, Item, ItemSize, Lane, Options, Placement, Point, Rect, Slot }
+import draglists { Board, Extent, Item, ItemSize, Lane, Options, Placement, Point, Rect, Slot }
+import ./helpers { scroll_until_still }
 
 const piling = Options { pile_limit: 120 }
 
@@ -222,4 +223,65 @@ test "another list grows by just the pile's gap" {
   expect (board.max_scroll(0), board.max_scroll(1)) == (7400, 200)
   _ = board.handle(:step(:right))
   expect (board.max_scroll(0), board.max_scroll(1)) == (7400, 240)
+}
+
+// Moves the pointer, and carries out the scroll requests until there are no more.
+fn hold_at(edit board: Board<Int>, x: Int, y: Int) {
+  _ = board.handle(:move(Point { x, y }))
+  scroll_until_still(edit board)
+}
+
+test "a pile at an edge scrolls no further than the cards and the gap" {
+  var board = holding_thirty()
+  hold_at(edit board, 100, 599)
+  expect board.lane_scroll(0) == 6520 and board.max_scroll(0) == 7400
+  expect board.slot() == Slot { lane: 0, index: 170 } and board.gap() == rect(0, 560, 40)
+  hold_at(edit board, 100, 0)
+  expect board.lane_scroll(0) == 280
+  expect board.slot() == Slot { lane: 0, index: 0 } and board.gap() == rect(0, 0, 40)
+}
+
+test "at each stop, the padding shows beyond the gap" {
+  var board = holding_thirty(Options { ..piling, spacing: 10, padding: 25 })
+  hold_at(edit board, 100, 599)
+  expect board.gap() == rect(0, 535, 40)
+  hold_at(edit board, 100, 0)
+  expect board.gap() == rect(0, 25, 40) and board.lane_scroll(0) == 250
+}
+
+test "a list that's past a stop isn't pulled back, but can be scrolled toward its cards" {
+  (offset, outward, inward, stop) = each((100, 0, 599, 6520), (7000, 599, 0, 280))
+  var board = holding_thirty()
+  _ = board.handle(:scrolled(:lane(0, offset)))
+  hold_at(edit board, 100, outward)
+  expect board.lane_scroll(0) == offset
+  hold_at(edit board, 100, inward)
+  expect board.lane_scroll(0) == stop
+}
+
+test "a list with no empty room scrolls back to its start, and forward over what's left in it" {
+  var board = Board.new([even_lane(0, numbers(0, 10)), even_lane(1, numbers(10, 50))], piling)
+  _ = board.handle(:press(Point { x: 100, y: 300 }, numbers(0, 20)))
+  hold_at(edit board, 320, 599)
+  expect board.lane_scroll(1) == 640 and board.max_scroll(1) == 1000
+  hold_at(edit board, 320, 0)
+  expect board.lane_scroll(1) == 0
+}
+
+test "a pile of a whole list doesn't scroll its gap out of view" {
+  var board = playlist()
+  _ = board.handle(:scrolled(:lane(0, 3000)))
+  _ = board.handle(:press(Point { x: 100, y: 300 }, numbers(0, 200)))
+  hold_at(edit board, 100, each(0, 599))
+  expect board.lane_scroll(0) == 3000 and board.gap() == rect(0, 280, 40)
+}
+
+test "the keyboard brings a pile's gap into view, in its list and in the window" {
+  var board = playlist(Options { ..piling, window: Extent { width: 200, height: 400 } })
+  _ = board.handle(:pick_up(100, numbers(50, 150)))
+  scroll_until_still(edit board)
+  expect board.gap() == rect(0, 360, 40) and board.lane_scroll(0) == 3440
+  _ = board.handle(:step(:home))
+  scroll_until_still(edit board)
+  expect board.gap() == rect(0, 0, 40) and board.lane_scroll(0) == 2000
 }
