@@ -1,5 +1,6 @@
 // A slow, plain board, written from README.md and NOTES.md. It's given the same events as the real
-// one and never looks at it. To draw a drag, it makes the drop and sees where things end up.
+// one and never looks at it. To draw a drag, it makes the drop and sees where things end up. For a
+// pile, it drops just the grabbed item.
 import draglists { Event, Item, Lane, Move, Options, Outcome, Placement, Point, Rect, Slot, Step }
 
 // `aim` is where the pointer last moved to by more than the slack.
@@ -78,8 +79,14 @@ pub fn Model.slot(self) -> Slot? {
   if @has_room(wanted.lane) { wanted } else { none }
 }
 
+pub fn Model.pile_size(self) -> Size? {
+  limit = try @options.pile_limit
+  items = @lanes.flat_map(lane => lane.items).filter(item => @held.has(item.key))
+  if @is_dragging() and items.size > 1 and @length_of(items) > limit { items.size } else { none }
+}
+
 pub fn Model.gap(self) -> Rect? {
-  landed = @laid_out(@after_drop(try @slot())).filter(each => @held.has(each.key))
+  landed = @drawn(try @slot()).filter(each => @held.has(each.key))
   (first, last) = (landed[0].rect, landed[landed.size - 1].rect)
   Rect { ..first, width: last.x + last.width - first.x, height: last.y + last.height - first.y }
 }
@@ -87,23 +94,26 @@ pub fn Model.gap(self) -> Rect? {
 pub fn Model.placements(self) -> List<Placement<Text>> {
   at_rest = @laid_out(@lanes)
   if not @is_dragging() { return at_rest }
-  landed = if @slot() is some(slot) { @laid_out(@after_drop(slot)) } else { at_rest }
+  landed = if @slot() is some(slot) { @drawn(slot) } else { at_rest }
+  pile = if @pile_size() is none { [] } else { [@grabbed] + @held.filter(key => key != @grabbed) }
   at_rest.map(rest => {
     is_dragged = @held.has(rest.key)
-    var rect = rect_of(landed, rest.key)
+    depth = pile.find(rest.key)
+    drawn_as = if depth is none { rest.key } else { @grabbed }
+    var rect = rect_of(landed, drawn_as)
     if is_dragged and @hold is :pointer(hand) {
       lined_up = @laid_out(@after_drop(Slot { lane: 0, index: 0 }))
-      (own, grabbed) = (rect_of(lined_up, rest.key), rect_of(lined_up, @grabbed))
+      (own, grabbed) = (rect_of(lined_up, drawn_as), rect_of(lined_up, @grabbed))
       grip = @grip_of(hand)
       rect = Rect {
-        ..rest.rect,
+        ..rect_of(at_rest, drawn_as),
         x: hand.at.x - grip.x + own.x - grabbed.x,
         y: hand.at.y - grip.y + own.y - grabbed.y,
       }
     }
 
     offset = Point { x: rect.x - rest.rect.x, y: rect.y - rest.rect.y }
-    Placement { ..rest, rect, offset, is_dragged }
+    Placement { ..rest, rect, offset, is_dragged, depth }
   })
 }
 
@@ -113,8 +123,11 @@ pub fn Model.frame(self, lane: Size) -> Rect {
 }
 
 pub fn Model.max_scroll(self, lane: Size) -> Int {
-  landed = if @slot() is some(slot) { @after_drop(slot) } else { @lanes }
-  content = max(@length_of(@lanes[lane].items), @length_of(landed[lane].items))
+  var content = @length_of(@lanes[lane].items)
+  if @slot() is some(slot) {
+    content = max(content, @empty_room(lane) + @length_of(@shown_lanes(slot)[lane].items))
+  }
+
   frame = @frame(lane)
   max(0, content + 2 * @options.padding - @along(frame.width, frame.height))
 }
@@ -161,6 +174,34 @@ fn Model.after_drop(self, slot: Slot) -> List<Lane<Text>> {
   }
 
   lanes
+}
+
+// The lanes after a drop, in which the grabbed item stands for the whole of a pile.
+fn Model.shown_lanes(self, slot: Slot) -> List<Lane<Text>> {
+  var lanes = @after_drop(slot)
+  if @pile_size() is not none {
+    lanes[slot.lane].items.retain(item => item.key == @grabbed or not @held.has(item.key))
+  }
+
+  lanes
+}
+
+// Where those items are drawn while the gap is at this slot.
+fn Model.drawn(self, slot: Slot) -> List<Placement<Text>> {
+  var placements = @laid_out(@shown_lanes(slot))
+  for edit each in placements {
+    room = @empty_room(each.lane)
+    if @options.axis == :vertical { each.rect.y += room } else { each.rect.x += room }
+  }
+
+  placements
+}
+
+fn Model.empty_room(self, lane: Size) -> Int {
+  items = @lanes[lane].items
+  grabbed = items.find_where(item => item.key == @grabbed) else return 0
+  if @pile_size() is none { return 0 }
+  items[..grabbed].filter(item => @held.has(item.key)).sum(item => item.size + @options.spacing)
 }
 
 fn Model.has_room(self, lane: Size) -> Bool {
@@ -220,7 +261,7 @@ fn Model.aimed_at(self, hand: Hand) -> Slot? {
   slots = List.filled_by(@staying(lane).size + 1, index => Slot { lane, index })
   grip = @grip_of(hand)
   try slots.min_by(slot => {
-    landed = rect_of(@laid_out(@after_drop(slot)), @grabbed)
+    landed = rect_of(@drawn(slot), @grabbed)
     @along(hand.aim.x - grip.x - landed.x, hand.aim.y - grip.y - landed.y).abs()
   })
 }

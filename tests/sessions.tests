@@ -1,7 +1,7 @@
 // Plays random sessions on random boards, and checks the rules in NOTES.md after every event. Each
 // session comes from a seed, so that it's long and most of its events hit something.
 import draglists {
-  Axis, Board, Event, Extent, Item, Lane, Options, Outcome, Point, Rect, Slot, Step,
+  Axis, Board, Event, Extent, Item, Lane, Options, Outcome, Placement, Point, Rect, Slot, Step,
 }
 import random { Rng }
 import ./helpers { keys, placement_of, scroll_until_still }
@@ -42,6 +42,7 @@ fn random_options(edit rng: Rng, slack: u8, has_window: Bool) -> Options {
     window: if has_window { Extent { width: 130, height: 170 } } else { none },
     slack,
     reach: 20,
+    pile_limit: if rng.below(2) == 0 { one_of(edit rng, [0, 40, 100, 350]) } else { none },
   }
 }
 
@@ -99,7 +100,37 @@ fn start_of(rect: Rect, axis: Axis) -> Int {
   if axis == :vertical { rect.y } else { rect.x }
 }
 
-// The gap has room, and everything is drawn where a drop would leave it.
+fn end_of(rect: Rect, axis: Axis) -> Int {
+  if axis == :vertical { rect.y + rect.height } else { rect.x + rect.width }
+}
+
+fn staying_in(board: Board<Text>, lane: Size) -> List<Placement<Text>> {
+  board.placements().filter(each => each.lane == lane and not each.is_dragged)
+}
+
+// The gap is as long as the top item, and the pile lands between the items on either side of it.
+fn check_pile(board: Board<Text>, slot: Slot, dropped: Board<Text>, axis: Axis) {
+  gap = board.gap() else panic("a slot has a gap")
+  top = board.placements().first_where(each => each.depth == 0) else panic("a pile has a top")
+  index = arrangement(board)[top.lane].find(top.key) else panic("an item is in its lane")
+  expect end_of(gap, axis) - start_of(gap, axis) == board.lanes[top.lane].items[index].size
+
+  others = staying_in(board, slot.lane)
+  ahead = others.filter(each => end_of(each.rect, axis) <= start_of(gap, axis))
+  behind = others.filter(each => start_of(each.rect, axis) >= end_of(gap, axis))
+  expect arrangement(dropped)[slot.lane]
+    == ahead.map(each => each.key) + dragged_keys(board) + behind.map(each => each.key)
+
+  // At the top item's own place, the gap is where that item rests.
+  passed = arrangement(board)[top.lane][..index].count(key => not dragged_keys(board).has(key))
+  if slot == (Slot { lane: top.lane, index: passed }) {
+    var canceled = board
+    _ = canceled.handle(:cancel)
+    expect gap == placement_of(canceled, top.key).rect
+  }
+}
+
+// The gap has room. Unless there's a pile, everything is drawn where a drop would leave it.
 fn check_offer(board: Board<Text>, axis: Axis) {
   slot = board.slot() else return
   lane = board.lanes[slot.lane]
@@ -110,6 +141,11 @@ fn check_offer(board: Board<Text>, axis: Axis) {
   _ = dropped.handle(:release)
   _ = dropped.handle(:drop)
   expect arrangement(dropped) == after_drop(board, slot)
+  if board.pile_size() is not none {
+    check_pile(board, slot, dropped, axis)
+    return
+  }
+
   for each in board.placements() {
     if not each.is_dragged { expect each.rect == placement_of(dropped, each.key).rect }
   }
@@ -185,7 +221,7 @@ fn check_against(model: Model, board: Board<Text>) {
   expect board.lanes == model.lanes and board.options() == model.options
   expect board.is_dragging() == model.is_dragging()
   expect board.slot() == model.slot()
-  expect board.gap() == model.gap()
+  expect board.gap() == model.gap() and board.pile_size() == model.pile_size()
   expect board.placements() == model.placements()
   expect board.window_scroll() == model.window_scroll
   for lane in 0..board.lanes.size {
@@ -340,6 +376,17 @@ fn start_drag(edit rng: Rng, edit board: Board<Text>) -> Bool {
   board.handle(:move(Point { x: -500, y: -500 })) == :picked_up
 }
 
+// The offsets at which what's drawn in the gap's lane would start, and end, at the padding.
+fn offsets_for_ends(board: Board<Text>, lane: Size) -> (Int, Int) {
+  Options { axis, padding, .. } = board.options()
+  gap = board.gap() else panic("the lane has the gap")
+  rects = staying_in(board, lane).map(each => each.rect)
+  first = min(start_of(rects.first() else gap, axis), start_of(gap, axis))
+  last = max(end_of(rects.last() else gap, axis), end_of(gap, axis))
+  (frame, now) = (board.frame(lane), board.lane_scroll(lane))
+  (now + first - padding - start_of(frame, axis), now + last + padding - end_of(frame, axis))
+}
+
 test "the gap is the one that's nearest to the carried items" (seed: u64) {
   var rng = random.new(seed)
   var (board, options) = random_board(edit rng, 0, false)
@@ -352,6 +399,7 @@ test "the gap is the one that's nearest to the carried items" (seed: u64) {
 
     // Walk down the lane, and note how far each gap would be from the items.
     var start = start_of(board.frame(slot.lane), options.axis) + options.padding
+    if board.pile_size() is not none { start += offsets_for_ends(board, slot.lane).0 }
     var distances: List<Int> = [(start - held_at).abs()]
     for item in board.lanes[slot.lane].items {
       if carried.has(item.key) { continue }
@@ -383,6 +431,32 @@ test "a pointer that trembles within the slack moves the gap at most once" (
   }
 }
 
+// Comes from far away to a frame's first or last corner. Returns true if the frame has an area, and
+// now has the gap.
+fn take_to_edge(edit board: Board<Text>, lane: Size, is_forward: Bool) -> Bool {
+  frame = board.frame(lane)
+  (from, to) = if is_forward {
+    (-1000, Point { x: frame.x + frame.width - 1, y: frame.y + frame.height - 1 })
+  } else {
+    (1000, frame.corner())
+  }
+
+  _ = board.handle(:move(Point { x: from, y: from }))
+  _ = board.handle(:move(to))
+  board.slot()?.lane == lane and frame.width * frame.height > 0
+}
+
+// Where a pointer should leave the gap's lane, once it has scrolled it as far as it can.
+fn stop_of(board: Board<Text>, lane: Size, is_forward: Bool) -> Int {
+  if board.pile_size() is none {
+    return if is_forward { board.max_scroll(lane) } else { 0 }
+  }
+
+  (back, forward) = offsets_for_ends(board, lane)
+  now = board.lane_scroll(lane)
+  if is_forward { max(now, forward) } else { min(now, back) }
+}
+
 test "taking items to the edge of a lane that has more beyond it always scrolls something" (
   seed: u64,
 ) {
@@ -402,25 +476,47 @@ test "taking items to the edge of a lane that has more beyond it always scrolls 
     lane = rng.below(board.lanes.size)
     _ = board.handle(:scrolled(:lane(lane, rng.below(board.max_scroll(lane) + 1))))
 
-    // Come from far away to the frame's first or last corner.
-    frame = board.frame(lane)
     is_forward = rng.below(2) == 0
-    (from, to) = if is_forward {
-      (-1000, Point { x: frame.x + frame.width - 1, y: frame.y + frame.height - 1 })
-    } else {
-      (1000, frame.corner())
-    }
-
-    _ = board.handle(:move(Point { x: from, y: from }))
-    _ = board.handle(:move(to))
-    end = if is_forward { board.max_scroll(lane) } else { 0 }
-    if board.slot()?.lane == lane
-        and frame.width * frame.height > 0
-        and board.lane_scroll(lane) != end {
+    if take_to_edge(edit board, lane, is_forward)
+        and board.lane_scroll(lane) != stop_of(board, lane, is_forward) {
       expect board.scroll_requests(16ms) != []
     }
 
     check_scrolling(edit board)
+  }
+}
+
+test "holding items at the edge of a lane scrolls it to its stop, and no further" (seed: u64) {
+  var rng = random.new(seed)
+  var (board, _) = random_board(edit rng, 4, false)
+  for _ in 0..10 {
+    if start_drag(edit rng, edit board) { break }
+  }
+
+  for _ in 0..20 {
+    lane = rng.below(board.lanes.size)
+    _ = board.handle(:scrolled(:lane(lane, rng.below(board.max_scroll(lane) + 1))))
+    is_forward = rng.below(2) == 0
+    if not take_to_edge(edit board, lane, is_forward) { continue }
+    stop = stop_of(board, lane, is_forward)
+    scroll_until_still(edit board)
+    expect board.lane_scroll(lane) == stop
+  }
+}
+
+test "a drag that isn't a pile is just as it is with the limit off" (seed: u64, has_window: Bool) {
+  var rng = random.new(seed)
+  options = Options { ..random_options(edit rng, 4, has_window), pile_limit: none }
+  var plain = Board.new(random_lanes(edit rng, options.axis), options)
+  limited = Options { ..options, pile_limit: one_of(edit rng, [0, 100, 400, 700]) }
+  var board = Board.new(plain.lanes, limited)
+  for _ in 0..80 {
+    event = random_event(edit rng, plain)
+    expect board.handle(event) == plain.handle(event)
+    if board.pile_size() is not none { expect board.handle(:cancel) == plain.handle(:cancel) }
+    expect board.placements() == plain.placements() and board.gap() == plain.gap()
+    expect board.scroll_requests(1s) == plain.scroll_requests(1s)
+    for lane in 0..board.lanes.size { expect board.max_scroll(lane) == plain.max_scroll(lane) }
   }
 }
 
@@ -462,6 +558,7 @@ fn extreme_options(edit rng: Rng) -> Options {
     reach: extreme_length(edit rng),
     scroll_edge: extreme_length(edit rng),
     scroll_speed: extreme_length(edit rng),
+    pile_limit: if rng.below(2) == 0 { extreme_length(edit rng) } else { none },
   }
 }
 
