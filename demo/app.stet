@@ -40,7 +40,8 @@ pub fn App.new() -> App {
     lane(3, ["Pick a date"]),
   ]
 
-  options = Options { slack: 0, reach: 3, scroll_edge: 3, scroll_speed: 20 }
+  // Two one-line cards are carried side by side, and anything longer is a pile.
+  options = Options { slack: 0, reach: 3, scroll_edge: 3, scroll_speed: 20, pile_limit: 6 }
   board = Board.new(lanes, options) catch _ { panic("the sample cards are valid") }
   App { board, focus: to_do[0] }
 }

@@ -35,6 +35,8 @@ fn draw(app: App, edit screen: Frame) {
   // The dragged cards go on top, and aren't clipped to a lane.
   whole_screen = Rect { x: 0, y: 0, width: screen.columns, height: screen.rows }
   for card in board.placements().sorted_by(card => card.is_dragged) {
+    // A terminal has no room to fan a pile out, so only its top card shows.
+    if card.depth is some(depth) and depth > 0 { continue }
     clip = if card.is_dragged { whole_screen } else { board.frame(card.lane) }
     is_marked = card.is_dragged or app.selection.has(card.key)
     style = Style { color: if is_marked { :cyan } else { :usual }, bold: card.key == app.focus }
@@ -49,7 +51,13 @@ fn card_rows(card: Placement<Text>, app: App) -> List<Text> {
   inner = card.rect.width - 2
   mark = if app.selection.has(card.key) { "*" } else { "─" }
   side = if card.key == app.focus { "┃" } else { "│" }
-  var rows: List<Text> = ["╭{"─".repeat(inner - 1)}{mark}╮"]
+  badge = if card.depth == 0 and app.board.pile_size() is some(count) {
+    " {count} cards "
+  } else {
+    ""
+  }
+
+  var rows: List<Text> = ["╭{badge}{"─".repeat(inner - 1 - badge.size)}{mark}╮"]
   for line in card.key.lines() { rows.push("{side}{line.pad_end(inner)}{side}") }
   rows.push("╰{"─".repeat(inner)}╯")
   rows

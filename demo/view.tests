@@ -51,3 +51,31 @@ test "clicking another button doesn't drop the card" {
   demo.mouse(:release(each(:left, none)), 65, 3)
   expect demo.screen().contains("Moved 1 card to Done.")
 }
+
+test "a long selection is carried as a pile, whose top card has the count" {
+  var demo = Demo {}
+  demo.session.send_keys(" \u{1b}[B \u{1b}[B \r\u{1b}[C")
+  screen = demo.screen()
+  expect screen.contains("╭ 3 cards ──────*╮") and screen.contains("┃Hire plates")
+  expect not screen.contains("Book the hall") and not screen.contains("pudding")
+
+  demo.session.send_keys("\r")
+  expect demo.screen().contains("Moved 3 cards to Done.") and not demo.screen().contains("╭ 3")
+}
+
+test "a pile follows the mouse, and two short cards aren't one" {
+  var demo = Demo {}
+  demo.session.send_keys(" \u{1b}[B\u{1b}[B ")
+  _ = demo.screen()
+  demo.mouse(:press(:left), 5, 3)
+  demo.mouse(:drag(:left), 65, 12)
+  expect demo.screen().contains("Hire plates") and not demo.screen().contains("╭ 2")
+
+  demo.session.send_event(:key(:escape, :plain))
+  demo.mouse(:press(:left), 5, 7)
+  demo.mouse(:release(:left), 5, 7)
+  demo.mouse(:press(:left), 5, 7)
+  demo.mouse(:drag(:left), 8, 12)
+  expect demo.screen().lines()[10].contains("╭ 3 cards ──────*╮")
+  expect demo.screen().contains("pudding") and not demo.screen().contains("Hire plates")
+}
