@@ -56,6 +56,44 @@ fn main() {
   check(board.lanes[9].items[lane_size / 2..].map(item => item.key) == evens, "the order")
   check(board.lanes.sum(each => each.items.size) == lane_count * lane_size, "the count")
   update_under_the_keyboard(edit board)
+  carry_a_pile(evens)
+}
+
+// The same items are held by the last of them in the first lane, and taken to the start of that
+// lane.
+fn carry_a_pile(evens: [Int]) {
+  lanes = List.filled_by(lane_count, position => lane(position))
+  var board = Board.new(lanes, Options { slack: 0, pile_limit: 1000 })
+  grabbed = lanes[0].items[lane_size - 2]
+  ahead = lanes[0].items[..lane_size - 2]
+  _ = board.handle(:scrolled(:lane(0, ahead.sum(item => item.size) - 500)))
+  _ = board.handle(:press(Point { x: 50, y: 500 }, evens))
+  timed("pick up a pile", 1, () => { _ = board.handle(:move(Point { x: 60, y: 500 })) })
+  check(board.pile_size() == evens.size, "the size of the pile")
+  check(board.gap() == Rect { x: 0, y: 500, width: 100, height: grabbed.size }, "the pile's gap")
+
+  var y = 0
+  timed("move a pile", moves, () => {
+    y = (y + 7) % 1000
+    _ = board.handle(:move(Point { x: 50, y }))
+  })
+
+  var drawn = 0
+  timed("placements of a pile", 3, () => {
+    drawn = board.placements().count(each => each.depth is not none)
+  })
+
+  check(drawn == evens.size, "the items in the pile")
+
+  _ = board.handle(:move(Point { x: 50, y: 0 }))
+  timed("scroll a pile", 10, () => {
+    for request in board.scroll_requests(1000h) { _ = board.handle(:scrolled(request)) }
+  })
+
+  empty_room = ahead.filter(item => item.key % 2 == 0).sum(item => item.size)
+  check(board.lane_scroll(0) == empty_room, "where the scrolling stops")
+  timed("drop a pile", 1, () => { _ = board.handle(:release) })
+  check(board.lanes[0].items[..evens.size].map(item => item.key) == evens, "the pile's order")
 }
 
 // The last lane now has 550,000 items. An update replaces all but the last of those after the gap.
