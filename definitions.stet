@@ -57,9 +57,13 @@ pub spec fn Board.leads_to(self, move: Move<K>, after: [Lane<K>]) -> Bool {
 }
 
 // `gap` starts after the items that stay ahead of the slot, and is just long enough for the carried
-// items and the spacing between them.
+// items and the spacing between them. A pile's gap has rules of its own.
 pub spec fn Board.is_gap_at(self, gap: Rect, slot: Slot) -> Bool {
   :dragging(drag) = @gesture else return false
+  if @has_pile() {
+    return drawing.is_pile_gap(gap, slot, drag.load, @lanes, @layout)
+  }
+
   lane = @lanes.get(slot.lane) else return false
   rest = staying(lane, drag.load.keys)
   spacing = @layout.options.spacing
@@ -72,7 +76,13 @@ pub spec fn Board.is_gap_at(self, gap: Rect, slot: Slot) -> Bool {
     )
 }
 
-// The item is drawn at rest, or during a drag, where letting go would leave it.
+// Two or more items are carried, and lined up they'd be longer than the pile limit.
+pub spec fn Board.has_pile(self) -> Bool {
+  @gesture is :dragging(drag) and are_piled(carried(@lanes, drag.load.keys), @layout.options)
+}
+
+// The item is drawn at rest, or during a drag, where letting go would leave it. A pile, and the
+// items around it, have rules of their own.
 pub spec fn Board.draws(self, placed: Placement<K>) -> Bool {
   :dragging(drag) = @gesture else return drawing.is_at_rest(placed, @lanes, @layout)
   drawing.is_previewed(placed, drag, @slot(), @lanes, @layout)
@@ -214,6 +224,34 @@ internal spec fn Board.leaves_in_place(self, key: K) -> Bool {
 // A drag by keyboard has its gap somewhere other than the grabbed item's own place.
 internal spec fn Board.is_stepped_away(self) -> Bool {
   @gesture is :dragging(drag) and drag.steering is :keyboard(_) and @slot() != drag.load.home
+}
+
+internal spec fn Board.has_grabbed(self, key: K) -> Bool {
+  @gesture is :dragging(drag) and drag.load.grabbed == key
+}
+
+// The slot is the grabbed item's own place.
+internal spec fn Board.is_own_place(self, slot: Slot) -> Bool {
+  @gesture is :dragging(drag) and slot == drag.load.home
+}
+
+// `landed` is the lane's items after the move. This one is ahead of those that moved and was drawn
+// ahead of the gap, or is behind them and was drawn behind it.
+internal spec fn keeps_its_side<K: Key + Copy + Owned>(
+  placed: Placement<K>,
+  gap: Rect,
+  move: Move<K>,
+  landed: [Item<K>],
+  axis: Axis,
+) -> Bool {
+  any index, item in landed {
+    item.key == placed.key
+      and if index < move.to.index {
+        is_wholly_before(placed.rect, gap, axis)
+      } else {
+        index >= move.to.index + move.keys.size and is_wholly_before(gap, placed.rect, axis)
+      }
+  }
 }
 
 // The gap is in this lane, just ahead of the item with this key.

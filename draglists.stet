@@ -7,13 +7,13 @@ part definitions, proofs/draglists
 import ./core/drag { Drag }
 import ./core/drawing
 import ./core/keyboard
-import ./core/geometry { is_inside, max_length }
+import ./core/geometry { are_equally_long, is_inside, is_wholly_before, max_length }
 import ./core/lanes as lane_rules {
   all_items, are_keys_unique, can_hold, carried, carried_keys, copies, has_key, is_moved,
   is_on_board, keys_of, length_of, move_items, repeated_key, staying,
 }
 import ./core/layout as screen { Layout }
-import ./core/load { Load }
+import ./core/load { Load, are_piled }
 import ./core/options as settings
 import ./core/pointer { Pointer }
 import ./core/scrolling
@@ -274,6 +274,12 @@ pub fn Board.gap(self) -> Rect? {
 
 // How many items are being carried as a pile, or none if there's no pile.
 pub fn Board.pile_size(self) -> Size? {
+  claim if @has_pile() and @gesture is :dragging(drag) {
+    result is some(count) and count == carried(@lanes, drag.load.keys).size
+  } else {
+    result is none
+  }
+
   :dragging(drag) = @gesture else return none
   if drag.load.is_pile { drag.load.block.count() } else { none }
 }

@@ -1,9 +1,10 @@
 // Laws about several calls. This file is only here for its proofs, and users can't import it.
 import ./draglists {
   Board, Event, Lane, Options, Placement, Position, Rect, Slot, is_offered_its_place,
-  lands_as_shown, lands_in_place, stays_ahead, stays_in_place,
+  keeps_its_side, pile_gap_fits, pile_lands_as_shown, lands_as_shown, lands_in_place, stays_ahead,
+  stays_in_place,
 }
-import ./core/geometry { is_inside }
+import ./core/geometry { are_equally_long, is_inside }
 
 // Whatever the user does short of letting go, a cancel leaves the lanes as they were.
 fn cancel_restores<K: Key + Copy + Owned>(edit board: Board<K>, events: [Event<K>]) {
@@ -169,13 +170,14 @@ fn gap_stays_ahead_of_the_chosen_item<K: Key + Copy + Owned>(
   )
 }
 
-// The items land in the gap that was shown, and no other item jumps as they do.
+// Items that aren't a pile land in the gap that was shown, and no other item jumps as they do.
 fn drop_matches_what_was_shown<K: Key + Copy + Owned>(
   edit board: Board<K>,
   event: Event<K>,
 ) -> ProofOnly<Bool> {
   claim result
 
+  if board.pile_size() is not none { return proof_only(true) }
   shown = board.placements()
   gap = board.gap()
   spec held = board
@@ -204,6 +206,75 @@ spec fn is_as_shown<K: Key + Copy + Owned>(
   if before.is_dragged { is_inside(after.rect, gap) } else { after.rect == before.rect }
 }
 
+// A pile's gap is as long as the grabbed item, and at that item's own place it's exactly where the
+// item rests, which a cancel shows.
+fn pile_gap_stands_for_the_grabbed_item<K: Key + Copy + Owned>(
+  edit board: Board<K>,
+) -> ProofOnly<Bool> {
+  claim result
+
+  if board.pile_size() is none { return proof_only(true) }
+  slot = board.slot() else return proof_only(true)
+  gap = board.gap() else return proof_only(false)
+  spec held = board
+  _ = board.handle(:cancel)
+  rested = board.placements()
+  prove every each in rested {
+    if held.has_grabbed(each.key) {
+      stands_for(gap, each.rect, held.is_own_place(slot), held.options())
+    }
+  } by {
+    if held.has_grabbed(each.key) { pile_gap_fits(held, board, slot, gap, each) }
+  }
+
+  proof_only(
+    every each in rested {
+      if held.has_grabbed(each.key) {
+        stands_for(gap, each.rect, held.is_own_place(slot), held.options())
+      }
+    }
+  )
+}
+
+spec fn stands_for(gap: Rect, item: Rect, is_own_place: Bool, options: Options) -> Bool {
+  are_equally_long(gap, item, options.axis) and (gap == item or not is_own_place)
+}
+
+// A pile lands between the items that were drawn on either side of its gap. That all of it lands
+// there, in order, is claimed by `handle`.
+fn pile_lands_between_its_neighbors<K: Key + Copy + Owned>(
+  edit board: Board<K>,
+  event: Event<K>,
+) -> ProofOnly<Bool> {
+  claim result
+
+  if board.pile_size() is none { return proof_only(true) }
+  shown = board.placements()
+  gap = board.gap()
+  axis = board.options().axis
+  spec held = board
+  :dropped(move) = board.handle(event) else return proof_only(true)
+  space = gap else return proof_only(false)
+  spec landed = board.lanes[move.to.lane].items
+  prove every each in shown {
+    if each.lane == move.to.lane and not each.is_dragged {
+      keeps_its_side(each, space, move, landed, axis)
+    }
+  } by {
+    if each.lane == move.to.lane and not each.is_dragged {
+      pile_lands_as_shown(held, move, board.lanes, space, each)
+    }
+  }
+
+  proof_only(
+    every each in shown {
+      if each.lane == move.to.lane and not each.is_dragged {
+        keeps_its_side(each, space, move, landed, axis)
+      }
+    }
+  )
+}
+
 // Generic code is only proved for the types that it's called with, so each law and each method that
 // has claims is called here, for both kinds of key.
 fn call_everything<K: Key + Copy + Owned>(
@@ -215,6 +286,8 @@ fn call_everything<K: Key + Copy + Owned>(
   var board = Board.new(lanes, options)
   _ = board.update(lanes, options)
   for event in events { _ = drop_matches_what_was_shown(edit board, event) }
+  for event in events { _ = pile_lands_between_its_neighbors(edit board, event) }
+  _ = pile_gap_stands_for_the_grabbed_item(edit board)
   _ = still_pointer_changes_nothing(edit board, at)
   _ = trembling_changes_nothing(edit board, at, at, [])
   _ = lane_with_room_takes_the_drop(edit board, at, 0)

@@ -2,7 +2,7 @@
 part proofs/drawing
 
 import ./drag { Drag }
-import ./geometry { Point, Rect, Span, is_inside }
+import ./geometry { Point, Rect, Span, is_inside, is_wholly_before }
 import ./lanes {
   Item, Lane, Slot, after_drop, all_items, are_keys_unique, carried, is_moved, key_has_one_place,
   length_of, staying,
@@ -105,7 +105,14 @@ pub fn during<K: Key + Copy + Owned>(
       placed = Placement { key: item.key, lane: at, rect, offset, is_dragged, depth }
       prove is_offset_from_rest(placed, lane.items, layout)
       prove if is_current { is_previewed(placed, drag, slot, lanes, layout) } by {
-        if slot is some(gap) {
+        if drag.load.is_pile {
+          if is_dragged {
+            carried_order(lanes, drag.load.keys, at, index)
+            own_place_is_at_rest(drag.load, lanes, layout.options)
+          } else {
+            staying_order(lane, drag.load.keys, index)
+          }
+        } else if slot is some(gap) {
           if is_dragged {
             where_it_lands(drag.load, gap, lanes, at, index, layout.options)
           } else {
@@ -226,9 +233,11 @@ pub spec fn is_at_rest<K: Key + Copy + Owned>(
     and placed.offset.x == 0
     and placed.offset.y == 0
     and not placed.is_dragged
+    and placed.depth is none
 }
 
-// The item is drawn where letting go would leave it, unless it's following a pointer.
+// The item is drawn where letting go would leave it, unless it's following a pointer or there's a
+// pile.
 pub spec fn is_previewed<K: Key + Copy + Owned>(
   placed: Placement<K>,
   drag: Drag<K>,
@@ -239,6 +248,16 @@ pub spec fn is_previewed<K: Key + Copy + Owned>(
   home = lanes.get(placed.lane) else return false
   if placed.is_dragged != drag.load.keys.has(placed.key) { return false }
   if not is_offset_from_rest(placed, home.items, layout) { return false }
+  if drag.load.is_pile {
+    return if placed.is_dragged {
+      has_its_depth(placed, drag.load, lanes)
+        and is_pile_rect(placed.rect, drag, slot, lanes, layout)
+    } else {
+      placed.depth is none and is_beside_pile(placed, drag.load, slot, home, layout)
+    }
+  }
+
+  if placed.depth is not none { return false }
   if placed.is_dragged and drag.steering is :pointer(pointer) {
     return follows(placed, pointer, drag.load, lanes, layout)
   }
@@ -246,6 +265,89 @@ pub spec fn is_previewed<K: Key + Copy + Owned>(
   gap = slot else return is_laid_out(placed, placed.lane, home.items, layout)
   lane = if placed.is_dragged { gap.lane } else { placed.lane }
   is_laid_out(placed, lane, after_drop(lanes, drag.load.keys, gap, lane), layout)
+}
+
+// The grabbed item is on top of the pile, and the others are under it in the board's order.
+spec fn has_its_depth<K: Key + Copy + Owned>(
+  placed: Placement<K>,
+  load: Load<K>,
+  lanes: [Lane<K>],
+) -> Bool {
+  depth = placed.depth else return false
+  index = if depth == 0 {
+    load.grabbed_index
+  } else if depth <= load.grabbed_index {
+    depth - 1
+  } else {
+    depth
+  }
+
+  carried(lanes, load.keys).get(index)?.key == placed.key
+}
+
+// `rect` has the grabbed item's size, and is under the pointer, in the keyboard's gap, or else
+// where that item rests.
+spec fn is_pile_rect<K: Key + Copy + Owned>(
+  rect: Rect,
+  drag: Drag<K>,
+  slot: Slot?,
+  lanes: [Lane<K>],
+  layout: Layout,
+) -> Bool {
+  load = drag.load
+  if drag.steering is :pointer(pointer) {
+    return layout.is_sized(rect, load.home.lane, load.grabbed_size)
+      and pointer.is_trailed_by(rect, load.grabbed_start, load, layout)
+  }
+
+  if slot is some(gap) { return is_pile_gap(rect, gap, load, lanes, layout) }
+  home = lanes.get(load.home.lane) else return false
+  any index, item in home.items {
+    item.key == load.grabbed
+      and layout.is_rect(
+        rect,
+        load.home.lane,
+        length_of(home.items[..index], layout.options.spacing),
+        load.grabbed_size,
+      )
+  }
+}
+
+// `rect` is as long as the grabbed item, and follows any empty room and the items that stay ahead
+// of the slot.
+pub spec fn is_pile_gap<K: Key + Copy + Owned>(
+  rect: Rect,
+  slot: Slot,
+  load: Load<K>,
+  lanes: [Lane<K>],
+  layout: Layout,
+) -> Bool {
+  lane = lanes.get(slot.lane) else return false
+  rest = staying(lane, load.keys)
+  if slot.index > rest.size { return false }
+  start = load.indent(slot.lane) + length_of(rest[..slot.index], layout.options.spacing)
+  layout.is_rect(rect, slot.lane, start, load.grabbed_size)
+}
+
+// An item that stays in `lane` follows any empty room, and the items and the gap that are ahead of
+// it. With no gap, it's at rest.
+pub spec fn is_beside_pile<K: Key + Copy + Owned>(
+  placed: Placement<K>,
+  load: Load<K>,
+  slot: Slot?,
+  lane: Lane<K>,
+  layout: Layout,
+) -> Bool {
+  gap = slot else return is_laid_out(placed, placed.lane, lane.items, layout)
+  spacing = layout.options.spacing
+  rest = staying(lane, load.keys)
+  any index, item in rest {
+    is_after_gap = placed.lane == gap.lane and index >= gap.index
+    start = load.indent(placed.lane)
+      + length_of(rest[..index], spacing)
+      + (if is_after_gap { load.grabbed_size + spacing } else { 0 })
+    item.key == placed.key and layout.is_rect(placed.rect, placed.lane, start, item.size)
+  }
 }
 
 // The item keeps its size, and is lined up with the other carried ones under the pointer.

@@ -103,3 +103,18 @@ pub spec fn is_inside(inner: Rect, outer: Rect) -> Bool {
     and outer.y <= inner.y
     and inner.y + inner.height <= outer.y + outer.height
 }
+
+// Along the axis, `first` ends no later than `second` starts.
+pub spec fn is_wholly_before(first: Rect, second: Rect, axis: Axis) -> Bool {
+  match axis {
+    :vertical => first.y + first.height <= second.y
+    :horizontal => first.x + first.width <= second.x
+  }
+}
+
+pub spec fn are_equally_long(one: Rect, other: Rect, axis: Axis) -> Bool {
+  match axis {
+    :vertical => one.height == other.height
+    :horizontal => one.width == other.width
+  }
+}

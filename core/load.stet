@@ -91,7 +91,8 @@ fn place_of<K: Key + Copy + Owned>(
   for at, lane in lanes {
     position = lane.items.find_where(item => item.key == key) else continue
     ahead = lane.items[..position].filter(item => keys.has(item.key))
-    return (Slot { lane: at, index: position - ahead.size }, ahead.sum(item => item.size + spacing))
+    index = lane.items[..position].count(item => not keys.has(item.key))
+    return (Slot { lane: at, index }, ahead.sum(item => item.size + spacing))
   }
 
   none
@@ -150,6 +151,11 @@ pub spec fn Load.is_from(self, lanes: [Lane<K>], options: Options) -> Bool {
 pub spec fn are_piled<K: Key + Copy + Owned>(items: [Item<K>], options: Options) -> Bool {
   limit = options.pile_limit else return false
   items.size >= 2 and length_of(items, options.spacing) - options.spacing > limit
+}
+
+// How far along a lane its items start, while a pile has a gap.
+pub spec fn Load.indent(self, lane: Int) -> Int {
+  if lane == @home.lane { @length_ahead } else { 0 }
 }
 
 pub spec fn Load.has_slot(self, slot: Slot) -> Bool {

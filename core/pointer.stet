@@ -92,7 +92,8 @@ pub spec fn Pointer.is_trailed_by<K: Key + Copy + Owned>(
   }
 }
 
-// How far along a lane the carried items start, when the pointer is where it last took aim.
+// How far along a lane the carried items start, when the pointer is where it last took aim. A pile
+// starts with its top item, and is measured from the end of the lane's empty room.
 pub spec fn Pointer.block_position<K: Key + Copy + Owned>(
   self,
   lane: Int,
@@ -100,7 +101,8 @@ pub spec fn Pointer.block_position<K: Key + Copy + Owned>(
   layout: Layout,
 ) -> Int {
   grip = if layout.options.axis == :vertical { @grip.y } else { @grip.x }
-  layout.position_in(lane, @aim) - nearest_in(grip, load.grabbed_size) - load.grabbed_start
+  held = layout.position_in(lane, @aim) - nearest_in(grip, load.grabbed_size)
+  if load.is_pile { held - load.indent(lane) } else { held - load.grabbed_start }
 }
 
 // The nearest position in a stretch that starts at 0.

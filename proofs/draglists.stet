@@ -10,7 +10,7 @@ internal proof fn lands_as_shown<K: Key + Copy + Owned>(
   after: Placement<K>,
 ) {
   require held.leads_to(move, dropped.lanes) and identical(held.layout, dropped.layout)
-  require held.is_gap_at(gap, move.to) and not dropped.is_dragging()
+  require held.is_gap_at(gap, move.to) and not held.has_pile() and not dropped.is_dragging()
   require held.draws(before) and dropped.draws(after) and before.key == after.key
 
   claim if before.is_dragged { is_inside(after.rect, gap) } else { after.rect == before.rect }
@@ -22,6 +22,56 @@ internal proof fn lands_as_shown<K: Key + Copy + Owned>(
       )
     } else {
       drawing.has_one_place(before, after, dropped.lanes, held.layout)
+    }
+  }
+}
+
+// Only one item has the grabbed key, so the one that rests is the one that the load measured.
+internal proof fn pile_gap_fits<K: Key + Copy + Owned>(
+  held: Board<K>,
+  canceled: Board<K>,
+  slot: Slot,
+  gap: Rect,
+  rested: Placement<K>,
+) {
+  require held.has_pile() and held.is_gap_at(gap, slot) and held.has_grabbed(rested.key)
+  require identical(held.lanes, canceled.lanes) and identical(held.layout, canceled.layout)
+  require not canceled.is_dragging() and canceled.draws(rested)
+
+  claim are_equally_long(gap, rested.rect, held.options().axis)
+  claim if held.is_own_place(slot) { gap == rested.rect }
+
+  if held.gesture is :dragging(drag) {
+    (lanes, at) = (held.lanes, rested.lane)
+    if lanes[at].items.find_where(item => item.key == rested.key) is some(index) {
+      has_key_only_at(lanes, at, index)
+      drawing.carried_order(lanes, drag.load.keys, at, index)
+      lane_rules.key_is_carried_once(lanes, drag.load.keys, rested.key)
+      prove drag.load.grabbed_size == lanes[at].items[index].size
+      drawing.own_place_is_at_rest(drag.load, lanes, held.options())
+    }
+  }
+}
+
+internal proof fn pile_lands_as_shown<K: Key + Copy + Owned>(
+  held: Board<K>,
+  move: Move<K>,
+  after: [Lane<K>],
+  gap: Rect,
+  placed: Placement<K>,
+) {
+  require held.has_pile() and held.leads_to(move, after) and held.is_gap_at(gap, move.to)
+  require held.draws(placed) and not placed.is_dragged and placed.lane == move.to.lane
+
+  claim keeps_its_side(placed, gap, move, after[move.to.lane].items, held.options().axis)
+
+  if held.gesture is :dragging(drag) {
+    rest = staying(held.lanes[move.to.lane], drag.load.keys)
+    drawing.is_clear_of_the_gap(placed, gap, move.to, drag.load, held.lanes, held.layout)
+    prove every index, item in rest {
+      after[move.to.lane].items[
+        if index < move.to.index { index } else { index + move.keys.size }
+      ].key == item.key
     }
   }
 }
@@ -78,6 +128,22 @@ proof fn home_is_at<K: Key + Copy + Owned>(board: Board<K>, lane: Size, index: S
     and drag.load.home.lane == lane
     and drag.load.home.index
       == board.lanes[lane].items[..index].count(item => not drag.load.keys.has(item.key))
+
+  has_key_only_at(board.lanes, lane, index)
+}
+
+proof fn has_key_only_at<K: Key + Copy + Owned>(lanes: [Lane<K>], lane: Size, index: Size) {
+  require are_keys_unique(lanes) and lane < lanes.size and index < lanes[lane].items.size
+
+  claim every at, each in lanes {
+    every other, item in each.items {
+      if item.key == lanes[lane].items[index].key { at == lane and other == index }
+    }
+  } by {
+    if item.key == lanes[lane].items[index].key {
+      lane_rules.key_has_one_place(lanes, lane, index, at, other)
+    }
+  }
 }
 
 internal proof fn stays_in_place<K: Key + Copy + Owned>(held: Board<K>, updated: Board<K>, key: K) {

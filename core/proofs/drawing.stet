@@ -58,11 +58,63 @@ proof fn where_it_lands<K: Key + Copy + Owned>(
   claim gap.index + ahead < after.size
     and identical(after[gap.index + ahead], lanes[at].items[index])
   claim length_of(after[..gap.index + ahead], spacing)
-    == load.gap_start(gap) + load.block.start(ahead)
+    == load.targets[gap.lane].track.start(gap.index) + load.block.start(ahead)
 
   carried_order(lanes, load.keys, at, index)
   rest = staying(lanes[gap.lane], load.keys)
   inside_a_gap(rest, carried(lanes, load.keys), gap.index, ahead, spacing)
+}
+
+// Each item that's ahead of the grabbed one either stays ahead of its slot, or adds to the empty
+// room.
+pub proof fn own_place_is_at_rest<K: Key + Copy + Owned>(
+  load: Load<K>,
+  lanes: [Lane<K>],
+  options: Options,
+) {
+  require load.is_from(lanes, options)
+
+  spec lane = lanes[load.home.lane]
+  spec rest = staying(lane, load.keys)
+
+  claim load.home.index <= rest.size
+  claim any index, item in lane.items {
+    item.key == load.grabbed
+      and length_of(lane.items[..index], options.spacing)
+        == load.indent(load.home.lane) + length_of(rest[..load.home.index], options.spacing)
+  }
+
+  prove every index in 0..=lane.items.size {
+    ahead = lane.items[..index].count(each => not load.keys.has(each.key))
+    ahead <= rest.size
+      and length_of(lane.items[..index], options.spacing)
+        == length_of(lane.items[..index].filter(each => load.keys.has(each.key)), options.spacing)
+          + length_of(rest[..ahead], options.spacing)
+  } by {
+    splits_in_two(lane, load.keys, index, options.spacing)
+  }
+}
+
+proof fn splits_in_two<K: Key + Copy + Owned>(
+  lane: Lane<K>,
+  keys: Set<K>,
+  index: Int,
+  spacing: Int,
+) {
+  require 0 <= index <= lane.items.size
+
+  spec ahead = lane.items[..index].count(each => not keys.has(each.key))
+
+  claim ahead <= staying(lane, keys).size
+  claim length_of(lane.items[..index], spacing)
+    == length_of(lane.items[..index].filter(each => keys.has(each.key)), spacing)
+      + length_of(staying(lane, keys)[..ahead], spacing)
+
+  prove identical(
+    staying(lane, keys),
+    lane.items[..index].filter(each => not keys.has(each.key))
+      + lane.items[index..].filter(each => not keys.has(each.key)),
+  )
 }
 
 // Filtering keeps the order, so an item's index among those that stay is a count of those before
@@ -84,7 +136,7 @@ proof fn staying_order<K: Key + Copy + Owned>(lane: Lane<K>, keys: Set<K>, index
 }
 
 // The same goes for the carried items, across all the lanes.
-proof fn carried_order<K: Key + Copy + Owned>(
+pub proof fn carried_order<K: Key + Copy + Owned>(
   lanes: [Lane<K>],
   keys: Set<K>,
   at: Size,
@@ -142,6 +194,39 @@ proof fn inside_a_gap<K: Key + Copy + Owned>(
 
   claim length_of(after[..cut + ahead], spacing)
     == length_of(rest[..cut], spacing) + length_of(block[..ahead], spacing)
+}
+
+// An item that stays in the lane of a pile's gap is drawn on the side of it that its index says.
+pub proof fn is_clear_of_the_gap<K: Key + Copy + Owned>(
+  placed: Placement<K>,
+  gap: Rect,
+  slot: Slot,
+  load: Load<K>,
+  lanes: [Lane<K>],
+  layout: Layout,
+) {
+  require is_pile_gap(gap, slot, load, lanes, layout) and placed.lane == slot.lane
+  require is_beside_pile(placed, load, slot, lanes[slot.lane], layout)
+
+  spec rest = staying(lanes[slot.lane], load.keys)
+  spec spacing = layout.options.spacing
+
+  claim any index, item in rest {
+    item.key == placed.key
+      and if index < slot.index {
+        is_wholly_before(placed.rect, gap, layout.options.axis)
+      } else {
+        is_wholly_before(gap, placed.rect, layout.options.axis)
+      }
+  }
+
+  prove every index, item in rest {
+    if index < slot.index {
+      length_of(rest[..index], spacing) + item.size <= length_of(rest[..slot.index], spacing)
+    } else {
+      length_of(rest[..slot.index], spacing) <= length_of(rest[..index], spacing)
+    }
+  }
 }
 
 // No key is repeated, so there's only one place where an item can rest.
