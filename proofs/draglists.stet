@@ -47,7 +47,6 @@ internal proof fn pile_gap_fits<K: Key + Copy + Owned>(
       has_key_only_at(lanes, at, index)
       drawing.carried_order(lanes, drag.load.keys, at, index)
       lane_rules.key_is_carried_once(lanes, drag.load.keys, rested.key)
-      prove drag.load.grabbed_size == lanes[at].items[index].size
       drawing.own_place_is_at_rest(drag.load, lanes, held.options())
     }
   }
@@ -66,13 +65,7 @@ internal proof fn pile_lands_as_shown<K: Key + Copy + Owned>(
   claim keeps_its_side(placed, gap, move, after[move.to.lane].items, held.options().axis)
 
   if held.gesture is :dragging(drag) {
-    rest = staying(held.lanes[move.to.lane], drag.load.keys)
     drawing.is_clear_of_the_gap(placed, gap, move.to, drag.load, held.lanes, held.layout)
-    prove every index, item in rest {
-      after[move.to.lane].items[
-        if index < move.to.index { index } else { index + move.keys.size }
-      ].key == item.key
-    }
   }
 }
 

@@ -209,7 +209,6 @@ pub proof fn is_clear_of_the_gap<K: Key + Copy + Owned>(
   require is_beside_pile(placed, load, slot, lanes[slot.lane], layout)
 
   spec rest = staying(lanes[slot.lane], load.keys)
-  spec spacing = layout.options.spacing
 
   claim any index, item in rest {
     item.key == placed.key
@@ -218,14 +217,6 @@ pub proof fn is_clear_of_the_gap<K: Key + Copy + Owned>(
       } else {
         is_wholly_before(gap, placed.rect, layout.options.axis)
       }
-  }
-
-  prove every index, item in rest {
-    if index < slot.index {
-      length_of(rest[..index], spacing) + item.size <= length_of(rest[..slot.index], spacing)
-    } else {
-      length_of(rest[..slot.index], spacing) <= length_of(rest[..index], spacing)
-    }
   }
 }
 
