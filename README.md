@@ -42,7 +42,7 @@ shop is shifted by 0, 48
 wash went to lane 1, at 0
 ```
 
-demo/ is a task board for the terminal, with the mouse, the keyboard, selection and scrolling. Build it with `stet build demo/main.stet -o tmp/demo`, and run tmp/demo.
+demo/ is a task board for the terminal, with the mouse, the keyboard, selection, piles and scrolling. Build it with `stet build demo/main.stet -o tmp/demo`, and run tmp/demo.
 
 ## Events
 `board.handle(event)` returns `:nothing`, `:clicked(key)`, `:picked_up`, `:gap_moved`, `:dropped(move)` or `:canceled`.
@@ -65,8 +65,9 @@ In a drag by keyboard, an update keeps the gap in its place:
 ## Drawing
 | Call | What it returns |
 |-|-|
-| `placements()` | Each item's `rect`, its `offset` from where it rests, and `is_dragged`. These are end positions, so animate toward them if you like |
+| `placements()` | Each item's `rect`, its `offset` from where it rests, `is_dragged`, and its `depth` if it's in a pile. These are end positions, so animate toward them if you like |
 | `slot()`, `gap()` | Where the items would land, as a lane and an index or as a rectangle. None means that they'd go back |
+| `pile_size()` | How many items are being carried as a pile, or none if there's no pile |
 | `scroll_requests(elapsed)` | The offsets that you should scroll to now |
 | `frame(lane)`, `lane_scroll(lane)`, `max_scroll(lane)`, `window_scroll()` | Where a lane is, and how things are scrolled |
 
@@ -81,8 +82,18 @@ In a drag by keyboard, an update keeps the gap in its place:
 | `slack` | 4 | How far the pointer can tremble without starting a drag or moving the gap |
 | `reach` | 64 | How far outside a frame a drop still counts |
 | `scroll_edge`, `scroll_speed` | 48, 900 | How near an edge scrolling starts, and its top speed in units a second |
+| `pile_limit` | none | How long the carried items can be, lined up, before they're carried as a pile |
 
 On ten lanes of 100,000 items, a pointer's move takes under a microsecond. A pick-up, a drop and `placements` visit every item, and each takes under 100 ms for that million. `update` visits every item too, and a press, `max_scroll` and `scroll_requests` visit those in one lane.
+
+## Piles
+A large selection would fill the view, so set `pile_limit`. Two or more carried items are a pile when, lined up with the spacing between them, they're longer than that. Each `update` decides afresh.
+- Every item of a pile has the grabbed item's `rect`. A pointer holds it as it would that item alone. The keyboard puts it in the gap or, if there's none, where the grabbed item rests.
+- `depth` is 0 for the grabbed item, and then 1, 2 and so on in the board's order. Use it to fan the pile out, and `pile_size()` for a badge.
+- The gap is as long as the grabbed item, and a pointer gets the one that would start nearest to the pile's start.
+- While there's a gap anywhere, the grabbed item's lane starts with empty room, as long as the carried items ahead of it there, each with its spacing. That keeps the lane from sliding away. Other lanes close up toward their start.
+- A pile at a lane's edge scrolls it back only as far as the length of its empty room, and forward only until the last item or the gap shows, with the padding after it. `max_scroll` is never less than it is at rest.
+- A pile counts as all of its items against a capacity. After the drop the lanes are at rest, so its neighbors may shift to make room.
 
 ## Limits
 - **A frame with no area still takes drops,** by keyboard or from within `reach`, so that an empty lane that has shrunk to nothing can be filled. To hide a lane, leave it out of the lanes that you give. Or give it a `capacity` of 0, so that it takes no items from other lanes.
@@ -102,17 +113,23 @@ These hold for every call that returns, with Int or Text keys. Other types of ke
 **What's offered**
 - `slot()` names a lane exactly when the user asks for that lane and it has room. No drop takes a lane over its capacity, or further over.
 - A pointer asks for the nearest lane within reach, measured from where it last moved by more than the slack. So items that are let go well inside a lane with room land in it, unless the window or a later lane hides that spot.
-- Within that lane, it gets the slot nearest to the carried items, held where they were pressed. A tie goes to the earlier slot.
+- Within that lane, it gets the slot nearest to the carried items, held where they were pressed. For a pile, that's the one whose gap would start nearest to the pile. A tie goes to the earlier slot.
 - The keyboard starts at the grabbed item's own place, which is always offered to an item that's picked up alone. A key moves the gap by one, to an end, or to the next lane on the screen that has room.
 - While a drag goes on, an event returns `:gap_moved` exactly when `slot()` has changed.
 - A pointer that reports the same place again changes nothing. Once it has gone from one place to another within the slack, going back and forth between them never moves the gap.
 
 **What's drawn**
 - `placements()` has each item once, in the board's order, and marks just those that are carried. Between drags, as after a cancel, each is drawn at rest.
-- During a drag, each item is drawn where letting go would leave it, unless it's following a pointer. Every `offset` leads from the item's resting corner to its `rect`.
-- A pointer is always on the item that it holds, even after an `update` has resized it. The other carried items line up around that one, in order.
-- `gap()` is there exactly when `slot()` is, starts at that slot, and is just long enough for the carried items. After the drop they're drawn inside it, and no other item has jumped.
+- During a drag, each item is drawn where letting go would leave it, unless it's following a pointer or there's a pile. Every `offset` leads from the item's resting corner to its `rect`.
+- A pointer is always on the item that it holds, even after an `update` has resized it. Unless they're a pile, the other carried items line up around that one, in order.
+- `gap()` is there exactly when `slot()` is. Unless there's a pile, it starts at that slot, and is just long enough for the carried items. After the drop they're drawn inside it, and no other item has jumped.
 - A new board isn't scrolled. A `:scrolled` event sets the one offset that it names, and `frame` moves with the window.
+
+**Piles**
+- There's a pile exactly when two or more items are carried and they're longer than the limit, even after an `update`. `pile_size()` counts them, each has its depth, and no other item has one.
+- The pile, its gap and the items that stay are drawn as "Piles" says, empty room included.
+- A pile's gap is as long as the grabbed item. At that item's own place, it's exactly where the item rests.
+- The whole pile lands, in order, between the items that were drawn on either side of its gap.
 
 **Changing the lanes**
 - `Board.new` and `update` fail exactly when a key is repeated, or all the items together, with spacing and padding, are over a billion units long. A failed `update` changes nothing.
@@ -122,7 +139,8 @@ These hold for every call that returns, with Int or Text keys. Other types of ke
 - Say that the keyboard's gap is just ahead of an item, away from the grabbed item's own place. After an update that keeps the number of lanes and the grabbed item, and leaves that item in its lane with room for those that are carried, a drop puts them just ahead of it.
 
 ## What's only tested
-- `max_scroll` and `scroll_requests`, including that scrolling starts at a lane's edge, that it stops, and that it never turns the gap back within a lane under a still pointer.
+- `max_scroll` and `scroll_requests`, including that scrolling starts at a lane's edge, that it stops, where it stops for a pile, and that it never turns the gap back within a lane under a still pointer.
+- That a drag that isn't a pile is the same in every way as with the limit off. The rules above are proved for it whatever the limit is.
 - That giving the board the same lanes or offsets again changes nothing that it reports.
 
 The tests have worked examples, and random sessions of events and updates, some of which change the options. After each step, the outcome and everything that the board reports, apart from `scroll_requests`, is compared with a plain board (tests/model.tests) that's given only the same input.
