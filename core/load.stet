@@ -91,7 +91,8 @@ fn place_of<K: Key + Copy + Owned>(
   for at, lane in lanes {
     position = lane.items.find_where(item => item.key == key) else continue
     ahead = lane.items[..position].filter(item => keys.has(item.key))
-    index = lane.items[..position].count(item => not keys.has(item.key))
+    index = position - ahead.size
+    prove index == lane.items[..position].count(item => not keys.has(item.key))
     return (Slot { lane: at, index }, ahead.sum(item => item.size + spacing))
   }
 
