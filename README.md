@@ -84,7 +84,7 @@ In a drag by keyboard, an update keeps the gap in its place:
 | `scroll_edge`, `scroll_speed` | 48, 900 | How near an edge scrolling starts, and its top speed in units a second |
 | `pile_limit` | none | How long the carried items can be, lined up, before they're carried as a pile |
 
-On ten lanes of 100,000 items, a pointer's move takes under a microsecond. A pick-up, a drop and `placements` visit every item, and each takes under 100 ms for that million. `update` visits every item too, and a press, `max_scroll` and `scroll_requests` visit those in one lane.
+On ten lanes of 100,000 items, a pointer's move takes under a microsecond. A pick-up, a drop and `placements` visit every item, and each takes under 100 ms for that million. `update` visits every item too, and a press and `max_scroll` visit those in one lane.
 
 ## Piles
 A large selection would fill the view, so set `pile_limit`. Two or more carried items are a pile when, lined up with the spacing between them, they're longer than that. Each `update` decides afresh.

@@ -288,7 +288,7 @@ pub fn Board.pile_size(self) -> Size? {
 // scrolled until you send a request back, as `:scrolled(request)`.
 pub fn Board.scroll_requests(self, elapsed: Duration) -> List<Scroll> {
   :dragging(drag) = @gesture else return []
-  scrolling.requests(drag, @lanes, @layout, elapsed)
+  scrolling.requests(drag, @layout, elapsed)
 }
 
 // Where to draw a lane. That's its own frame, unless the window is scrolled.

@@ -41,7 +41,6 @@ fn limit_for(length: Int, lane: Size, layout: Layout) -> Int {
 // The scrolling that a drag calls for, in a frame that has lasted this long.
 pub fn requests<K: Key + Copy + Owned>(
   drag: Drag<K>,
-  lanes: [Lane<K>],
   layout: Layout,
   elapsed: Duration,
 ) -> List<Scroll> {
@@ -51,13 +50,13 @@ pub fn requests<K: Key + Copy + Owned>(
       if window_for_pointer(pointer, layout, elapsed) is some(request) { return [request] }
       slot = drag.slot(layout) else return []
       distance = lane_distance(pointer, slot.lane, layout, elapsed)
-      if lane_request(drag, lanes, slot.lane, distance, layout) is some(request) {
+      if lane_request(drag.load, slot.lane, distance, layout) is some(request) {
         [request]
       } else {
         []
       }
     }
-    :keyboard(_) => reveal_gap(drag, lanes, layout)
+    :keyboard(_) => reveal_gap(drag, layout)
   }
 }
 
@@ -90,11 +89,7 @@ fn lane_distance(pointer: Pointer, lane: Size, layout: Layout, elapsed: Duration
 }
 
 // Scrolls the gap into its lane's frame, and then the part that's in the frame into the window.
-fn reveal_gap<K: Key + Copy + Owned>(
-  drag: Drag<K>,
-  lanes: [Lane<K>],
-  layout: Layout,
-) -> List<Scroll> {
+fn reveal_gap<K: Key + Copy + Owned>(drag: Drag<K>, layout: Layout) -> List<Scroll> {
   slot = drag.slot(layout) else return []
   axis = layout.options.axis
   frame = layout.frame(slot.lane)
@@ -102,7 +97,7 @@ fn reveal_gap<K: Key + Copy + Owned>(
   distance = distance_to_reveal(gap.span(axis), frame.span(axis), layout.options.padding)
 
   var found = List<Scroll>()
-  if lane_request(drag, lanes, slot.lane, distance, layout) is some(request) { found.push(request) }
+  if lane_request(drag.load, slot.lane, distance, layout) is some(request) { found.push(request) }
 
   window = layout.window() else return found
   along = Span {
@@ -120,34 +115,18 @@ fn reveal_gap<K: Key + Copy + Owned>(
   found
 }
 
-// Returns none if the lane can't scroll that way.
+// Scrolls the lane that has the gap, but no further than the ends of what's drawn in it, so that a
+// pile doesn't scroll into empty space. Returns none if the lane can't scroll that way.
 fn lane_request<K: Key + Copy + Owned>(
-  drag: Drag<K>,
-  lanes: [Lane<K>],
+  load: Load<K>,
   lane: Size,
   distance: Int,
   layout: Layout,
 ) -> Scroll? {
   if distance == 0 { return none }
   now = layout.lane_scroll(lane)
-  (low, high) = stops(drag, lanes, lane, layout)
-  offset = advanced(now, distance, low, high)
+  offset = advanced(now, distance, load.empty_room(lane), limit_with_gap(load, lane, layout))
   if offset == now { none } else { :lane(lane, offset) }
-}
-
-// How far back and how far forward a drag scrolls the lane that has its gap. A pile that's held at
-// an edge stops where there'd be only empty space to bring into view.
-fn stops<K: Key + Copy + Owned>(
-  drag: Drag<K>,
-  lanes: [Lane<K>],
-  lane: Size,
-  layout: Layout,
-) -> (Int, Int) {
-  if drag.load.is_pile and drag.steering is :pointer(_) {
-    (drag.load.empty_room(lane), limit_with_gap(drag.load, lane, layout))
-  } else {
-    (0, limit_during(drag, lanes, lane, layout))
-  }
 }
 
 // Returns none if the window can't scroll that way on either axis.

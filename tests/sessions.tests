@@ -504,6 +504,23 @@ test "holding items at the edge of a lane scrolls it to its stop, and no further
   }
 }
 
+test "the keyboard brings its gap into its frame, wherever the lane was scrolled" (seed: u64) {
+  var rng = random.new(seed)
+  var (board, options) = random_board(edit rng, 4, false)
+  axis = options.axis
+  for _ in 0..40 {
+    _ = board.handle(random_key_event(edit rng, board))
+    lane = board.slot()?.lane else continue
+    _ = board.handle(:scrolled(:lane(lane, rng.below(board.max_scroll(lane) + 1))))
+    scroll_until_still(edit board)
+    (gap, frame) = (board.gap() else panic("a slot has a gap"), board.frame(lane))
+
+    // A gap that doesn't fit is shown from its start.
+    expect start_of(gap, axis) >= start_of(frame, axis)
+    expect end_of(gap, axis) <= end_of(frame, axis) or start_of(gap, axis) == start_of(frame, axis)
+  }
+}
+
 test "a drag that isn't a pile is just as it is with the limit off" (seed: u64, has_window: Bool) {
   var rng = random.new(seed)
   options = Options { ..random_options(edit rng, 4, has_window), pile_limit: none }
