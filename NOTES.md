@@ -3,7 +3,8 @@
 The code calls a list a *lane*, since `List` is the language's own type.
 
 ## Open questions about the spec
-None.
+- Should the arrows keep their remembered index when an `update` changes the queue that has the gap? The ticket only says that steps keep it, so they go on from the gap's new index, as in any lane. On a busy queue, that loses the user's place.
+- Should a selection that the keyboard picks up by a card in a queue start at the queue's end? It starts at that card's own place, as one card must by rule 9. So a drop without a step puts the rest of the selection there, ahead of cards that were waiting.
 
 ## Rules that must always hold
 1. No card is ever lost or doubled: each is in exactly one list.
@@ -19,6 +20,8 @@ None.
 11. However many cards a pile has, its gap is only as long as the card that I took hold of, and they all land, in order, between the cards that were drawn on either side of it.
 12. Whenever a pile's gap is at the grabbed card's own place, it's exactly where that card rests.
 13. A drag that isn't a pile is exactly as it would be with the pile limit off.
+14. Whenever I point at a queue that has room, or step into it, the gap opens after every card that stays there.
+15. A board with no queue is exactly as it would be if there were no such thing as a queue.
 
 ## Other rules that a user would notice
 - A capacity counts items, whatever their sizes, and a pile counts as all of its items.
@@ -28,12 +31,12 @@ None.
 - A lane whose frame has no area takes drops, by keyboard or from within reach.
 - The gap may open out of sight when items are held past the end of a frame or the window. That's how they're dropped at the end of a lane whose frame just fits its items.
 - Scrolling may be faster than `scroll_speed`, since each request is rounded up to a whole unit.
-- The gap opens at the slot nearest to the carried items, so an item passes a neighbor once it has moved more than half of that neighbor's size and spacing. A tie goes to the earlier slot.
+- Outside a queue, the gap opens at the slot nearest to the carried items, so an item passes a neighbor once it has moved more than half of that neighbor's size and spacing. A tie goes to the earlier slot.
 - Unless they're a pile, the gap is as long as all the carried items together, even if that's longer than the frame.
 - Two or more carried items are a pile when, lined up with the spacing between them, they're longer than the pile limit, which is off unless it's set. Each `update` decides that afresh.
 - Every item of a pile is drawn in the grabbed item's rectangle. A pointer holds it as it would that item alone. The keyboard puts it in the gap or, if there's none, where the grabbed item rests.
 - The grabbed item has depth 0 in its pile, and the rest have 1, 2 and so on in the board's order. Other items have no depth.
-- A pointer gives a pile the slot whose gap, as drawn, would start nearest to the pile's start. A tie goes to the earlier slot.
+- Outside a queue, a pointer gives a pile the slot whose gap, as drawn, would start nearest to the pile's start. A tie goes to the earlier slot.
 - While a pile has a gap anywhere, the grabbed item's lane starts with empty room, as long as the carried items ahead of it in that lane, each with its spacing. Other lanes close up toward their start.
 - A pile at a lane's edge scrolls it back only as far as the length of its empty room, and forward only until the last item or the gap shows, with the padding after it. A lane that's already past such a stop isn't pulled back.
 - A lane has to be able to scroll as far as it needs at rest or as drawn, whichever is greater.
@@ -48,7 +51,12 @@ None.
 - A pointer doesn't scroll a frame or a window that's less than three units long.
 - Canceling doesn't undo scrolling, and nor does an `update` that takes the window away.
 - `update` matches lanes by position. A drag carries on unless the grabbed item has gone, and the keyboard's gap goes back to that item if the number of lanes has changed.
-- Once an `update` brings the grabbed item's own place to the keyboard's gap, the gap follows that item. With 1 2 3 4, pick up 2 and step to just ahead of 4. If updates give 1 2 4 and then 1 2 9 4, a drop leaves 1 2 9 4.
+- Once an `update` brings the grabbed item's own place to the keyboard's gap, the gap follows that item, unless a step sent it to the end of a queue. With 1 2 3 4, pick up 2 and step to just ahead of 4. If updates give 1 2 4 and then 1 2 9 4, a drop leaves 1 2 9 4.
 - The arrows keep their remembered index over an `update` that leaves the gap's lane with the same keys in the same order. Carried items count in that, and sizes don't. After any other, they go on from the gap's new index.
 - If `update` shrinks the item that a pointer holds, it's held at its nearest point to where it was pressed.
 - No item joins a drag that's under way, even if it was selected, or was carried until an earlier `update` removed it.
+- A lane is a queue only if it's marked as one. A pointer gets a queue's end wherever along it it points, even with the queue's own items, and nothing scrolls to show that gap unless the pointer is at an edge.
+- A step into a queue, an arrow along it, Home and End all give its end, and leave the index that the arrows remember. An arrow across that finds no lane to go to changes nothing.
+- The keyboard starts at the grabbed item's own place, even in a queue.
+- Once a step has sent the gap to a queue's end, it stays at the end over every `update` that keeps the number of lanes and leaves that lane a queue. That's so even if the end was the grabbed item's own place.
+- Marking or unmarking a lane in an `update` doesn't itself move the keyboard's gap (rules 9 and 10). So the gap can be in the middle of a new queue until the next step.
