@@ -9,8 +9,14 @@ pub type ItemSize = Int where 1 <= it <= max_length
 pub data Item<K: Key + Copy + Owned> { key: K, size: ItemSize }
 
 // One list. `frame` is the part of the board that shows its items and accepts drops, and `capacity`
-// is the most items that it should hold, or none if there's no limit.
-pub data Lane<K: Key + Copy + Owned> { items: List<Item<K>>, frame: Frame, capacity: Size? = none }
+// is the most items that it should hold, or none if there's no limit. Items that are brought to a
+// queue go to its end.
+pub data Lane<K: Key + Copy + Owned> {
+  items: List<Item<K>>,
+  frame: Frame,
+  capacity: Size? = none,
+  is_queue: Bool = false,
+}
 
 // A place to drop. `index` is how many of the items that aren't being dragged come before it.
 pub data Slot { lane: Size, index: Size }

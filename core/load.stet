@@ -9,7 +9,7 @@ import ./options { Options }
 import ./track { Track }
 
 // A lane as a place to drop. `track` has the items that stay in it.
-pub data Target { has_room: Bool, track: Track }
+pub data Target { has_room: Bool, is_queue: Bool, track: Track }
 
 pub type Load<K: Key + Copy + Owned> {
   // The item that the user took hold of.
@@ -75,7 +75,11 @@ fn target_of<K: Key + Copy + Owned>(
   claim result.describes(lane, keys, carried_count, spacing)
 
   items = staying_items(lane, keys)
-  Target { has_room: has_room(lane, items.size + carried_count), track: Track.of(items, spacing) }
+  Target {
+    has_room: has_room(lane, items.size + carried_count),
+    is_queue: lane.is_queue,
+    track: Track.of(items, spacing),
+  }
 }
 
 // An item's slot, and the length of the carried items that are ahead of it in its lane.

@@ -52,13 +52,17 @@ pub fn Pointer.held_corner<K: Key + Copy + Owned>(self, load: Load<K>, layout: L
   @at.minus(@grip_on(load, layout))
 }
 
-// The slot whose gap would be nearest to the carried items, in the lane that's aimed at.
+// The slot whose gap would be nearest to the carried items, in the lane that's aimed at. In a
+// queue, it's the last slot.
 pub fn Pointer.wanted<K: Key + Copy + Owned>(self, load: Load<K>, layout: Layout) -> Slot? {
   lane = try layout.lane_near(try layout.in_window(@aim))
+  target = load.targets[lane]
+  if target.is_queue { return Slot { lane, index: target.track.count() } }
+
   held_start = @aim.minus(@grip_on(load, layout)).along(layout.options.axis)
   block_start = if load.is_pile { held_start } else { held_start - load.grabbed_start }
   track_start = layout.origin(lane) + load.empty_room(lane)
-  Slot { lane, index: load.targets[lane].track.nearest(block_start - track_start) }
+  Slot { lane, index: target.track.nearest(block_start - track_start) }
 }
 
 // Where the grabbed item is held now. If an update has shrunk it, that's the nearest point to the
