@@ -23,7 +23,7 @@ pub spec fn Board.is_place_asked_for(self, slot: Slot) -> Bool {
   lane = @lanes.get(slot.lane) else return false
   rest = staying(lane, drag.load.keys)
   match drag.steering {
-    :keyboard(wanted) => slot.index == min(wanted.index, rest.size)
+    :keyboard(cursor) => slot.index == cursor.count_ahead(rest.size)
     :pointer(pointer) => {
       position = pointer.block_position(slot.lane, drag.load, @layout)
       is_nearest_gap(slot.index, position, rest, @layout.options.spacing)
@@ -142,8 +142,8 @@ pub spec fn Board.lifts(self, event: Event<K>, after: Board<K>) -> Bool {
   :dragging(drag) = after.gesture else return false
   match event {
     :pick_up(key, selection) => drag.load.is_of(key, selection)
-      and drag.steering is :keyboard(wanted)
-      and wanted == drag.load.home
+      and drag.steering is :keyboard(cursor)
+      and cursor.is_at(drag.load.home)
     :move(at) => @gesture is :pressed(press)
       and drag.load.is_of(press.key, press.selection)
       and drag.steering is :pointer(pointer)
@@ -216,8 +216,8 @@ internal spec fn Board.is_settled_at(self, at: Point) -> Bool {
 // Any drag is by keyboard, carries just this item, and asks for the item's own place.
 internal spec fn Board.leaves_in_place(self, key: K) -> Bool {
   :dragging(drag) = @gesture else return true
-  drag.steering is :keyboard(wanted)
-    and wanted == drag.load.home
+  drag.steering is :keyboard(cursor)
+    and cursor.is_at(drag.load.home)
     and every other: K { @is_carrying(other) == (other == key) }
 }
 

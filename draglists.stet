@@ -6,7 +6,7 @@ part definitions, proofs/draglists
 
 import ./core/drag { Drag }
 import ./core/drawing
-import ./core/keyboard
+import ./core/keyboard { Cursor }
 import ./core/geometry { are_equally_long, is_inside, is_wholly_before, max_length }
 import ./core/lanes as lane_rules {
   all_items, are_keys_unique, can_hold, carried, carried_keys, copies, has_key, is_moved,
@@ -119,8 +119,9 @@ pub fn Board.new(take lanes: List<Lane<K>>, options: Options = Options {}) -> Bo
 
 // Replaces the lanes, and the options if you give any, as when someone else has edited the board or
 // it has been resized. A drag carries on with those of its items that are left, unless the one that
-// was grabbed has gone. The keyboard's gap stays with that item if it's at the item's own place,
-// however it came to be there, and otherwise stays ahead of the items that came after it.
+// was grabbed has gone. The keyboard's gap stays at a queue's end if a step sent it there. Any
+// other stays with that item if it's at the item's own place, however it came to be there, and
+// otherwise stays ahead of the items that came after it.
 pub fn Board.update(edit self, take lanes: List<Lane<K>>, options: Options? = none) -> Outcome<K>
     fails Problem<K> {
   spec wanted_options = options else old @layout.options
@@ -367,7 +368,7 @@ fn Board.release(edit self) -> Outcome<K> {
 fn Board.pick_up(edit self, key: K, selection: [K]) -> Outcome<K> {
   if @is_dragging() { return :nothing }
   load = Load.of(@lanes, key, selection, @layout.options) else return :nothing
-  @gesture = :dragging(Drag { steering: :keyboard(load.home), load })
+  @gesture = :dragging(Drag { steering: :keyboard(Cursor.at(load.home)), load })
   :picked_up
 }
 

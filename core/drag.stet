@@ -1,14 +1,13 @@
 // A drag that's under way.
 import ./geometry { Point, Rect }
-import ./keyboard { Step }
+import ./keyboard { Cursor, Step }
 import ./lanes { Lane, Slot, carried_keys }
 import ./layout { Layout }
 import ./load { Load }
 import ./options { Options }
 import ./pointer { Pointer }
 
-// The keyboard remembers the slot that was asked for.
-pub type Steering = keyboard(Slot) | pointer(Pointer)
+pub type Steering = keyboard(Cursor) | pointer(Pointer)
 
 pub data Drag<K: Key + Copy + Owned> { load: Load<K>, steering: Steering }
 
@@ -20,7 +19,7 @@ pub fn Drag.slot(self, layout: Layout) -> Slot? {
   }
 
   match @steering {
-    :keyboard(wanted) => @load.offer(wanted)
+    :keyboard(cursor) => @load.offer(cursor.wanted(@load.targets))
     :pointer(pointer) => @load.offer(try pointer.wanted(@load, layout))
   }
 }
@@ -33,8 +32,8 @@ pub fn Drag.gap_at(self, slot: Slot, layout: Layout) -> Rect {
 }
 
 pub fn Drag.step(edit self, step: Step, layout: Layout) {
-  :keyboard(wanted) = @steering else return
-  @steering = :keyboard(keyboard.stepped(wanted, step, @load.targets, layout))
+  :keyboard(cursor) = @steering else return
+  @steering = :keyboard(keyboard.stepped(cursor, step, @load.targets, layout))
 }
 
 pub fn Drag.move_pointer(edit self, at: Point, layout: Layout) {
@@ -47,8 +46,8 @@ pub fn Drag.resumed(self, before: [Lane<K>], lanes: [Lane<K>], options: Options)
   // never picked up.
   held = carried_keys(before, @load.keys)
   load = try Load.of(lanes, @load.grabbed, held, options)
-  :keyboard(wanted) = @steering else return Drag { steering: @steering, load }
-  Drag { steering: :keyboard(keyboard.resumed(wanted, before, @load, lanes, load)), load }
+  :keyboard(cursor) = @steering else return Drag { steering: @steering, load }
+  Drag { steering: :keyboard(keyboard.resumed(cursor, before, @load, lanes, load)), load }
 }
 
 // The claims are written in terms of this definition, which is never compiled.
@@ -56,7 +55,7 @@ pub fn Drag.resumed(self, before: [Lane<K>], lanes: [Lane<K>], options: Options)
 // The pointer or the keys have chosen this lane, whether or not it has room.
 pub spec fn Drag.asks_for(self, lane: Int, layout: Layout) -> Bool {
   match @steering {
-    :keyboard(wanted) => wanted.lane == lane
+    :keyboard(cursor) => cursor.lane == lane
     :pointer(pointer) => layout.is_pointed_at(lane, pointer.aim)
   }
 }

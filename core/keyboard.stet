@@ -7,6 +7,24 @@ import ./load { Load, Target }
 // The four arrows, and the keys for the start and the end of a lane.
 pub type Step = up | down | left | right | home | end
 
+// The place that the keys have chosen. The arrows remember `index`, which can be past the end of
+// the lane, so that crossing a short lane doesn't lose the user's place. A queue leaves it alone
+// for the same reason, and sets `is_at_end`, which puts the gap at the lane's end whatever the
+// index is.
+pub data Cursor { lane: Size, index: Size, is_at_end: Bool = false }
+
+pub fn Cursor.at(slot: Slot) -> Cursor { Cursor { lane: slot.lane, index: slot.index } }
+
+// The slot that the cursor asks for.
+pub fn Cursor.wanted(self, targets: [Target]) -> Slot {
+  Slot { lane: @lane, index: @gap_index(targets[@lane].track.count()) }
+}
+
+// `last` is the index of the lane's last slot.
+fn Cursor.gap_index(self, last: Size) -> Size {
+  if @is_at_end { last } else { min(@index, last) }
+}
+
 type Motion = along(Int) | across(Int) | to_start | to_end
 
 table motion(axis: Axis, step: Step) -> Motion {
@@ -22,20 +40,24 @@ table motion(axis: Axis, step: Step) -> Motion {
   :horizontal | :down  => :across(1)
 }
 
-// The slot that the user wants after a step. Its index can be past the end of its lane, so that
-// crossing a short lane doesn't lose the user's place.
-pub fn stepped(wanted: Slot, step: Step, targets: [Target], layout: Layout) -> Slot {
-  claim is_step(wanted, result, step, targets, layout)
+// Where a step leaves the cursor.
+pub fn stepped(cursor: Cursor, step: Step, targets: [Target], layout: Layout) -> Cursor {
+  claim is_step(cursor, result, step, targets, layout)
 
-  last = targets[wanted.lane].track.count()
+  lane = cursor.lane
+  last = targets[lane].track.count()
   match motion(layout.options.axis, step) {
-    :to_start => Slot { ..wanted, index: 0 }
-    :to_end => Slot { ..wanted, index: last }
-    :along(sign) => Slot { ..wanted, index: (min(wanted.index, last) + sign).clamp(0, last) }
-    :across(sign) => Slot {
-      ..wanted,
-      lane: next_lane(wanted.lane, sign, targets, layout) else wanted.lane,
+    :across(sign) => {
+      next = next_lane(lane, sign, targets, layout) else return cursor
+      Cursor { ..cursor, lane: next, is_at_end: targets[next].is_queue }
     }
+    :to_start | :to_end | :along(_) if targets[lane].is_queue => Cursor {
+      ..cursor,
+      is_at_end: true,
+    }
+    :to_start => Cursor { lane, index: 0 }
+    :to_end => Cursor { lane, index: last }
+    :along(sign) => Cursor { lane, index: (cursor.gap_index(last) + sign).clamp(0, last) }
   }
 }
 
@@ -56,27 +78,31 @@ fn rank(lane: Size, sign: Int, layout: Layout) -> (Int, Int, Int) {
   (sign * frame.span(axis.other()).start, sign * frame.span(axis).start, sign * lane)
 }
 
-// The slot that the user wants once `lanes` have replaced `old_lanes`.
+// Where the cursor is once `lanes` have replaced `old_lanes`.
 pub fn resumed<K: Key + Copy + Owned>(
-  wanted: Slot,
+  cursor: Cursor,
   old_lanes: [Lane<K>],
   old_load: Load<K>,
   lanes: [Lane<K>],
   load: Load<K>,
-) -> Slot {
-  claim is_resumed(wanted, result, old_lanes, old_load, lanes, load)
+) -> Cursor {
+  claim is_resumed(cursor, result, old_lanes, old_load, lanes, load)
 
   // If lanes have come or gone, the position that was asked for may now mean another lane.
-  if lanes.size != old_lanes.size { return load.home }
+  if lanes.size != old_lanes.size { return Cursor.at(load.home) }
 
-  // The gap has no reason to move, and this keeps an index that's past the lane's end.
-  lane = wanted.lane
-  if has_same_keys(old_lanes[lane], lanes[lane]) { return wanted }
+  // The gap has no reason to move, and this keeps the index that the arrows remember.
+  lane = cursor.lane
+  if has_same_keys(old_lanes[lane], lanes[lane]) { return cursor }
+
+  if cursor.is_at_end and lanes[lane].is_queue {
+    return Cursor { ..cursor, index: staying_items(lanes[lane], load.keys).size }
+  }
 
   rest = staying_items(old_lanes[lane], old_load.keys)
-  place = Slot { lane, index: min(wanted.index, rest.size) }
-  if place == old_load.home { return load.home }
-  Slot { lane, index: index_ahead_of(rest[place.index..], staying_items(lanes[lane], load.keys)) }
+  place = Slot { lane, index: cursor.gap_index(rest.size) }
+  if place == old_load.home { return Cursor.at(load.home) }
+  Cursor { lane, index: index_ahead_of(rest[place.index..], staying_items(lanes[lane], load.keys)) }
 }
 
 // The index of the first of `followers` that's among `items`, or the end if none is.
@@ -90,19 +116,45 @@ fn index_ahead_of<K: Key + Copy + Owned>(followers: [Item<K>], items: [Item<K>])
 
 // The claims are written in terms of these definitions, which are never compiled.
 
-// The key takes the slot that's wanted from `from` to `to`.
-pub spec fn is_step(from: Slot, to: Slot, step: Step, targets: [Target], layout: Layout) -> Bool {
-  last = targets.get(from.lane)?.track.count() else return false
+// The cursor names just this slot.
+pub spec fn Cursor.is_at(self, slot: Slot) -> Bool {
+  @lane == slot.lane and @index == slot.index and not @is_at_end
+}
+
+// How many items are ahead of the gap, if `count` of them stay in its lane.
+pub spec fn Cursor.count_ahead(self, count: Int) -> Int {
+  if @is_at_end or @index > count { count } else { @index }
+}
+
+// The key is an arrow that goes from lane to lane.
+pub spec fn is_across(step: Step, axis: Axis) -> Bool {
+  if axis == :vertical { step is :left | :right } else { step is :up | :down }
+}
+
+// The key takes the cursor from `from` to `to`.
+pub spec fn is_step(
+  from: Cursor,
+  to: Cursor,
+  step: Step,
+  targets: [Target],
+  layout: Layout,
+) -> Bool {
+  target = targets.get(to.lane) else return false
   is_back = step is :up | :left
-  if step is :home { return to.lane == from.lane and to.index == 0 }
-  if step is :end { return to.lane == from.lane and to.index == last }
-  if (step is :up | :down) != (layout.options.axis == :vertical) {
-    return to.index == from.index and is_next_lane(from.lane, to.lane, is_back, targets, layout)
+  if is_across(step, layout.options.axis) {
+    return to.index == from.index
+      and is_next_lane(from.lane, to.lane, is_back, targets, layout)
+      and to.is_at_end == if to.lane == from.lane { from.is_at_end } else { target.is_queue }
   }
 
-  index = min(from.index, last)
-  to.lane == from.lane
-    and to.index == if is_back { max(index - 1, 0) } else { min(index + 1, last) }
+  if to.lane != from.lane or to.is_at_end != target.is_queue { return false }
+  if target.is_queue { return to.index == from.index }
+
+  last = target.track.count()
+  if step is :home { return to.index == 0 }
+  if step is :end { return to.index == last }
+  index = from.count_ahead(last)
+  to.index == if is_back { max(index - 1, 0) } else { min(index + 1, last) }
 }
 
 // `to` is the first lane beyond `from` that has room, and is only `from` if there's none.
@@ -130,24 +182,29 @@ spec fn comes_before(first: Int, second: Int, layout: Layout) -> Bool {
   }
 }
 
-// An update from `old_lanes` to `lanes` takes the slot that's wanted from `from` to `to`.
+// An update from `old_lanes` to `lanes` takes the cursor from `from` to `to`.
 pub spec fn is_resumed<K: Key + Copy + Owned>(
-  from: Slot,
-  to: Slot,
+  from: Cursor,
+  to: Cursor,
   old_lanes: [Lane<K>],
   old_load: Load<K>,
   lanes: [Lane<K>],
   load: Load<K>,
 ) -> Bool {
-  if lanes.size != old_lanes.size { return to == load.home }
+  if lanes.size != old_lanes.size { return to.is_at(load.home) }
   old_lane = old_lanes.get(from.lane) else return false
   lane = lanes[from.lane]
   if keys_of(lane.items) == keys_of(old_lane.items) { return to == from }
+  if from.is_at_end and lane.is_queue {
+    return to.lane == from.lane and to.is_at_end and to.index == staying(lane, load.keys).size
+  }
 
   rest = staying(old_lane, old_load.keys)
-  index = min(from.index, rest.size)
-  if from.lane == old_load.home.lane and index == old_load.home.index { return to == load.home }
-  to.lane == from.lane and is_ahead_of(to.index, rest[index..], staying(lane, load.keys))
+  index = from.count_ahead(rest.size)
+  if from.lane == old_load.home.lane and index == old_load.home.index { return to.is_at(load.home) }
+  to.lane == from.lane
+    and not to.is_at_end
+    and is_ahead_of(to.index, rest[index..], staying(lane, load.keys))
 }
 
 // The item at `index` is the first of `followers` that's among `items`. If none is, it's the end.

@@ -106,9 +106,7 @@ fn place_of<K: Key + Copy + Owned>(
 // The slot to offer when the user asks for `wanted`, or none if its lane has no room. Every way of
 // steering comes through here.
 pub fn Load.offer(self, wanted: Slot) -> Slot? {
-  target = @targets[wanted.lane]
-  if not target.has_room { return none }
-  Slot { lane: wanted.lane, index: min(wanted.index, target.track.count()) }
+  if @targets[wanted.lane].has_room { wanted } else { none }
 }
 
 // The space that a lane starts with while there's a gap. A pile leaves some in the grabbed item's

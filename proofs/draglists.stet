@@ -77,8 +77,8 @@ internal proof fn is_offered_its_place<K: Key + Copy + Owned>(
   require lane < board.lanes.size and index < board.lanes[lane].items.size
   require board.gesture is :dragging(drag)
     and drag.load.is_of(board.lanes[lane].items[index].key, [])
-    and drag.steering is :keyboard(wanted)
-    and wanted == drag.load.home
+    and drag.steering is :keyboard(cursor)
+    and cursor.is_at(drag.load.home)
 
   claim board.slot() == Slot { lane, index }
 

@@ -1,5 +1,5 @@
 // Lanes that are first come, first served.
-import draglists { Board, Item, Lane, Move, Options, Outcome, Point, Rect, Slot }
+import draglists { Board, Item, Lane, Move, Options, Outcome, Point, Rect, Slot, Step }
 
 // The lanes are 200 wide and 600 tall, with 20 between them, and the second is a queue.
 fn lanes_of(lists: [List<Int>]) -> List<Lane<Int>> {
@@ -22,6 +22,10 @@ fn with_full_queue() -> List<Lane<Int>> {
   lanes
 }
 
+fn unmarked(queue: List<Int> = [11, 12, 13]) -> List<Lane<Int>> {
+  with_queue(queue).map(lane => Lane { ..lane, is_queue: false })
+}
+
 fn press(edit board: Board<Int>, x: Int, y: Int, selection: List<Int> = []) {
   expect board.handle(:press(Point { x, y }, selection)) == :nothing
 }
@@ -38,11 +42,23 @@ fn pointing_with_2(take lanes: List<Lane<Int>>, y: Int) -> Board<Int> {
   board
 }
 
+fn holding(take lanes: List<Lane<Int>>, key: Int, steps: [Step]) -> Board<Int> {
+  var board = Board.new(lanes)
+  expect board.handle(:pick_up(key, [])) == :picked_up
+  for step in steps { _ = board.handle(:step(step)) }
+  board
+}
+
 // A card's rectangle, at this height in the queue.
 fn in_queue(y: Int) -> Rect { Rect { x: 220, y, width: 200, height: 40 } }
 
 fn arrangement(board: Board<Int>) -> List<List<Int>> {
   board.lanes.map(lane => lane.items.map(item => item.key))
+}
+
+fn dropped(take board: Board<Int>) -> List<List<Int>> {
+  expect board.handle(:drop) is :dropped(_)
+  arrangement(board)
 }
 
 test "a pointer gets a queue's end, wherever along it it points" {
@@ -93,4 +109,83 @@ test "a pointer's gap is after the cards that an update adds to a queue" {
   var board = pointing_with_2(with_queue(), 20)
   expect board.update(with_queue([11, 12, 13, 14])) == :gap_moved
   expect board.slot() == Slot { lane: 1, index: 4 }
+}
+
+test "the keyboard asks for a long queue's end to be scrolled into view" {
+  var board = pointing_with_2(with_long_queue(), 300)
+  expect board.handle(:cancel) == :canceled
+  _ = board.handle(:pick_up(2, []))
+  _ = board.handle(:step(:right))
+  expect board.slot() == Slot { lane: 1, index: 300 }
+  expect board.scroll_requests(16ms) == [:lane(1, 11_440)]
+}
+
+test "every step gives a queue's end, and crossing it keeps the arrows' index" {
+  var board = holding(with_queue(), 2, [:right])
+  expect board.slot() == Slot { lane: 1, index: 3 }
+  for step in [Step.up, :home, :down, :end] { expect board.handle(:step(step)) == :nothing }
+  expect board.handle(:step(:right)) == :gap_moved
+  expect board.slot() == Slot { lane: 2, index: 1 }
+  expect dropped(board)[2] == [21, 2, 22, 23]
+}
+
+test "the arrows skip a full queue" {
+  expect holding(with_full_queue(), 2, [:right]).slot() == Slot { lane: 2, index: 1 }
+}
+
+test "the keyboard's gap is after the cards that an update adds to a queue" {
+  var board = holding(with_queue(), 2, [:right])
+  expect board.update(with_queue([11, 12, 13, 14])) == :gap_moved
+  expect board.slot() == Slot { lane: 1, index: 4 }
+  expect dropped(board)[1] == [11, 12, 13, 14, 2]
+}
+
+test "a queue's card that's put straight down keeps its place" {
+  var board = holding(with_queue(), each(11, 12, 13), [])
+  expect board.update(with_queue([11, 12, 13, 14])) == :nothing
+  expect dropped(board)[1] == [11, 12, 13, 14]
+}
+
+test "any step along a queue sends its own card to the back" {
+  var board = holding(with_queue(), 12, [])
+  expect board.handle(:step(each(:up, :down, :home, :end))) == :gap_moved
+  expect dropped(board)[1] == [11, 13, 12]
+  _ = board.handle(:step(:right))
+  expect board.slot() == Slot { lane: 2, index: 1 }
+  _ = board.handle(:step(:left))
+  expect dropped(board)[1] == [11, 13, 12]
+}
+
+test "an arrow that finds no lane to go to leaves a queue's card in its place" {
+  expect dropped(holding(lanes_of([[1], [11, 12]]), 11, [:right]))[1] == [11, 12]
+}
+
+test "a gap that was stepped to a queue's end stays there, even if that's the card's own place" {
+  var board = holding(with_queue(), 13, [:left, :right])
+  expect board.update(with_queue([11, 12, 13, 14])) == :gap_moved
+  expect dropped(board)[1] == [11, 12, 14, 13]
+}
+
+test "the arrows remember their index until an update changes the queue" {
+  (queue, index): (List<Int>, Size) = each(([11, 12, 13], 1), ([12, 13], 2))
+  var board = holding(with_queue(), 2, [:right])
+  _ = board.update(with_queue(queue))
+  _ = board.handle(:step(:right))
+  expect board.slot() == Slot { lane: 2, index }
+}
+
+test "a gap stays ahead of the chosen card when its lane becomes a queue, until the next step" {
+  var board = holding(unmarked(), 2, [:right])
+  expect board.update(with_queue()) == :nothing
+  expect board.update(with_queue([11, 12, 13, 14])) == :nothing
+  expect dropped(board)[1] == [11, 2, 12, 13, 14]
+  expect board.handle(:step(:up)) == :gap_moved
+  expect dropped(board)[1] == [11, 12, 13, 14, 2]
+}
+
+test "a gap stays at the end of a lane that stops being a queue, and steps on from there" {
+  var board = holding(with_queue(), 2, [:right])
+  expect board.update(unmarked()) == :nothing
+  _ = board.handle(:step(:up))
+  expect dropped(board)[1] == [11, 12, 2, 13]
 }
