@@ -17,6 +17,8 @@ pub type Model {
   grabbed: Text = "",
   // During a press this is the selection, and during a drag it's the keys that are carried.
   held: List<Text> = [],
+  // A step has sent the keyboard's gap to the end of a queue.
+  is_queued: Bool = false,
 }
 
 pub fn Model.new(lanes: List<Lane<Text>>, options: Options) -> Model { Model { lanes, options } }
@@ -43,10 +45,10 @@ pub fn Model.handle(edit self, event: Event<Text>) -> Outcome<Text> {
     (:pick_up(key, selection), :nothing | :press(_)) => if keys_in(@lanes).has(key) {
       (@grabbed, @held) = (key, selection)
       @lift()
-      @hold = :keyboard(@home())
+      (@hold, @is_queued) = (:keyboard(@home()), false)
       return :picked_up
     }
-    (:step(step), :keyboard(wanted)) => @hold = :keyboard(@stepped(wanted, step))
+    (:step(step), :keyboard(wanted)) => @step(wanted, step)
     (:scrolled(:lane(lane, offset)), _) => if lane < @lanes.size { @lane_scrolls[lane] = offset }
     (:scrolled(:window(corner)), _) => @window_scroll = corner
     else => {}
@@ -63,7 +65,7 @@ pub fn Model.update(edit self, lanes: List<Lane<Text>>, options: Options?) -> Ou
   @lane_scrolls.retain((lane, _) => lane < lanes.size)
   if not keys_in(lanes).has(@grabbed) { return @cancel() }
   if @is_dragging() { @lift() }
-  if @hold is :keyboard(wanted) { @hold = :keyboard(@kept(wanted, before)) }
+  if @hold is :keyboard(wanted) { @keep_place(wanted, before) }
   if @slot() == shown { :nothing } else { :gap_moved }
 }
 
@@ -73,7 +75,7 @@ pub fn Model.slot(self) -> Slot? {
   wanted = match @hold {
     :nothing | :press(_) => return none
     :pointer(hand) => try @aimed_at(hand)
-    :keyboard(slot) => Slot { ..slot, index: min(slot.index, @staying(slot.lane).size) }
+    :keyboard(slot) => Slot { ..slot, index: @shown_index(slot) }
   }
 
   if @has_room(wanted.lane) { wanted } else { none }
@@ -222,12 +224,27 @@ fn Model.home(self) -> Slot {
   panic("the grabbed item is on the board")
 }
 
-// What the keyboard asks for after an update.
-fn Model.kept(self, wanted: Slot, before: Model) -> Slot {
-  if @lanes.size != before.lanes.size { return @home() }
+fn Model.shown_index(self, wanted: Slot) -> Size {
+  last = @staying(wanted.lane).size
+  if @is_queued { last } else { min(wanted.index, last) }
+}
+
+// Works out what the keyboard asks for after an update.
+fn Model.keep_place(edit self, wanted: Slot, before: Model) {
   lane = wanted.lane
-  if keys_in([@lanes[lane]]) == keys_in([before.lanes[lane]]) { return wanted }
-  index = min(wanted.index, before.staying(lane).size)
+  if @lanes.size != before.lanes.size {
+    (@hold, @is_queued) = (:keyboard(@home()), false)
+  } else if keys_in([@lanes[lane]]) != keys_in([before.lanes[lane]]) {
+    @is_queued = @is_queued and @lanes[lane].is_queue
+    end = Slot { lane, index: @staying(lane).size }
+    @hold = :keyboard(if @is_queued { end } else { @kept(wanted, before) })
+  }
+}
+
+// Where the gap is once its lane's keys have changed, unless it's waiting at the end of a queue.
+fn Model.kept(self, wanted: Slot, before: Model) -> Slot {
+  lane = wanted.lane
+  index = before.shown_index(wanted)
   if before.home() == (Slot { lane, index }) { return @home() }
   for follower in before.staying(lane)[index..] {
     for at, item in @staying(lane) {
@@ -259,6 +276,7 @@ fn Model.aimed_at(self, hand: Hand) -> Slot? {
   lane = try lanes.min_by(each => distance(@frame(each), point))
   if distance(@frame(lane), point) > @options.reach { return none }
   slots = List.filled_by(@staying(lane).size + 1, index => Slot { lane, index })
+  if @lanes[lane].is_queue { return slots.last() }
   grip = @grip_of(hand)
   try slots.min_by(slot => {
     landed = rect_of(@drawn(slot), @grabbed)
@@ -266,10 +284,22 @@ fn Model.aimed_at(self, hand: Hand) -> Slot? {
   })
 }
 
+fn Model.step(edit self, wanted: Slot, step: Step) {
+  next = @stepped(wanted, step)
+  is_within = step is :home | :end or @is_along(step)
+  if not is_within and next.lane == wanted.lane { return }
+  @is_queued = @lanes[next.lane].is_queue
+  @hold = :keyboard(if @is_queued { Slot { ..next, index: wanted.index } } else { next })
+}
+
+fn Model.is_along(self, arrow: Step) -> Bool {
+  (arrow is :up | :down) == (@options.axis == :vertical)
+}
+
 fn Model.stepped(self, wanted: Slot, step: Step) -> Slot {
   last = @staying(wanted.lane).size
-  index = min(wanted.index, last)
-  is_along = (step is :up | :down) == (@options.axis == :vertical)
+  index = @shown_index(wanted)
+  is_along = @is_along(step)
   match step {
     :home => Slot { ..wanted, index: 0 }
     :end => Slot { ..wanted, index: last }

@@ -9,8 +9,10 @@ import ./model { Model }
 
 fn one_of(edit rng: Rng, numbers: [Int]) -> Int { numbers[rng.below(numbers.size)] }
 
-// The keys come from a small pool, so that an update keeps some of the items.
+// The keys come from a small pool, so that an update keeps some of the items. Over half of the
+// boards have no queue.
 fn random_lanes(edit rng: Rng, axis: Axis) -> List<Lane<Text>> {
+  has_queues = rng.below(2) == 0
   var lanes = List<Lane<Text>>()
   for position in 0..1 + rng.below(4) {
     (along, across) = (one_of(edit rng, [0, 0, 40, -30]), position * 60)
@@ -21,7 +23,7 @@ fn random_lanes(edit rng: Rng, axis: Axis) -> List<Lane<Text>> {
     }
 
     capacity: Size? = if rng.below(2) == 0 { rng.below(7) } else { none }
-    lanes.push(Lane { items: [], frame, capacity })
+    lanes.push(Lane { items: [], frame, capacity, is_queue: has_queues and rng.below(2) == 0 })
   }
 
   for key in "abcdefghijkl".chars {
@@ -248,12 +250,13 @@ fn any_event(edit rng: Rng, board: Board<Text>, pointer: Point) -> Event<Text> {
 // Most of these edits are small, so that a drag survives them.
 fn edited_lanes(edit rng: Rng, take lanes: List<Lane<Text>>, axis: Axis) -> List<Lane<Text>> {
   at = rng.below(lanes.size)
-  match rng.below(6) {
+  match rng.below(7) {
     0 => return random_lanes(edit rng, axis)
     1 => lanes[at].capacity = if rng.below(2) == 0 { rng.below(7) } else { none }
     2 => _ = lanes[at].items.pop()
     3 => lanes.swap(0, at)
     4 => lanes[at].frame = Rect { ..lanes[0].frame, y: one_of(edit rng, [0, 40, 100]) }
+    5 => lanes[at].is_queue = not lanes[at].is_queue
     else => {}
   }
 
@@ -284,7 +287,8 @@ test "the board agrees with a plain model through a random session" (seed: u64, 
   }
 }
 
-// Other people add, remove and move a few items, and change capacities. The lanes themselves stay.
+// Other people add, remove and move a few items, change capacities, and mark or unmark queues. The
+// lanes themselves stay.
 fn shared_edits(edit rng: Rng, take lanes: List<Lane<Text>>) -> List<Lane<Text>> {
   for _ in 0..rng.below(4) {
     key = keys("abcdefghijkl")[rng.below(12)]
@@ -297,6 +301,7 @@ fn shared_edits(edit rng: Rng, take lanes: List<Lane<Text>>) -> List<Lane<Text>>
     }
   }
 
+  if rng.below(8) == 0 { lanes[rng.below(lanes.size)].is_queue = rng.below(3) == 0 }
   lanes
 }
 
@@ -387,7 +392,7 @@ fn offsets_for_ends(board: Board<Text>, lane: Size) -> (Int, Int) {
   (now + first - padding - start_of(frame, axis), now + last + padding - end_of(frame, axis))
 }
 
-test "the gap is the one that's nearest to the carried items" (seed: u64) {
+test "the gap is the one that's nearest to the carried items, or a queue's last" (seed: u64) {
   var rng = random.new(seed)
   var (board, options) = random_board(edit rng, 0, false)
   if not start_drag(edit rng, edit board) { return }
@@ -407,7 +412,11 @@ test "the gap is the one that's nearest to the carried items" (seed: u64) {
       distances.push((start - held_at).abs())
     }
 
-    expect distances.find_min_by(distance => distance) == slot.index
+    if board.lanes[slot.lane].is_queue {
+      expect slot.index == distances.size - 1
+    } else {
+      expect distances.find_min_by(distance => distance) == slot.index
+    }
   }
 }
 
@@ -586,7 +595,7 @@ fn extreme_lane(edit rng: Rng, letters: Str) -> Lane<Text> {
   items = keys(letters)
     .first_items(rng.below(3))
     .map(key => Item<Text> { key, size: max(1, extreme_length(edit rng)) })
-  Lane { items, frame: Rect { x, y, width, height } }
+  Lane { items, frame: Rect { x, y, width, height }, is_queue: rng.below(4) == 0 }
 }
 
 // Unlike the events that Stet chooses, these often hit an item, and the board changes under them.
