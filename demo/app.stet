@@ -14,11 +14,17 @@ pub type App {
   pub readonly notice: Text = "",
 }
 
-fn lane(position: Int, cards: [Text], capacity: Size? = none) -> Lane<Text> {
+fn lane(
+  position: Int,
+  cards: [Text],
+  capacity: Size? = none,
+  is_queue: Bool = false,
+) -> Lane<Text> {
   Lane {
     items: cards.map(text => Item<Text> { key: text, size: text.lines().size + 2 }),
     frame: Rect { x: 20 * position, y: 2, width: 18, height: 19 },
     capacity,
+    is_queue,
   }
 }
 
@@ -37,7 +43,7 @@ pub fn App.new() -> App {
     lane(0, to_do),
     lane(1, ["Paint the sign\nand let it dry"], capacity: 3),
     lane(2, ["Check the sums"], capacity: 1),
-    lane(3, ["Pick a date"]),
+    lane(3, ["Pick a date"], is_queue: true),
   ]
 
   // Two one-line cards are carried side by side, and anything longer is a pile.

@@ -23,7 +23,8 @@ fn draw(app: App, edit screen: Frame) {
       "{lane.items.size}"
     }
 
-    screen.put(frame.x, frame.y - 2, "{lane_titles[at]} ({count})", Style { bold: true })
+    kind = if lane.is_queue { ", a queue" } else { "" }
+    screen.put(frame.x, frame.y - 2, "{lane_titles[at]}{kind} ({count})", Style { bold: true })
     screen.put(frame.x, frame.y - 1, "═".repeat(frame.width), Style { dim: true })
   }
 

@@ -79,3 +79,13 @@ test "a pile follows the mouse, and two short cards aren't one" {
   expect demo.screen().lines()[10].contains("╭ 3 cards ──────*╮")
   expect demo.screen().contains("pudding") and not demo.screen().contains("Hire plates")
 }
+
+test "Done is headed as a queue, and a card that's let go at its top goes to its end" {
+  var demo = Demo {}
+  expect demo.screen().contains("Done, a queue (1)") and demo.screen().count("queue") == 1
+  demo.mouse(:press(:left), 5, 3)
+  demo.mouse(:drag(:left), 65, 2)
+  expect demo.screen().contains("Done, position 2")
+  demo.mouse(:release(:left), 65, 2)
+  expect demo.app.board.lanes[3].items.map(item => item.key) == ["Pick a date", "Book the hall"]
+}
