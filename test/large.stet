@@ -57,6 +57,36 @@ fn main() {
   check(board.lanes.sum(each => each.items.size) == lane_count * lane_size, "the count")
   update_under_the_keyboard(edit board)
   carry_a_pile(evens)
+  join_a_queue(evens)
+}
+
+// The same items are taken to the second lane, which is a queue, by pointer and then by keyboard.
+fn join_a_queue(evens: [Int]) {
+  var lanes = List.filled_by(lane_count, position => lane(position))
+  lanes[1].is_queue = true
+  var board = Board.new(lanes, Options { slack: 0 })
+  end = Slot { lane: 1, index: lane_size / 2 }
+  _ = board.handle(:press(Point { x: 50, y: 0 }, evens))
+  _ = board.handle(:move(Point { x: 50, y: 10 }))
+
+  var y = 0
+  timed("move in a queue", moves, () => {
+    y = (y + 7) % 1000
+    _ = board.handle(:move(Point { x: 150, y }))
+  })
+
+  check(board.slot() == end, "the pointer's slot in a queue")
+
+  _ = board.handle(:cancel)
+  _ = board.handle(:pick_up(0, evens))
+  _ = board.handle(:step(:right))
+  timed("step in a queue", moves, () => { _ = board.handle(:step(:up)) })
+  check(board.slot() == end, "the keyboard's slot in a queue")
+
+  lanes[1].items.push(Item { key: -1, size: 1 })
+  timed("update a queue", 1, () => { _ = board.update(lanes) })
+  timed("drop in a queue", 1, () => { _ = board.handle(:drop) })
+  check(board.lanes[1].items[end.index + 1..].map(item => item.key) == evens, "the queue's order")
 }
 
 // The same items are held by the last of them in the first lane, and taken to the start of that
