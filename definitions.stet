@@ -24,6 +24,7 @@ pub spec fn Board.is_place_asked_for(self, slot: Slot) -> Bool {
   rest = staying(lane, drag.load.keys)
   match drag.steering {
     :keyboard(cursor) => slot.index == cursor.count_ahead(rest.size)
+    :pointer(_) if lane.is_queue => slot.index == rest.size
     :pointer(pointer) => {
       position = pointer.block_position(slot.lane, drag.load, @layout)
       is_nearest_gap(slot.index, position, rest, @layout.options.spacing)
@@ -224,6 +225,12 @@ internal spec fn Board.leaves_in_place(self, key: K) -> Bool {
 // A drag by keyboard has its gap somewhere other than the grabbed item's own place.
 internal spec fn Board.is_stepped_away(self) -> Bool {
   @gesture is :dragging(drag) and drag.steering is :keyboard(_) and @slot() != drag.load.home
+}
+
+// Any drag is by keyboard, and a step has sent its gap to the end of this lane.
+internal spec fn Board.waits_at_end_of(self, lane: Int) -> Bool {
+  :dragging(drag) = @gesture else return true
+  drag.steering is :keyboard(cursor) and cursor.lane == lane and cursor.is_at_end
 }
 
 internal spec fn Board.has_grabbed(self, key: K) -> Bool {

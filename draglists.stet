@@ -242,7 +242,7 @@ pub fn Board.slot(self) -> Slot? {
   }
 
   // Within that lane, it's the place that the keys have chosen, or the nearest to a pointer's
-  // items.
+  // items. A pointer gets a queue's end.
   claim if result is some(slot) { @is_place_asked_for(slot) }
 
   :dragging(drag) = @gesture else return none

@@ -1,10 +1,11 @@
 // Laws about several calls. This file is only here for its proofs, and users can't import it.
 import ./draglists {
-  Board, Event, Lane, Options, Placement, Position, Rect, Slot, is_offered_its_place,
+  Board, Event, Lane, Options, Placement, Position, Rect, Slot, Step, is_offered_its_place,
   keeps_its_side, pile_gap_fits, pile_lands_as_shown, lands_as_shown, lands_in_place, stays_ahead,
   stays_in_place,
 }
 import ./core/geometry { are_equally_long, is_inside }
+import ./core/keyboard { is_across }
 
 // Whatever the user does short of letting go, a cancel leaves the lanes as they were.
 fn cancel_restores<K: Key + Copy + Owned>(edit board: Board<K>, events: [Event<K>]) {
@@ -54,8 +55,8 @@ fn trembling_changes_nothing<K: Key + Copy + Owned>(
   board.slot() == slot
 }
 
-// Items that are let go well inside a lane that has room for them always land in it. `spot` is all
-// the points within the slack of the pointer.
+// Items that are let go well inside a lane that has room for them always land in it, and land last
+// if it's a queue. `spot` is all the points within the slack of the pointer.
 fn lane_with_room_takes_the_drop<K: Key + Copy + Owned>(
   edit board: Board<K>,
   at: Position,
@@ -78,9 +79,15 @@ fn lane_with_room_takes_the_drop<K: Key + Copy + Owned>(
     })
     and every other in lane + 1..board.lanes.size { are_apart(spot, board.frame(other)) }
 
+  spec is_queue = board.lanes[lane].is_queue
   _ = board.handle(:move(at))
   outcome = board.handle(:release)
-  proof_only(not is_fair or (outcome is :dropped(move) and move.to.lane == lane))
+  proof_only(
+    not is_fair
+      or (outcome is :dropped(move)
+        and move.to.lane == lane
+        and (move.before is none or not is_queue))
+  )
 }
 
 spec fn are_apart(one: Rect, other: Rect) -> Bool {
@@ -88,6 +95,38 @@ spec fn are_apart(one: Rect, other: Rect) -> Bool {
     or other.x + other.width <= one.x
     or one.y + one.height <= other.y
     or other.y + other.height <= one.y
+}
+
+// Items that are stepped into a queue, or along it, land after every item that's there if it has
+// room. That's still so after any updates that keep the number of lanes and leave it a queue.
+fn stepping_never_jumps_a_queue<K: Key + Copy + Owned>(
+  edit board: Board<K>,
+  step: Step,
+  lane: Size,
+  updates: [(List<Lane<K>>, Options?)],
+) -> ProofOnly<Bool> {
+  require lane < board.lanes.size and board.lanes[lane].is_queue
+
+  claim result
+
+  // An arrow across either leaves the lane that it starts in, or does nothing.
+  spec is_leaving = board.is_asked_for(lane) and is_across(step, board.options().axis)
+  _ = board.handle(:step(step))
+  spec has_joined = board.is_let_go_by(:drop) and board.is_asked_for(lane) and not is_leaving
+
+  for (lanes, options) in updates {
+    invariant lane < board.lanes.size
+    invariant if has_joined { board.waits_at_end_of(lane) }
+
+    if lanes.size != board.lanes.size or not lanes[lane].is_queue { return proof_only(true) }
+    _ = board.update(lanes, options) catch _ { continue }
+  }
+
+  spec is_fair = has_joined and board.has_room_in(lane)
+  outcome = board.handle(:drop)
+  proof_only(
+    not is_fair or (outcome is :dropped(move) and move.to.lane == lane and move.before is none)
+  )
 }
 
 // An item that the keyboard picks up alone is offered its own place, however full its lane is.
@@ -291,6 +330,7 @@ fn call_everything<K: Key + Copy + Owned>(
   _ = still_pointer_changes_nothing(edit board, at)
   _ = trembling_changes_nothing(edit board, at, at, [])
   _ = lane_with_room_takes_the_drop(edit board, at, 0)
+  _ = stepping_never_jumps_a_queue(edit board, :end, 0, [])
   cancel_restores(edit board, events)
   _ = one_item_is_never_stranded(edit board, 0, 0)
   key = lanes[0].items[0].key

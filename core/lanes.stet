@@ -100,6 +100,7 @@ pub fn move_items<K: Key + Copy + Owned>(edit lanes: List<Lane<K>>, keys: Set<K>
     invariant lanes.size == old lanes.size
     invariant every other, lane in old lanes {
       lanes[other].capacity == lane.capacity
+        and lanes[other].is_queue == lane.is_queue
         and lanes[other].frame == lane.frame
         and identical(lanes[other].items, if other < at { staying(lane, keys) } else { lane.items })
     }
@@ -139,6 +140,7 @@ pub spec fn is_moved<K: Key + Copy + Owned>(
     )
     and every at, lane in before {
       after[at].capacity == lane.capacity
+        and after[at].is_queue == lane.is_queue
         and after[at].frame == lane.frame
         and (at == slot.lane or identical(after[at].items, staying(lane, keys)))
     }

@@ -199,4 +199,5 @@ spec fn Target.describes<K: Key + Copy + Owned>(
 ) -> Bool {
   @track.measures(staying(lane, keys), spacing)
     and @has_room == can_hold(lane, staying(lane, keys).size + carried_count)
+    and @is_queue == lane.is_queue
 }
