@@ -42,7 +42,7 @@ shop is shifted by 0, 48
 wash went to lane 1, at 0
 ```
 
-demo/ is a task board for the terminal, with the mouse, the keyboard, selection, piles and scrolling. Build it with `stet build demo/main.stet -o tmp/demo`, and run tmp/demo.
+demo/ is a task board for the terminal, with the mouse, the keyboard, selection, piles, a queue and scrolling. Build it with `stet build demo/main.stet -o tmp/demo`, and run tmp/demo.
 
 ## Events
 `board.handle(event)` returns `:nothing`, `:clicked(key)`, `:picked_up`, `:gap_moved`, `:dropped(move)` or `:canceled`.
@@ -57,7 +57,8 @@ demo/ is a task board for the terminal, with the mouse, the keyboard, selection,
 After a drop, `board.lanes` has the new arrangement. To make the move in your own data, remove `move.keys` from their lists, and then insert them at `move.to`, or just ahead of the key `move.before`. If your data or your layout changes, call `board.update(lanes)`, even in the middle of a drag.
 
 In a drag by keyboard, an update keeps the gap in its place:
-- A gap at the grabbed item's own place goes wherever that item does, even to another lane.
+- A gap that a step sent to the end of a queue stays at its end, so long as that lane is a queue.
+- Otherwise, a gap at the grabbed item's own place goes wherever that item does, even to another lane.
 - Any other gap stays in its lane, just ahead of the first item that came after it and is still there, or else at the end. Carried items don't count.
 - While its lane lacks room there's no gap, but the place is still kept, and the gap opens there if room comes back.
 - Lanes are matched by position. If their number changes, the gap goes back to the grabbed item.
@@ -90,10 +91,19 @@ On ten lanes of 100,000 items, a pointer's move takes under a microsecond. A pic
 A large selection would fill the view, so set `pile_limit`. Two or more carried items are a pile when, lined up with the spacing between them, they're longer than that. Each `update` decides afresh.
 - Every item of a pile has the grabbed item's `rect`. A pointer holds it as it would that item alone. The keyboard puts it in the gap or, if there's none, where the grabbed item rests.
 - `depth` is 0 for the grabbed item, and then 1, 2 and so on in the board's order. Use it to fan the pile out, and `pile_size()` for a badge.
-- The gap is as long as the grabbed item, and a pointer gets the one that would start nearest to the pile's start.
+- The gap is as long as the grabbed item, and outside a queue, a pointer gets the one that would start nearest to the pile's start.
 - While there's a gap anywhere, the grabbed item's lane starts with empty room, as long as the carried items ahead of it there, each with its spacing. That keeps the lane from sliding away. Other lanes close up toward their start.
 - A pile at a lane's edge scrolls it back only as far as the length of its empty room, and forward only until the last item or the gap shows, with the padding after it. `max_scroll` is never less than it is at rest.
 - A pile counts as all of its items against a capacity. After the drop the lanes are at rest, so its neighbors may shift to make room.
+
+## Queues
+Give a lane `is_queue: true` if it's first come, first served. These rules hold for one item, a selection or a pile, along either axis. Capacity, canceling, the move and scrolling are as in any lane.
+- Wherever along a queue a pointer is, the gap opens at its end, after the last item that stays. That's also how a user sends one of its own items to the back.
+- A step into a queue gives its end, and so do an arrow along it, Home and End. None of these changes the index that the arrows remember, so crossing a queue doesn't lose the user's place.
+- If an `update` adds items to the queue, the gap is after those too. As in any lane whose keys have changed, the arrows then go on from the gap's new index.
+- The keyboard starts at the grabbed item's own place, even in a queue, so an item that's put straight down keeps its turn. Nor does its gap move just because an `update` marks or unmarks its lane.
+
+**Under a pointer, a long queue's gap may be out of sight,** since a lane only scrolls while the pointer is at its edge. If `gap()` is outside `frame(lane)`, draw a marker at that edge. A drag by keyboard asks for its gap to be scrolled into view, as usual.
 
 ## Limits
 - **A frame with no area still takes drops,** by keyboard or from within `reach`, so that an empty lane that has shrunk to nothing can be filled. To hide a lane, leave it out of the lanes that you give. Or give it a `capacity` of 0, so that it takes no items from other lanes.
@@ -113,8 +123,8 @@ These hold for every call that returns, with Int or Text keys. Other types of ke
 **What's offered**
 - `slot()` names a lane exactly when the user asks for that lane and it has room. No drop takes a lane over its capacity, or further over.
 - A pointer asks for the nearest lane within reach, measured from where it last moved by more than the slack. So items that are let go well inside a lane with room land in it, unless the window or a later lane hides that spot.
-- Within that lane, it gets the slot nearest to the carried items, held where they were pressed. For a pile, that's the one whose gap would start nearest to the pile. A tie goes to the earlier slot.
-- The keyboard starts at the grabbed item's own place, which is always offered to an item that's picked up alone. A key moves the gap by one, to an end, or to the next lane on the screen that has room.
+- Within that lane, unless it's a queue, it gets the slot nearest to the carried items, held where they were pressed. For a pile, that's the one whose gap would start nearest to the pile. A tie goes to the earlier slot.
+- The keyboard starts at the grabbed item's own place, which is always offered to an item that's picked up alone. A key moves the gap to the next lane on the screen that has room or, outside a queue, by one or to an end.
 - While a drag goes on, an event returns `:gap_moved` exactly when `slot()` has changed.
 - A pointer that reports the same place again changes nothing. Once it has gone from one place to another within the slack, going back and forth between them never moves the gap.
 
@@ -131,6 +141,11 @@ These hold for every call that returns, with Int or Text keys. Other types of ke
 - A pile's gap is as long as the grabbed item. At that item's own place, it's exactly where the item rests.
 - The whole pile lands, in order, between the items that were drawn on either side of its gap.
 
+**Queues**
+- When a pointer asks for a queue that has room, the gap is after every item that stays there.
+- Items that are stepped into a queue, or along it, land after every item that stays there, if it has room. That's still so after any updates that keep the number of lanes and the drag, and leave it a queue.
+- Those steps keep the index that the arrows remember, and no event marks or unmarks a lane.
+
 **Changing the lanes**
 - `Board.new` and `update` fail exactly when a key is repeated, or all the items together, with spacing and padding, are over a billion units long. A failed `update` changes nothing.
 - `update` keeps the window's scroll and each lane's, and keeps the options unless it's given new ones. A drag carries on exactly when the grabbed item is still there, with the carried items that are left and no others. It returns `:canceled` if the drag ended, and otherwise `:gap_moved` exactly when `slot()` has changed.
@@ -141,6 +156,7 @@ These hold for every call that returns, with Int or Text keys. Other types of ke
 ## What's only tested
 - `max_scroll` and `scroll_requests`, including that scrolling starts at a lane's edge, that it stops, where it stops for a pile, and that it never turns the gap back within a lane under a still pointer.
 - That a drag that isn't a pile is the same in every way as with the limit off. The rules above are proved for it whatever the limit is.
+- That a board with no queue is the same in every way as before there were queues. The rules above are proved for it.
 - That giving the board the same lanes or offsets again changes nothing that it reports.
 
 The tests have worked examples, and random sessions of events and updates, some of which change the options. After each step, the outcome and everything that the board reports, apart from `scroll_requests`, is compared with a plain board (tests/model.tests) that's given only the same input.
