@@ -151,7 +151,6 @@ internal proof fn stays_in_place<K: Key + Copy + Owned>(held: Board<K>, updated:
       same_keys_keep_slots(held, updated, at)
     } else if items.find_where(item => item.key == drag.load.grabbed) is some(index) {
       home_is_at(held, at, index)
-      prove identical(items, items[..index] + items[index..])
     }
   }
 }
@@ -200,7 +199,6 @@ internal proof fn lands_in_place<K: Key + Copy + Owned>(
         if item.key == key { lane_rules.key_has_one_place(lanes, lane, index, at, other) }
       }
 
-      prove move.to.index == index
       lane_rules.moving_in_place_changes_nothing(lanes, after, drag.load.keys, move.to)
     }
   }
