@@ -121,10 +121,12 @@ These hold for every call that returns, with Int or Text keys. Other types of ke
 - An event returns `:canceled` exactly when it ends a drag without a drop, and `:clicked` exactly when it releases a pressed item that wasn't dragged.
 
 **What's offered**
-- `slot()` names a lane exactly when the user asks for that lane and it has room. No drop takes a lane over its capacity, or further over.
+- A lane has room unless the drop would take it over its capacity, or further over. No drop does that.
+- `slot()` names a lane exactly when the user asks for that lane, by pointer or keyboard, and it has room.
 - A pointer asks for the nearest lane within reach, measured from where it last moved by more than the slack. So items that are let go well inside a lane with room land in it, unless the window or a later lane hides that spot.
-- Within that lane, unless it's a queue, it gets the slot nearest to the carried items, held where they were pressed. For a pile, that's the one whose gap would start nearest to the pile. A tie goes to the earlier slot.
-- The keyboard starts at the grabbed item's own place, which is always offered to an item that's picked up alone. A key moves the gap to the next lane on the screen that has room or, outside a queue, by one or to an end.
+- Within that lane, unless it's a queue, the gap opens at the slot that starts nearest to the start of the carried items, or of the pile. A tie goes to the earlier slot.
+- The keyboard starts at the grabbed item's own place, which is always offered to an item that's picked up alone.
+- An arrow across the lanes moves the gap to the next one on the screen that has room. Outside a queue, an arrow along a lane moves it by one item, and Home and End move it to the ends.
 - While a drag goes on, an event returns `:gap_moved` exactly when `slot()` has changed.
 - A pointer that reports the same place again changes nothing. Once it has gone from one place to another within the slack, going back and forth between them never moves the gap.
 
@@ -132,7 +134,8 @@ These hold for every call that returns, with Int or Text keys. Other types of ke
 - `placements()` has each item once, in the board's order, and marks just those that are carried. Between drags, as after a cancel, each is drawn at rest.
 - During a drag, each item is drawn where letting go would leave it, unless it's following a pointer or there's a pile. Every `offset` leads from the item's resting corner to its `rect`.
 - A pointer is always on the item that it holds, even after an `update` has resized it. Unless they're a pile, the other carried items line up around that one, in order.
-- `gap()` is there exactly when `slot()` is. Unless there's a pile, it starts at that slot, and is just long enough for the carried items. After the drop they're drawn inside it, and no other item has jumped.
+- `gap()` is there exactly when `slot()` is.
+- Unless there's a pile, the gap starts at that slot and is just long enough for the carried items, and the drop puts them in it without making any other item jump.
 - A new board isn't scrolled. A `:scrolled` event sets the one offset that it names, and `frame` moves with the window.
 
 **Piles**
@@ -143,15 +146,21 @@ These hold for every call that returns, with Int or Text keys. Other types of ke
 
 **Queues**
 - When a pointer asks for a queue that has room, the gap is after every item that stays there.
-- Items that are stepped into a queue, or along it, land after every item that stays there, if it has room. That's still so after any updates that keep the number of lanes and the drag, and leave it a queue.
-- Those steps keep the index that the arrows remember, and no event marks or unmarks a lane.
+- Items that are stepped into a queue, or along it, land after every item that stays there, if it has room. That's still so after any updates that keep the number of lanes and the grabbed item, and leave it a queue.
+- Those steps keep the index that the arrows remember for the next lane, though an `update` may change it.
+- No event changes which lanes are queues.
+
+This doesn't mean that nothing can jump a queue. The keyboard's gap can be in the middle of one if no step put it there: after a pick-up in the queue, or after an update that marks the lane or takes the gap to the grabbed item. A drop then puts the whole selection there, ahead of items that were waiting.
 
 **Changing the lanes**
+
+In every rule about `update`, a lane means a position in the list of lanes. If you reorder your lanes, a scroll offset or a gap that was stepped to stays at its position, and so passes to another list.
 - `Board.new` and `update` fail exactly when a key is repeated, or all the items together, with spacing and padding, are over a billion units long. A failed `update` changes nothing.
-- `update` keeps the window's scroll and each lane's, and keeps the options unless it's given new ones. A drag carries on exactly when the grabbed item is still there, with the carried items that are left and no others. It returns `:canceled` if the drag ended, and otherwise `:gap_moved` exactly when `slot()` has changed.
+- `update` keeps the window's scroll and each lane's, and keeps the options unless it's given new ones.
+- A drag carries on exactly when the grabbed item is still there, with the carried items that are left and no others. `update` returns `:canceled` if the drag ended, and otherwise `:gap_moved` exactly when `slot()` has changed.
 - If `update` keeps the number of lanes, and leaves the lane of the keyboard's gap with the same keys in the same order, the gap keeps its index, and so do the arrows. Any other update places the gap by the rules under Events, whether or not there's room, and the arrows go on from there.
 - An item that the keyboard picks up alone and puts down without a step leaves the lanes as they were last accepted, whatever updates came in between.
-- Say that the keyboard's gap is just ahead of an item, away from the grabbed item's own place. After an update that keeps the number of lanes and the grabbed item, and leaves that item in its lane with room for those that are carried, a drop puts them just ahead of it.
+- If the keyboard's gap is just ahead of an item X, and isn't at the grabbed item's own place, it's still just ahead of X after the next update. That update has to keep the number of lanes and the grabbed item, and leave X in its lane, with room there for the drop.
 
 ## What's only tested
 - `max_scroll` and `scroll_requests`, including that scrolling starts at a lane's edge, that it stops, where it stops for a pile, and that it never turns the gap back within a lane under a still pointer.
