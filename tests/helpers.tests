@@ -43,10 +43,13 @@ pub fn press_at(
 }
 
 // Carries out the board's requests until it has no more, and returns the slot after each frame.
-pub fn scroll_until_still<K: Key + Copy + Owned>(edit board: Board<K>) -> ignorable List<Slot?> {
+pub fn scroll_until_still<K: Key + Copy + Owned>(
+  edit board: Board<K>,
+  frame_time: Duration = 50ms,
+) -> ignorable List<Slot?> {
   var slots = List<Slot?>()
   loop {
-    requests = board.scroll_requests(50ms)
+    requests = board.scroll_requests(frame_time)
     if requests.is_empty() { return slots }
     for request in requests { _ = board.handle(:scrolled(request)) }
     slots.push(board.slot())
