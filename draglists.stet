@@ -7,7 +7,9 @@ part definitions, proofs/draglists
 import ./core/drag { Drag }
 import ./core/drawing
 import ./core/keyboard { Cursor }
-import ./core/geometry { are_equally_long, is_inside, is_wholly_before, max_length }
+import ./core/geometry {
+  are_equally_long, are_side_by_side, ends_of, is_inside, is_wholly_before, max_length,
+}
 import ./core/lanes as lane_rules {
   all_items, are_keys_unique, can_hold, carried, carried_keys, copies, has_key, is_moved,
   is_on_board, keys_of, length_of, move_items, repeated_key, staying,
@@ -288,6 +290,11 @@ pub fn Board.pile_size(self) -> Size? {
 // What to scroll now. Call this for each frame of a drag, with the time since the last. Nothing has
 // scrolled until you send a request back, as `:scrolled(request)`.
 pub fn Board.scroll_requests(self, elapsed: Duration) -> List<Scroll> {
+  // A pointer scrolls the window no further along its gap's lane than it needs to.
+  claim every request in result {
+    if request is :window(corner) { @may_scroll_window_to(corner) }
+  }
+
   :dragging(drag) = @gesture else return []
   scrolling.requests(drag, @layout, elapsed)
 }

@@ -324,6 +324,7 @@ fn call_everything<K: Key + Copy + Owned>(
 ) {
   var board = Board.new(lanes, options)
   _ = board.update(lanes, options)
+  _ = board.scroll_requests(16ms)
   for event in events { _ = drop_matches_what_was_shown(edit board, event) }
   for event in events { _ = pile_lands_between_its_neighbors(edit board, event) }
   _ = pile_gap_stands_for_the_grabbed_item(edit board)

@@ -118,3 +118,16 @@ pub spec fn are_equally_long(one: Rect, other: Rect, axis: Axis) -> Bool {
     :horizontal => one.width == other.width
   }
 }
+
+// Where a rectangle starts and ends, along the axis.
+pub spec fn ends_of(rect: Rect, axis: Axis) -> (Int, Int) {
+  match axis {
+    :vertical => (rect.y, rect.y + rect.height)
+    :horizontal => (rect.x, rect.x + rect.width)
+  }
+}
+
+// They don't overlap across the axis.
+pub spec fn are_side_by_side(one: Rect, other: Rect, axis: Axis) -> Bool {
+  is_wholly_before(one, other, axis.other()) or is_wholly_before(other, one, axis.other())
+}

@@ -513,6 +513,110 @@ test "holding items at the edge of a lane scrolls it to its stop, and no further
   }
 }
 
+// Lanes of unequal length and width in a small window, which a pointer is dragging over unless no
+// press found an item. They stand side by side, unless they may be stacked or overlap.
+fn random_drag_in_window(edit rng: Rng, may_overlap: Bool) -> Board<Text> {
+  options = Options { ..random_options(edit rng, 4, true), reach: one_of(edit rng, [20, 64, 200]) }
+
+  var lanes = random_lanes(edit rng, options.axis), across = 0
+  for edit lane in lanes {
+    along = one_of(edit rng, [0, 0, -30, 150, 200, 420])
+    length = one_of(edit rng, [0, 50, 200, 400, 900])
+    width = one_of(edit rng, [10, 50, 50, 100])
+    if may_overlap { across = one_of(edit rng, [0, 40, 50, 100]) }
+    lane.frame = match options.axis {
+      :vertical => Rect { x: across, y: along, width, height: length }
+      :horizontal => Rect { x: along, y: across, width: length, height: width }
+    }
+
+    across += width + one_of(edit rng, [0, 10])
+  }
+
+  var board = Board.new(lanes, options)
+  for _ in 0..20 {
+    corner = lanes[rng.below(lanes.size)].frame.corner()
+    _ = board.handle(:scrolled(:window(corner)))
+    if start_drag(edit rng, edit board) { break }
+  }
+
+  board
+}
+
+fn point_on(axis: Axis, along: Int, across: Int) -> Point {
+  if axis == :vertical { Point { x: across, y: along } } else { Point { x: along, y: across } }
+}
+
+fn scroll_anywhere(edit rng: Rng, edit board: Board<Text>) {
+  corner = point_on(board.options().axis, rng.below(600) - 50, rng.below(120) - 40)
+  _ = board.handle(:scrolled(:window(corner)))
+  for lane in 0..board.lanes.size {
+    _ = board.handle(:scrolled(:lane(lane, rng.below(board.max_scroll(lane) + 1))))
+  }
+}
+
+// Comes from both sides, so that any edge there scrolls.
+fn take_to(edit board: Board<Text>, spot: Point) {
+  for far in [-1000, 1000] { _ = board.handle(:move(Point { x: far, y: far })) }
+  _ = board.handle(:move(spot))
+}
+
+// The first and the last position along the lanes that the window may scroll to show, measured from
+// its corner.
+fn worth_showing(board: Board<Text>) -> (Int, Int) {
+  axis = board.options().axis
+  frames = List.filled_by(board.lanes.size, lane => board.frame(lane))
+  var ends = List<Int>()
+  if board.slot() is some(slot) {
+    own = frames[slot.lane]
+    (start, end, now) = (start_of(own, axis), end_of(own, axis), board.lane_scroll(slot.lane))
+    (back, forward) = offsets_for_ends(board, slot.lane)
+    ends = [(start + back - now).clamp(start, end), (end + forward - now).clamp(start, end)]
+    across: Axis = if axis == :vertical { :horizontal } else { :vertical }
+    for lane, frame in frames {
+      is_beside = end_of(frame, across) <= start_of(own, across)
+        or end_of(own, across) <= start_of(frame, across)
+      if lane != slot.lane and not is_beside {
+        ends += [start_of(frame, axis), end_of(frame, axis)]
+      }
+    }
+  } else {
+    Point { x, y } = board.window_scroll()
+    unscrolled = Rect { ..window_of(board), x: -x, y: -y }
+    for rect in frames + [unscrolled] { ends += [start_of(rect, axis), end_of(rect, axis)] }
+  }
+
+  ends.sort()
+  (ends[0], ends[ends.size - 1])
+}
+
+fn window_of(board: Board<Text>) -> Rect {
+  size = board.options().window else panic("the board has a window")
+  Rect { x: 0, y: 0, width: size.width, height: size.height }
+}
+
+test "a pointer scrolls the window just until its lane's end shows, or a lane in line with it" (
+  seed: u64,
+  may_overlap: Bool,
+) {
+  var rng = random.new(seed)
+  var board = random_drag_in_window(edit rng, may_overlap)
+  if not board.is_dragging() { return }
+  axis = board.options().axis
+  length = end_of(window_of(board), axis)
+  for _ in 0..60 {
+    scroll_anywhere(edit rng, edit board)
+    is_forward = rng.below(2) == 0
+    take_to(edit board, point_on(axis, if is_forward { length - 5 } else { 5 }, 50 + rng.below(30)))
+    (first, last) = worth_showing(board)
+    distance = if is_forward { max(0, last - length) } else { min(0, first) }
+
+    // In an hour, the window would get as far as it may go.
+    now = board.window_scroll()
+    stop = if board.scroll_requests(1h) is [:window(corner)] { corner } else { now }
+    expect stop.minus(now) == point_on(axis, distance, 0)
+  }
+}
+
 test "the keyboard brings its gap into its frame, wherever the lane was scrolled" (seed: u64) {
   var rng = random.new(seed)
   var (board, options) = random_board(edit rng, 4, false)
