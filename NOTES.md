@@ -22,6 +22,7 @@ The code calls a list a *lane*, since `List` is the language's own type.
 13. A drag that isn't a pile is exactly as it would be with the pile limit off.
 14. Whenever I point at a queue that has room, or step into it, the gap opens after every card that stays there.
 15. A board with no queue is exactly as it would be if there were no such thing as a queue.
+16. While a list has the gap, a pointer never scrolls the window along it further than needed to show its end, or another list in line with it.
 
 ## Other rules that a user would notice
 - A capacity counts items, whatever their sizes, and a pile counts as all of its items.

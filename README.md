@@ -87,6 +87,13 @@ In a drag by keyboard, an update keeps the gap in its place:
 
 On ten lanes of 100,000 items, a pointer's move takes under a microsecond. A pick-up, a drop and `placements` visit every item, and each takes under 100 ms for that million. `update` visits every item too, and a press and `max_scroll` visit those in one lane.
 
+## Scrolling the window
+A pointer near the window's edge scrolls the window first, and then the lane that has the gap.
+- While a lane has the gap, the window goes along it, either way, only until that end of what's drawn in its frame shows. That counts its items, the gap and the padding, but not a pile's empty room or anything outside the frame.
+- It goes further only to show the whole frame of another lane that's *in line* with that one, meaning that their frames overlap across the axis.
+- Across the lanes, or with no gap, it can go as far as it takes to show every frame.
+- A window that's already past its stop isn't pulled back.
+
 ## Piles
 A large selection would fill the view, so set `pile_limit`. Two or more carried items are a pile when, lined up with the spacing between them, they're longer than that. Each `update` decides afresh.
 - Every item of a pile has the grabbed item's `rect`. A pointer holds it as it would that item alone. The keyboard puts it in the gap or, if there's none, where the grabbed item rests.

@@ -51,6 +51,10 @@ internal data Span { start: Int, length: Int }
 
 internal fn Span.end(self) -> Int { @start + @length }
 
+internal fn Span.overlaps(self, other: Span) -> Bool {
+  @start < other.end() and other.start < @end()
+}
+
 internal fn Span.distance_to(self, position: Int) -> Int {
   max(0, max(@start - position, position - (@end() - 1)))
 }

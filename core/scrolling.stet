@@ -9,7 +9,8 @@ import ./pointer { Pointer }
 
 // How far a lane has to scroll to show the end of its items, when nothing is being dragged.
 pub fn limit_at_rest<K: Key + Copy + Owned>(lanes: [Lane<K>], lane: Size, layout: Layout) -> Int {
-  limit_for(lanes[lane].items.sum(item => item.size + layout.options.spacing), lane, layout)
+  length = lanes[lane].items.sum(item => item.size + layout.options.spacing)
+  limit_for(padded(length, layout.options), lane, layout)
 }
 
 // The gap can add to that, but picking items up never takes from it, or the lane would lurch under
@@ -27,15 +28,21 @@ pub fn limit_during<K: Key + Copy + Owned>(
 
 // How far the lane that has the gap has to scroll to show the end of what's drawn in it.
 fn limit_with_gap<K: Key + Copy + Owned>(load: Load<K>, lane: Size, layout: Layout) -> Int {
-  length = load.empty_room(lane) + load.targets[lane].track.length() + load.displacement
-  limit_for(length, lane, layout)
+  limit_for(length_with_gap(load, lane, layout.options), lane, layout)
+}
+
+fn limit_for(length: Int, lane: Size, layout: Layout) -> Int {
+  max(0, length - layout.frame(lane).span(layout.options.axis).length)
+}
+
+// The length of all that's in the lane that has the gap, including any empty room.
+fn length_with_gap<K: Key + Copy + Owned>(load: Load<K>, lane: Size, options: Options) -> Int {
+  padded(load.empty_room(lane) + load.targets[lane].track.length() + load.displacement, options)
 }
 
 // `length` includes the spacing after each item.
-fn limit_for(length: Int, lane: Size, layout: Layout) -> Int {
-  options = layout.options
-  content = max(0, length - options.spacing) + 2 * options.padding
-  max(0, content - layout.frame(lane).span(options.axis).length)
+fn padded(length: Int, options: Options) -> Int {
+  max(0, length - options.spacing) + 2 * options.padding
 }
 
 // The scrolling that a drag calls for, in a frame that has lasted this long.
@@ -45,31 +52,64 @@ pub fn requests<K: Key + Copy + Owned>(
   elapsed: Duration,
 ) -> List<Scroll> {
   match drag.steering {
-    // The window goes first, since it may be hiding the end of the lane.
-    :pointer(pointer) => {
-      if window_for_pointer(pointer, layout, elapsed) is some(request) { return [request] }
-      slot = drag.slot(layout) else return []
-      distance = lane_distance(pointer, slot.lane, layout, elapsed)
-      if lane_request(drag.load, slot.lane, distance, layout) is some(request) {
-        [request]
-      } else {
-        []
-      }
+    :pointer(pointer) => if pointer_request(drag, pointer, layout, elapsed) is some(request) {
+      [request]
+    } else {
+      []
     }
     :keyboard(_) => reveal_gap(drag, layout)
   }
 }
 
-fn window_for_pointer(pointer: Pointer, layout: Layout, elapsed: Duration) -> Scroll? {
+// The window goes first, since it may be hiding the end of the lane.
+fn pointer_request<K: Key + Copy + Owned>(
+  drag: Drag<K>,
+  pointer: Pointer,
+  layout: Layout,
+  elapsed: Duration,
+) -> Scroll? {
+  if window_for_pointer(drag, pointer, layout, elapsed) is some(request) { return request }
+  slot = try drag.slot(layout)
+  lane_request(drag.load, slot.lane, lane_distance(pointer, slot.lane, layout, elapsed), layout)
+}
+
+fn window_for_pointer<K: Key + Copy + Owned>(
+  drag: Drag<K>,
+  pointer: Pointer,
+  layout: Layout,
+  elapsed: Duration,
+) -> Scroll? {
   window = try layout.window()
   if layout.in_window(pointer.aim) is none { return none }
+  options = layout.options
   window_request(layout, window, axis => {
-    distance_for(
-      pressure(pointer, axis, window.span(axis), layout.options),
-      elapsed,
-      layout.options,
-    )
+    distance = distance_for(pressure(pointer, axis, window.span(axis), options), elapsed, options)
+    if axis != options.axis or distance == 0 { return distance }
+    slot = drag.slot(layout) else return distance
+    (first, last) = worth_showing(drag.load, slot.lane, layout)
+    now = layout.window_scroll.along(axis)
+    advanced(now, distance, first, last - window.span(axis).length) - now
   })
+}
+
+// The stretch of the board, along the axis, that a pointer may scroll the window to show while this
+// lane has the gap. It covers what's drawn in the lane's frame, and the other frames in line with
+// it.
+fn worth_showing<K: Key + Copy + Owned>(load: Load<K>, lane: Size, layout: Layout) -> (Int, Int) {
+  axis = layout.options.axis
+  own = layout.frames[lane]
+  frame = own.span(axis)
+  start = frame.start - layout.lane_scroll(lane)
+  var first = (start + load.empty_room(lane)).clamp(frame.start, frame.end())
+  var last = (start + length_with_gap(load, lane, layout.options)).clamp(frame.start, frame.end())
+  for at, other in layout.frames {
+    if at != lane and other.span(axis.other()).overlaps(own.span(axis.other())) {
+      first = min(first, other.span(axis).start)
+      last = max(last, other.span(axis).end())
+    }
+  }
+
+  (first, last)
 }
 
 fn lane_distance(pointer: Pointer, lane: Size, layout: Layout, elapsed: Duration) -> Int {
