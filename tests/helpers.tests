@@ -56,3 +56,10 @@ pub fn scroll_until_still<K: Key + Copy + Owned>(
     if slots.size > 10_000 { panic("the scrolling never stops") }
   }
 }
+
+// The slots that a gap came back to, after it had left them, on its way through these.
+pub fn returns_in(take slots: List<Slot?>) -> List<Slot> {
+  slots.dedup()
+  visits = slots.filter_map(slot => slot)
+  visits.filter(slot => visits.count(other => other == slot) > 1)
+}

@@ -1,6 +1,6 @@
 // Holding items still at the edge of a window, over lanes of unequal height.
 import draglists { Board, Extent, Item, Lane, Options, Point, Rect, Slot }
-import ./helpers { scroll_until_still }
+import ./helpers { returns_in, scroll_until_still }
 
 const windowed = Options { window: Extent { width: 640, height: 600 } }
 
@@ -68,4 +68,52 @@ test "with no gap, the window goes to the end of the tallest frame" {
   press(edit board, 100, 60)
   expect hold(edit board, 320, 590) == [none]
   expect board.window_scroll() == Point { x: 0, y: 1400 }
+}
+
+// Lanes with these numbers of cards, whose frames just fit them.
+fn fitted(counts: [Size]) -> List<Lane<Int>> {
+  List.filled_by(counts.size, at => lane(at, 100 * at, counts[at], 40 * counts[at]))
+}
+
+test "in the window's corner, the gap doesn't jump back and forth between two lanes" {
+  var board = Board.new(fitted([30, 30, 17, 16, 30]), windowed)
+  press(edit board, 100, 60)
+  expect returns_in(hold(edit board, 615, 591)) == []
+  expect board.window_scroll() == Point { x: 440, y: 600 }
+  expect board.slot()?.lane == 4
+}
+
+test "in the window's corner, the gap doesn't vanish and return" {
+  var board = Board.new(fitted([18, 20, 15, 19, 3, 5]), windowed)
+  press(edit board, 100, 60)
+  expect returns_in(hold(edit board, 594, 583)) == []
+  expect board.window_scroll().x == 660
+}
+
+test "in the window's corner, a lane that starts lower doesn't take the gap and give it back" {
+  lanes = fitted([3, 3]) + [lane(2, 200, 3, 600, y: 670), lane(3, 300, 0, 600, y: 600)]
+  var board = Board.new(lanes, windowed)
+  press(edit board, 100, 60)
+  expect returns_in(hold(edit board, 600, 599)) == []
+  expect board.window_scroll() == Point { x: 220, y: 40 }
+}
+
+test "past a full lane, the window waits for a move before it gives the same slot again" {
+  queue = Lane { ..lane(1, 100, 60, 3000), is_queue: true }
+  full = Lane { ..lane(2, 21, 3, 120, y: 800), capacity: 3 }
+  var board = Board.new([lane(0, 1, 3, 600), queue, full], windowed)
+  end = Slot { lane: 1, index: 60 }
+  press(edit board, 100, 60)
+  expect hold(edit board, 450, 590) == [end, none]
+  expect hold(edit board, 450, 595).last() == some(end) and board.gap()?.y == 560
+}
+
+test "the window doesn't turn against a lane that's scrolling back" {
+  lanes = [lane(0, 1, 3, 600), lane(1, 100, 40, 600, y: 520)]
+  var board = Board.new(lanes, Options { ..windowed, pile_limit: 120 })
+  _ = board.handle(:scrolled(:lane(1, 1000)))
+  press(edit board, 100, 59, [2] + List.filled_by(14, at => 126 + at))
+  _ = board.handle(:move(Point { x: 320, y: 590 }))
+  expect returns_in(hold(edit board, 320, 560)) == []
+  expect board.window_scroll().y == 0 and board.lane_scroll(1) == 0
 }
