@@ -4,7 +4,7 @@ import draglists {
   Axis, Board, Event, Extent, Item, Lane, Options, Outcome, Placement, Point, Rect, Slot, Step,
 }
 import random { Rng }
-import ./helpers { keys, placement_of, scroll_until_still }
+import ./helpers { keys, placement_of, returns_in, scroll_until_still }
 import ./model { Model }
 
 fn one_of(edit rng: Rng, numbers: [Int]) -> Int { numbers[rng.below(numbers.size)] }
@@ -542,6 +542,10 @@ fn random_drag_in_window(edit rng: Rng, may_overlap: Bool) -> Board<Text> {
   board
 }
 
+fn other_axis(axis: Axis) -> Axis {
+  if axis == :vertical { :horizontal } else { :vertical }
+}
+
 fn point_on(axis: Axis, along: Int, across: Int) -> Point {
   if axis == :vertical { Point { x: across, y: along } } else { Point { x: along, y: across } }
 }
@@ -571,7 +575,7 @@ fn worth_showing(board: Board<Text>) -> (Int, Int) {
     (start, end, now) = (start_of(own, axis), end_of(own, axis), board.lane_scroll(slot.lane))
     (back, forward) = offsets_for_ends(board, slot.lane)
     ends = [(start + back - now).clamp(start, end), (end + forward - now).clamp(start, end)]
-    across: Axis = if axis == :vertical { :horizontal } else { :vertical }
+    across = other_axis(axis)
     for lane, frame in frames {
       is_beside = end_of(frame, across) <= start_of(own, across)
         or end_of(own, across) <= start_of(frame, across)
@@ -614,6 +618,43 @@ test "a pointer scrolls the window just until its lane's end shows, or a lane in
     now = board.window_scroll()
     stop = if board.scroll_requests(1h) is [:window(corner)] { corner } else { now }
     expect stop.minus(now) == point_on(axis, distance, 0)
+  }
+}
+
+// A position near one end of a window that's this long, or just outside it.
+fn near_an_edge(edit rng: Rng, length: Int) -> Int {
+  inset = rng.below(60) - 10
+  if rng.below(2) == 0 { inset } else { length - inset }
+}
+
+test "holding still never brings the gap back to a slot that it has left" (
+  seed: u64,
+  may_overlap: Bool,
+) {
+  var rng = random.new(seed)
+  var board = random_drag_in_window(edit rng, may_overlap)
+  if not board.is_dragging() { return }
+  (axis, window) = (board.options().axis, window_of(board))
+  for _ in 0..40 {
+    scroll_anywhere(edit rng, edit board)
+
+    // Where lanes overlap, the rule is only for scrolling along them.
+    spot = if may_overlap or rng.below(2) == 0 {
+      point_on(axis, near_an_edge(edit rng, end_of(window, axis)), 50 + rng.below(30))
+    } else {
+      Point { x: near_an_edge(edit rng, window.width), y: near_an_edge(edit rng, window.height) }
+    }
+
+    take_to(edit board, spot)
+    first = board.slot()
+    frame_time = Duration.from_ms(one_of(edit rng, [16, 50, 100]))
+    expect returns_in([first] + scroll_until_still(edit board, frame_time)) == []
+
+    // A corner still gets the window across to the last lane.
+    across = other_axis(axis)
+    if start_of(Rect { ..window, x: spot.x, y: spot.y }, across) > end_of(window, across) - 40 {
+      expect end_of(board.frame(board.lanes.size - 1), across) <= end_of(window, across)
+    }
   }
 }
 
