@@ -5,6 +5,7 @@ The code calls a list a *lane*, since `List` is the language's own type.
 ## Open questions about the spec
 - Should the arrows keep their remembered index when an `update` changes the queue that has the gap? The ticket only says that steps keep it, so they go on from the gap's new index, as in any lane. On a busy queue, that loses the user's place.
 - Should a selection that the keyboard picks up by a card in a queue start at the queue's end? It starts at that card's own place, as one card must by rule 9. So a drop without a step puts the rest of the selection there, ahead of cards that were waiting.
+- May the window stop early while there's no gap? The ticket leaves those stops alone, but passing a short, full lane can take the gap from a neighbor and then give it back. Where that would be the same slot, rule 17 wins: the window waits, with no gap, until the pointer moves.
 
 ## Rules that must always hold
 1. No card is ever lost or doubled: each is in exactly one list.
@@ -23,6 +24,7 @@ The code calls a list a *lane*, since `List` is the language's own type.
 14. Whenever I point at a queue that has room, or step into it, the gap opens after every card that stays there.
 15. A board with no queue is exactly as it would be if there were no such thing as a queue.
 16. While a list has the gap, a pointer never scrolls the window along it further than needed to show its end, or another list in line with it.
+17. Over lists that stand side by side, holding still never brings the gap back to a slot that it has left, if only the requested scrolling happens.
 
 ## Other rules that a user would notice
 - A capacity counts items, whatever their sizes, and a pile counts as all of its items.
@@ -47,7 +49,7 @@ The code calls a list a *lane*, since `List` is the language's own type.
 - Keys in a selection that aren't on the board are ignored, and so is an event that makes no sense at the time.
 - A press cancels a drag by keyboard, and does nothing more. A drag by pointer ignores other presses, and every key but cancel.
 - The arrows go through the lanes in their order on the screen, skip those that lack room, and stop at the ends. They keep the gap's index, even across a shorter lane.
-- A pointer scrolls toward an edge only once it has moved toward that edge by more than the slack. It scrolls the window before a lane, and only the lane that has the gap. Once it has scrolled the window one way, it has to move before it scrolls a lane the other way.
+- A pointer scrolls toward an edge only once it has moved toward that edge by more than the slack. It scrolls the window before a lane, and only the lane that has the gap. Once it has scrolled the window one way, it has to move before it scrolls a lane the other way, and the reverse.
 - A drag by keyboard keeps asking for its gap to be scrolled into view, all at once.
 - A pointer doesn't scroll a frame or a window that's less than three units long.
 - Canceling doesn't undo scrolling, and nor does an `update` that takes the window away.

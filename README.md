@@ -93,6 +93,8 @@ A pointer near the window's edge scrolls the window first, and then the lane tha
 - It goes further only to show the whole frame of another lane that's *in line* with that one, meaning that their frames overlap across the axis.
 - Across the lanes, or with no gap, it can go as far as it takes to show every frame.
 - A window that's already past its stop isn't pulled back.
+- In a corner, it goes across the lanes as far as it can, and only then along them.
+- If going further along would bring the gap back to a slot that it has left under a still pointer, the window waits for the pointer to move.
 
 ## Piles
 A large selection would fill the view, so set `pile_limit`. Two or more carried items are a pile when, lined up with the spacing between them, they're longer than that. Each `update` decides afresh.
@@ -115,6 +117,7 @@ Give a lane `is_queue: true` if it's first come, first served. These rules hold 
 ## Limits
 - **A frame with no area still takes drops,** by keyboard or from within `reach`, so that an empty lane that has shrunk to nothing can be filled. To hide a lane, leave it out of the lanes that you give. Or give it a `capacity` of 0, so that it takes no items from other lanes.
 - **The gap may open out of sight** when items are held past the end of a frame or the window. That's how a user drops at the end of a lane whose frame just fits its items. Carry out `scroll_requests`, which scrolls toward it. If `gap()` is still outside `frame(lane)` or the window, draw a marker at that edge. Spare room at the end of a frame lets its last gap show.
+- **Where lanes are stacked or overlap, the gap can come back to a slot under a still pointer,** while the window scrolls across them. A wide lane can lose the gap to a narrow one, and then get it back. Over lanes that stand side by side it never does, if you only scroll as you're asked to.
 - **Scrolling may be faster than `scroll_speed`,** by less than one unit for each request, since each is rounded up to a whole unit. A speed of 20 gives 125 units a second at 125 frames a second. For slow scrolling, use a smaller unit and scale the options, or call `scroll_requests` less often, with all the time since the last call.
 
 ## What's proved

@@ -203,6 +203,8 @@ pub spec fn Board.carries_on(self, event: Event<K>, after: Board<K>) -> Bool {
       and to.at == at
       and to.grip == from.grip
       and to.aim == if from.is_near(at, @layout.options.slack) { from.aim } else { at }
+    (:pointer(from), :scrolled(_)) =>
+      next.steering is :pointer(to) and to.differs_only_in_trail(from)
     else => identical(next.steering, drag.steering)
   }
 }

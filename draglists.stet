@@ -387,6 +387,12 @@ fn Board.step(edit self, step: Step) -> Outcome<K> {
 
 fn Board.scrolled(edit self, scroll: Scroll) -> Outcome<K> {
   shown = @slot()
+  if edit @gesture is :dragging(drag) {
+    if edit drag.steering is :pointer(pointer) {
+      scrolling.extend_trail(edit pointer, scroll, shown, @layout)
+    }
+  }
+
   @layout.set_scroll(scroll)
   @change_since(shown)
 }

@@ -83,6 +83,14 @@ internal fn Rect.nearest_point(self, point: Point) -> Point {
   Point { x: max(@x, min(point.x, @x + @width - 1)), y: max(@y, min(point.y, @y + @height - 1)) }
 }
 
+// The point that's at `along` on this axis, and `across` on the other.
+internal fn Axis.point(self, along: Int, across: Int) -> Point {
+  match self {
+    :vertical => Point { x: across, y: along }
+    :horizontal => Point { x: along, y: across }
+  }
+}
+
 // The rectangle that covers `along` on this axis, and `across` on the other.
 internal fn Axis.rect(self, along: Span, across: Span) -> Rect {
   match self {

@@ -2,11 +2,19 @@
 //
 // A gap flickers when it's chosen by what's drawn under the pointer, since opening it changes
 // what's drawn there. So the choice is made from the lanes as they'd be with no gap at all, and
-// nothing here is told where the gap is now.
+// doesn't depend on where the gap is now, or where it has been.
 import ./geometry { Axis, Point, Rect }
 import ./lanes { Slot }
 import ./layout { Layout }
 import ./load { Load }
+
+// What scrolling has done since a pointer last took aim, so that further scrolling doesn't undo it.
+pub data Trail {
+  // The slots that the gap was in while the window scrolled.
+  slots: Set<Slot> = Set(),
+  // The way that the gap's lane last scrolled: 1 is forward, -1 is back, and 0 is not at all.
+  lane_direction: Int = 0,
+}
 
 pub type Pointer {
   pub readonly at: Point,
@@ -20,6 +28,7 @@ pub type Pointer {
   greatest: Point,
   // How far the window was scrolled when the pointer last took aim.
   window_scroll: Point,
+  pub trail: Trail = Trail {},
 }
 
 pub fn Pointer.new(at: Point, grip: Point, layout: Layout) -> Pointer {
@@ -32,6 +41,7 @@ pub fn Pointer.move_to(edit self, at: Point, layout: Layout) -> Bool {
   if at.distance_to(@aim) <= layout.options.slack { return false }
   @aim = at
   @window_scroll = layout.window_scroll
+  @trail = Trail {}
   @least = Point { x: min(@least.x, at.x), y: min(@least.y, at.y) }
   @greatest = Point { x: max(@greatest.x, at.x), y: max(@greatest.y, at.y) }
   true
@@ -73,6 +83,10 @@ fn Pointer.grip_on<K: Key + Copy + Owned>(self, load: Load<K>, layout: Layout) -
 }
 
 // The claims are written in terms of these definitions, which are never compiled.
+
+pub spec fn Pointer.differs_only_in_trail(self, other: Pointer) -> Bool {
+  identical(self, Pointer { ..other, trail: @trail })
+}
 
 pub spec fn Pointer.is_near(self, at: Point, slack: Int) -> Bool {
   (at.x - @aim.x).abs() + (at.y - @aim.y).abs() <= slack

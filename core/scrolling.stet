@@ -1,7 +1,7 @@
 // Decides what to ask the caller to scroll during a drag.
 import ./drag { Drag }
 import ./geometry { Axis, Point, Rect, Span, max_length }
-import ./lanes { Lane }
+import ./lanes { Lane, Slot }
 import ./layout { Layout, Scroll }
 import ./load { Load }
 import ./options { Options }
@@ -73,6 +73,8 @@ fn pointer_request<K: Key + Copy + Owned>(
   lane_request(drag.load, slot.lane, lane_distance(pointer, slot.lane, layout, elapsed), layout)
 }
 
+// A corner scrolls across the lanes, and only then along them. On a diagonal path, two lanes could
+// take turns at being the nearest.
 fn window_for_pointer<K: Key + Copy + Owned>(
   drag: Drag<K>,
   pointer: Pointer,
@@ -82,14 +84,51 @@ fn window_for_pointer<K: Key + Copy + Owned>(
   window = try layout.window()
   if layout.in_window(pointer.aim) is none { return none }
   options = layout.options
-  window_request(layout, window, axis => {
-    distance = distance_for(pressure(pointer, axis, window.span(axis), options), elapsed, options)
-    if axis != options.axis or distance == 0 { return distance }
-    slot = drag.slot(layout) else return distance
-    (first, last) = worth_showing(drag.load, slot.lane, layout)
-    now = layout.window_scroll.along(axis)
-    advanced(now, distance, first, last - window.span(axis).length) - now
-  })
+  axis = options.axis
+
+  across = distance_for(window_pressure(pointer, axis.other(), layout), elapsed, options)
+  if moved_window(layout, window, axis.point(0, across)) is some(corner) { return :window(corner) }
+
+  wanted = distance_for(window_pressure(pointer, axis, layout), elapsed, options)
+  if wanted == 0 { return none }
+  lane = drag.slot(layout)?.lane
+  along = if lane is some(at) {
+    distance_along(drag.load, pointer, at, wanted, window, layout)
+  } else {
+    wanted
+  }
+
+  corner = try moved_window(layout, window, axis.point(along, 0))
+
+  // Even a straight path can leave a lane and come back to it, as when it passes a short neighbor
+  // that's full. If that would give the same slot again, the window waits for the pointer to move.
+  var scrolled = copy layout
+  scrolled.set_scroll(:window(corner))
+  is_return =
+    drag.slot(scrolled) is some(next) and next.lane != lane and pointer.trail.slots.has(next)
+  if is_return { none } else { :window(corner) }
+}
+
+// How much of the wanted distance the window may go along the lane that has the gap.
+fn distance_along<K: Key + Copy + Owned>(
+  load: Load<K>,
+  pointer: Pointer,
+  lane: Size,
+  wanted: Int,
+  window: Rect,
+  layout: Layout,
+) -> Int {
+  // A lane that scrolls one way can move its other end out of the window. If the window went after
+  // that, the gap would turn back. A lane that something else has scrolled doesn't hold it up.
+  direction = pointer.trail.lane_direction
+  if direction * wanted < 0 and lane_pressure(pointer, lane, layout).depth.sign() == direction {
+    return 0
+  }
+
+  axis = layout.options.axis
+  (first, last) = worth_showing(load, lane, layout)
+  now = layout.window_scroll.along(axis)
+  advanced(now, wanted, first, last - window.span(axis).length) - now
 }
 
 // The stretch of the board, along the axis, that a pointer may scroll the window to show while this
@@ -114,18 +153,39 @@ fn worth_showing<K: Key + Copy + Owned>(load: Load<K>, lane: Size, layout: Layou
 
 fn lane_distance(pointer: Pointer, lane: Size, layout: Layout, elapsed: Duration) -> Int {
   options = layout.options
-  push = pressure(pointer, options.axis, layout.frame(lane).span(options.axis), options)
+  push = lane_pressure(pointer, lane, layout)
 
   // If a lane scrolled one way after the window had gone the other, the gap would turn back under a
   // still pointer.
-  is_against_window = pointer.window_travel(options.axis, layout).sign() * push.depth.sign() < 0
-  if is_against_window and layout.window() is some(window) {
+  if pointer.window_travel(options.axis, layout).sign() * push.depth.sign() < 0 {
     // A window that something else has scrolled, such as a wheel, doesn't hold the lane up.
-    window_push = pressure(pointer, options.axis, window.span(options.axis), options)
+    window_push = window_pressure(pointer, options.axis, layout)
     if window_push.depth.sign() * push.depth.sign() < 0 { return 0 }
   }
 
   distance_for(push, elapsed, options)
+}
+
+// Adds a report of scrolling to the pointer's trail. `slot` and `layout` are from before it.
+pub fn extend_trail(edit pointer: Pointer, scroll: Scroll, slot: Slot?, layout: Layout) {
+  match scroll {
+    :lane(lane, offset) => if slot?.lane == lane and offset != layout.lane_scroll(lane) {
+      pointer.trail.lane_direction = (offset - layout.lane_scroll(lane)).sign()
+    }
+    :window(corner) => if not is_pushed_toward(corner, pointer, layout) {
+      // Once a wheel has taken the window back, the pointer may cover the same ground again.
+      pointer.trail.slots.clear()
+    } else if slot is some(passed) {
+      _ = pointer.trail.slots.add(passed)
+    }
+  }
+}
+
+fn is_pushed_toward(corner: Point, pointer: Pointer, layout: Layout) -> Bool {
+  Axis.all.all(axis => {
+    direction = corner.minus(layout.window_scroll).along(axis).sign()
+    direction == 0 or direction == window_pressure(pointer, axis, layout).depth.sign()
+  })
 }
 
 // Scrolls the gap into its lane's frame, and then the part that's in the frame into the window.
@@ -146,12 +206,13 @@ fn reveal_gap<K: Key + Copy + Owned>(drag: Drag<K>, layout: Layout) -> List<Scro
   }
 
   shown = axis.rect(along, frame.span(axis.other()))
-  request = window_request(
-    layout,
-    window,
-    each => distance_to_reveal(shown.span(each), window.span(each), layout.options.padding),
-  )
-  if request is some(scroll) { found.push(scroll) }
+  margin = layout.options.padding
+  distances = Point {
+    x: distance_to_reveal(shown.span(:horizontal), window.span(:horizontal), margin),
+    y: distance_to_reveal(shown.span(:vertical), window.span(:vertical), margin),
+  }
+
+  if moved_window(layout, window, distances) is some(corner) { found.push(:window(corner)) }
   found
 }
 
@@ -169,22 +230,32 @@ fn lane_request<K: Key + Copy + Owned>(
   if offset == now { none } else { :lane(lane, offset) }
 }
 
-// Returns none if the window can't scroll that way on either axis.
-fn window_request(layout: Layout, window: Rect, distance_on: fn(Axis) -> Int) -> Scroll? {
+// The window's new corner, or none if it can't scroll that way on either axis.
+fn moved_window(layout: Layout, window: Rect, distances: Point) -> Point? {
   now = layout.window_scroll
   (left, right) = layout.window_limits(:horizontal, window.width)
   (top, bottom) = layout.window_limits(:vertical, window.height)
   corner = Point {
-    x: advanced(now.x, distance_on(:horizontal), left, right),
-    y: advanced(now.y, distance_on(:vertical), top, bottom),
+    x: advanced(now.x, distances.x, left, right),
+    y: advanced(now.y, distances.y, top, bottom),
   }
 
-  if corner == now { none } else { :window(corner) }
+  if corner == now { none } else { corner }
 }
 
 // How deep the pointer is in a zone at the edge of a view, out of the zone's size. The depth is
 // negative at the view's start.
 data Pressure { depth: Int, zone: Int }
+
+fn window_pressure(pointer: Pointer, axis: Axis, layout: Layout) -> Pressure {
+  window = layout.window() else return Pressure { depth: 0, zone: 0 }
+  pressure(pointer, axis, window.span(axis), layout.options)
+}
+
+fn lane_pressure(pointer: Pointer, lane: Size, layout: Layout) -> Pressure {
+  axis = layout.options.axis
+  pressure(pointer, axis, layout.frame(lane).span(axis), layout.options)
+}
 
 fn pressure(pointer: Pointer, axis: Axis, view: Span, options: Options) -> Pressure {
   // However short the view is, its middle is somewhere to rest.

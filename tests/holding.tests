@@ -117,3 +117,20 @@ test "the window doesn't turn against a lane that's scrolling back" {
   expect returns_in(hold(edit board, 320, 560)) == []
   expect board.window_scroll().y == 0 and board.lane_scroll(1) == 0
 }
+
+test "after a wheel takes the window back, a still pointer scrolls it to the same lane again" {
+  var board = Board.new([lane(0, 1, 3, 600), lane(0, 21, 0, 600, y: 1000)], windowed)
+  press(edit board, 100, 60)
+  slots = hold(edit board, 100, 590)
+  _ = board.handle(:scrolled(:window(Point { x: 0, y: 0 })))
+  expect hold(edit board, 100, 590) == slots and board.slot() == Slot { lane: 1, index: 0 }
+}
+
+test "a wheel that scrolls a lane back doesn't stop the window from scrolling on" {
+  var board = Board.new([lane(0, 0, 100, 1000)], windowed)
+  _ = board.handle(:scrolled(:lane(0, 400)))
+  press(edit board, 100, 60)
+  _ = board.handle(:move(Point { x: 100, y: 599 }))
+  _ = board.handle(:scrolled(:lane(0, 300)))
+  expect board.scroll_requests(100ms) == [:window(Point { x: 0, y: 90 })]
+}

@@ -650,9 +650,12 @@ test "holding still never brings the gap back to a slot that it has left" (
     frame_time = Duration.from_ms(one_of(edit rng, [16, 50, 100]))
     expect returns_in([first] + scroll_until_still(edit board, frame_time)) == []
 
-    // A corner still gets the window across to the last lane.
+    // A corner still gets the window across to the last lane, if the pointer is within reach.
     across = other_axis(axis)
-    if start_of(Rect { ..window, x: spot.x, y: spot.y }, across) > end_of(window, across) - 40 {
+    outside = max(0, max(-spot.x, spot.x + 1 - window.width))
+      + max(0, max(-spot.y, spot.y + 1 - window.height))
+    is_at_far_side = (if axis == :vertical { spot.x } else { spot.y }) > end_of(window, across) - 40
+    if is_at_far_side and outside <= board.options().reach {
       expect end_of(board.frame(board.lanes.size - 1), across) <= end_of(window, across)
     }
   }
