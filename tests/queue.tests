@@ -42,9 +42,14 @@ fn pointing_with_2(take lanes: List<Lane<Int>>, y: Int) -> Board<Int> {
   board
 }
 
-fn holding(take lanes: List<Lane<Int>>, key: Int, steps: [Step]) -> Board<Int> {
+fn holding(
+  take lanes: List<Lane<Int>>,
+  key: Int,
+  steps: [Step],
+  selection: List<Int> = [],
+) -> Board<Int> {
   var board = Board.new(lanes)
-  expect board.handle(:pick_up(key, [])) == :picked_up
+  expect board.handle(:pick_up(key, selection)) == :picked_up
   for step in steps { _ = board.handle(:step(step)) }
   board
 }
@@ -188,4 +193,46 @@ test "a gap stays at the end of a lane that stops being a queue, and steps on fr
   expect board.update(unmarked()) == :nothing
   _ = board.handle(:step(:up))
   expect dropped(board)[1] == [11, 12, 2, 13]
+}
+
+test "a selection that's picked up in a queue starts at its end" {
+  board = holding(with_queue(), 11, [], selection: [2, 11, 22])
+  expect board.slot() == Slot { lane: 1, index: 2 }
+  expect dropped(board)[1] == [12, 13, 2, 11, 22]
+}
+
+test "a selection with only one card on the board keeps its turn" {
+  expect dropped(holding(with_queue(), 11, [], selection: [11, 11, 99]))[1] == [11, 12, 13]
+}
+
+test "a selection leaves its queue at the grabbed card's index" {
+  expect dropped(holding(with_queue(), 12, [:right], selection: [2, 12]))[2] == [21, 2, 12, 22, 23]
+}
+
+test "an update that adds a lane leaves a selection at its queue's end" {
+  var board = holding(with_queue(), 11, [:end], selection: [2, 11])
+  expect board.update(lanes_of([[1, 2, 3], [11, 12, 13], [21, 22, 23], []])) == :nothing
+  expect dropped(board)[1] == [12, 13, 2, 11]
+}
+
+test "an update that adds a lane gives back its turn to the one card that's left" {
+  var board = holding(with_queue(), 11, [:end], selection: [2, 11])
+  expect board.update(lanes_of([[1, 3], [11, 12, 13], [21, 22, 23], []])) == :gap_moved
+  expect dropped(board)[1] == [11, 12, 13]
+}
+
+test "a selection's gap follows the grabbed card into a queue, and stays at its end" {
+  var board = holding(with_queue(), 2, [], selection: [2, 22])
+  expect board.update(lanes_of([[1, 3], [11, 2, 12, 13], [21, 22, 23]])) == :gap_moved
+  expect dropped(board)[1] == [11, 12, 13, 2, 22]
+  expect board.update(lanes_of([[1, 3, 2], [11, 12, 13, 14], [21, 22, 23]])) == :gap_moved
+  expect dropped(board)[1] == [11, 12, 13, 14, 2, 22]
+}
+
+test "marking a selection's lane as a queue moves no gap, but the next change to its cards does" {
+  var board = holding(unmarked(), 11, [], selection: [2, 11])
+  expect board.update(with_queue()) == :nothing
+  expect dropped(board)[1] == [2, 11, 12, 13]
+  expect board.update(with_queue([11, 12, 13, 14])) == :gap_moved
+  expect dropped(board)[1] == [12, 13, 14, 2, 11]
 }
