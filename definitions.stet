@@ -266,10 +266,14 @@ internal spec fn Board.is_stepped_away(self) -> Bool {
   @gesture is :dragging(drag) and drag.steering is :keyboard(_) and @slot() != drag.load.home
 }
 
-// Any drag is by keyboard, and a step has sent its gap to the end of this lane.
+// Any drag is by keyboard, and its gap has been sent to the end of this lane.
 internal spec fn Board.waits_at_end_of(self, lane: Int) -> Bool {
   :dragging(drag) = @gesture else return true
   drag.steering is :keyboard(cursor) and cursor.lane == lane and cursor.is_at_end
+}
+
+internal spec fn Board.carries_several(self) -> Bool {
+  @gesture is :dragging(drag) and carried(@lanes, drag.load.keys).size >= 2
 }
 
 internal spec fn Board.has_grabbed(self, key: K) -> Bool {

@@ -129,6 +129,44 @@ fn stepping_never_jumps_a_queue<K: Key + Copy + Owned>(
   )
 }
 
+// Two or more items that the keyboard picks up by one in a queue, and puts down without a step,
+// land after every item that stays there if it has room. That's still so after any updates that
+// leave the grabbed item in that queue, and two or more to carry.
+fn a_selection_never_jumps_its_queue<K: Key + Copy + Owned>(
+  edit board: Board<K>,
+  key: K,
+  selection: List<K>,
+  lane: Size,
+  updates: [(List<Lane<K>>, Options?)],
+) -> ProofOnly<Bool> {
+  require not board.is_dragging()
+
+  claim result
+
+  if not is_queued_in(board.lanes, lane, key) { return proof_only(true) }
+  _ = board.handle(:pick_up(key, selection))
+  spec var are_several = board.carries_several()
+  for (lanes, options) in updates {
+    invariant board.has_grabbed(key)
+    invariant if are_several { board.waits_at_end_of(lane) }
+
+    if not is_queued_in(lanes, lane, key) { return proof_only(true) }
+    _ = board.update(lanes, options) catch _ { continue }
+    spec are_several = are_several and board.carries_several()
+  }
+
+  spec is_fair = are_several and board.has_room_in(lane)
+  outcome = board.handle(:drop)
+  proof_only(
+    not is_fair or (outcome is :dropped(move) and move.to.lane == lane and move.before is none)
+  )
+}
+
+fn is_queued_in<K: Key + Copy + Owned>(lanes: [Lane<K>], at: Size, key: K) -> Bool {
+  lane = lanes.get(at) else return false
+  lane.is_queue and lane.items.any(item => item.key == key)
+}
+
 // An item that the keyboard picks up alone is offered its own place, however full its lane is.
 fn one_item_is_never_stranded<K: Key + Copy + Owned>(
   edit board: Board<K>,
@@ -337,6 +375,7 @@ fn call_everything<K: Key + Copy + Owned>(
   key = lanes[0].items[0].key
   _ = gap_stays_ahead_of_the_chosen_item(edit board, key, lanes, options)
   _ = putting_straight_down_moves_nothing(edit board, key, [])
+  _ = a_selection_never_jumps_its_queue(edit board, key, [], 0, [])
 }
 
 pub fn with_int_keys(lanes: List<Lane<Int>>, options: Options, events: [Event<Int>], at: Position) {

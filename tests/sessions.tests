@@ -345,6 +345,24 @@ test "an item that's picked up and put straight down leaves the lanes as last gi
   }
 }
 
+test "a selection that's picked up in a queue and put straight down lands last" (seed: u64) {
+  var rng = random.new(seed)
+  (start, options) = random_board(edit rng, 4, false)
+  for key in keys("abcdefghijkl") {
+    var board = copy start
+    lane = queue_with(board, key) else continue
+    _ = board.handle(:pick_up(key, [key] + keys("abcdefghijkl").filter(_ => rng.below(4) == 0)))
+    while dragged_keys(board).size >= 2 and queue_with(board, key) == lane {
+      if board.slot() is some(slot) { expect slot.lane == lane and key_after_gap(board) is none }
+      _ = board.update(shared_edits(edit rng, edited_lanes(edit rng, board.lanes, options.axis)))
+    }
+  }
+}
+
+fn queue_with(board: Board<Text>, key: Str) -> Size? {
+  board.lanes.find_where(lane => lane.is_queue and lane.items.any(item => item.key == key))
+}
+
 // The item that would follow the carried ones, if they were dropped now.
 fn key_after_gap(take board: Board<Text>) -> Text? {
   if board.handle(:drop) is :dropped(move) { move.before } else { none }
