@@ -4,7 +4,6 @@ The code calls a list a *lane*, since `List` is the language's own type.
 
 ## Open questions about the spec
 - Should the arrows keep their remembered index when an `update` changes the queue that has the gap? The ticket only says that steps keep it, so they go on from the gap's new index, as in any lane. On a busy queue, that loses the user's place.
-- Should a selection that the keyboard picks up by a card in a queue start at the queue's end? It starts at that card's own place, as one card must by rule 9. So a drop without a step puts the rest of the selection there, ahead of cards that were waiting.
 - May the window stop early while there's no gap? The ticket leaves those stops alone, but passing a short, full lane can take the gap from a neighbor and then give it back. Where that would be the same slot, rule 17 wins: the window waits, with no gap, until the pointer moves.
 
 ## Rules that must always hold
@@ -25,6 +24,7 @@ The code calls a list a *lane*, since `List` is the language's own type.
 15. A board with no queue is exactly as it would be if there were no such thing as a queue.
 16. While a list has the gap, a pointer never scrolls the window along it further than needed to show its end, or another list in line with it.
 17. Over lists that stand side by side, holding still never brings the gap back to a slot that it has left, if only the requested scrolling happens.
+18. Two or more cards that I pick up by keyboard in a queue with room, and put straight down, land after every card that stays there.
 
 ## Other rules that a user would notice
 - A capacity counts items, whatever their sizes, and a pile counts as all of its items.
@@ -54,12 +54,12 @@ The code calls a list a *lane*, since `List` is the language's own type.
 - A pointer doesn't scroll a frame or a window that's less than three units long.
 - Canceling doesn't undo scrolling, and nor does an `update` that takes the window away.
 - `update` matches lanes by position. A drag carries on unless the grabbed item has gone, and the keyboard's gap goes back to that item if the number of lanes has changed.
-- Once an `update` brings the grabbed item's own place to the keyboard's gap, the gap follows that item, unless a step sent it to the end of a queue. With 1 2 3 4, pick up 2 and step to just ahead of 4. If updates give 1 2 4 and then 1 2 9 4, a drop leaves 1 2 9 4.
+- Once an `update` brings the grabbed item's own place to the keyboard's gap, the gap follows that item, unless it was sent to the end of a queue. With 1 2 3 4, pick up 2 and step to just ahead of 4. If updates give 1 2 4 and then 1 2 9 4, a drop leaves 1 2 9 4.
 - The arrows keep their remembered index over an `update` that leaves the gap's lane with the same keys in the same order. Carried items count in that, and sizes don't. After any other, they go on from the gap's new index.
 - If `update` shrinks the item that a pointer holds, it's held at its nearest point to where it was pressed.
 - No item joins a drag that's under way, even if it was selected, or was carried until an earlier `update` removed it.
 - A lane is a queue only if it's marked as one. A pointer gets a queue's end wherever along it it points, even with the queue's own items, and nothing scrolls to show that gap unless the pointer is at an edge.
 - A step into a queue, an arrow along it, Home and End all give its end, and leave the index that the arrows remember. An arrow across that finds no lane to go to changes nothing.
-- The keyboard starts at the grabbed item's own place, even in a queue.
-- Once a step has sent the gap to a queue's end, it stays at the end over every `update` that keeps the number of lanes and leaves that lane a queue. That's so even if the end was the grabbed item's own place.
-- Marking or unmarking a lane in an `update` doesn't itself move the keyboard's gap (rules 9 and 10). So the gap can be in the middle of a new queue until the next step.
+- The keyboard starts at the grabbed item's own place, even in a queue. But whenever a pick-up or an `update` would send the gap of two or more items to that place in a queue, it goes to the queue's end, as if End had then been pressed.
+- Once the gap has been sent to a queue's end, it stays at the end over every `update` that keeps the number of lanes and leaves that lane a queue. That's so even if the end was the grabbed item's own place.
+- Marking or unmarking a lane in an `update` doesn't itself move the keyboard's gap (rules 9 and 10). So the gap can be in the middle of a new queue until the next step. A selection's gap that's at the grabbed item's own place there goes to the end as soon as an `update` changes that lane's keys.

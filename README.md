@@ -57,11 +57,12 @@ demo/ is a task board for the terminal, with the mouse, the keyboard, selection,
 After a drop, `board.lanes` has the new arrangement. To make the move in your own data, remove `move.keys` from their lists, and then insert them at `move.to`, or just ahead of the key `move.before`. If your data or your layout changes, call `board.update(lanes)`, even in the middle of a drag.
 
 In a drag by keyboard, an update keeps the gap in its place:
-- A gap that a step sent to the end of a queue stays at its end, so long as that lane is a queue.
+- A gap that was sent to the end of a queue stays at its end, so long as that lane is a queue.
 - Otherwise, a gap at the grabbed item's own place goes wherever that item does, even to another lane.
 - Any other gap stays in its lane, just ahead of the first item that came after it and is still there, or else at the end. Carried items don't count.
 - While its lane lacks room there's no gap, but the place is still kept, and the gap opens there if room comes back.
 - Lanes are matched by position. If their number changes, the gap goes back to the grabbed item.
+- If these rules send the gap of two or more items to the grabbed item's own place in a queue, it goes to that queue's end.
 
 ## Drawing
 | Call | What it returns |
@@ -110,7 +111,8 @@ Give a lane `is_queue: true` if it's first come, first served. These rules hold 
 - Wherever along a queue a pointer is, the gap opens at its end, after the last item that stays. That's also how a user sends one of its own items to the back.
 - A step into a queue gives its end, and so do an arrow along it, Home and End. None of these changes the index that the arrows remember, so crossing a queue doesn't lose the user's place.
 - If an `update` adds items to the queue, the gap is after those too. As in any lane whose keys have changed, the arrows then go on from the gap's new index.
-- The keyboard starts at the grabbed item's own place, even in a queue, so an item that's put straight down keeps its turn. Nor does its gap move just because an `update` marks or unmarks its lane.
+- One item that the keyboard picks up in a queue starts at its own place, so it keeps its turn if it's put straight down. Two or more start at the queue's end, as if End had been pressed, and go there whenever an `update` would send their gap to that place.
+- The keyboard's gap doesn't move just because an `update` marks or unmarks its lane.
 
 **Under a pointer, a long queue's gap may be out of sight,** since a lane only scrolls while the pointer is at its edge. If `gap()` is outside `frame(lane)`, draw a marker at that edge. A drag by keyboard asks for its gap to be scrolled into view, as usual.
 
@@ -135,7 +137,7 @@ These hold for every call that returns, with Int or Text keys. Other types of ke
 - `slot()` names a lane exactly when the user asks for that lane, by pointer or keyboard, and it has room.
 - A pointer asks for the nearest lane within reach, measured from where it last moved by more than the slack. So items that are let go well inside a lane with room land in it, unless the window or a later lane hides that spot.
 - Within that lane, unless it's a queue, the gap opens at the slot that starts nearest to the start of the carried items, or of the pile. A tie goes to the earlier slot.
-- The keyboard starts at the grabbed item's own place, which is always offered to an item that's picked up alone.
+- The keyboard starts at the grabbed item's own place, unless it picks up two or more by one in a queue. That place is always offered to an item that's picked up alone.
 - An arrow across the lanes moves the gap to the next one on the screen that has room. Outside a queue, an arrow along a lane moves it by one item, and Home and End move it to the ends.
 - While a drag goes on, an event returns `:gap_moved` exactly when `slot()` has changed.
 - A pointer that reports the same place again changes nothing. Once it has gone from one place to another within the slack, going back and forth between them never moves the gap.
@@ -160,7 +162,7 @@ These hold for every call that returns, with Int or Text keys. Other types of ke
 - Those steps keep the index that the arrows remember for the next lane, though an `update` may change it.
 - No event changes which lanes are queues.
 
-This doesn't mean that nothing can jump a queue. The keyboard's gap can be in the middle of one if no step put it there: after a pick-up in the queue, or after an update that marks the lane or takes the gap to the grabbed item. A drop then puts the whole selection there, ahead of items that were waiting.
+This doesn't mean that nothing can jump a queue. If an update marks a lane while the keyboard's gap is in the middle of it, a drop puts the items there, ahead of those that were waiting.
 
 **Changing the lanes**
 

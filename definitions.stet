@@ -181,7 +181,7 @@ pub spec fn Board.lifts(self, event: Event<K>, after: Board<K>) -> Bool {
   match event {
     :pick_up(key, selection) => drag.load.is_of(key, selection)
       and drag.steering is :keyboard(cursor)
-      and cursor.is_at(drag.load.home)
+      and cursor.is_home(drag.load)
     :move(at) => @gesture is :pressed(press)
       and drag.load.is_of(press.key, press.selection)
       and drag.steering is :pointer(pointer)

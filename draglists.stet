@@ -121,9 +121,10 @@ pub fn Board.new(take lanes: List<Lane<K>>, options: Options = Options {}) -> Bo
 
 // Replaces the lanes, and the options if you give any, as when someone else has edited the board or
 // it has been resized. A drag carries on with those of its items that are left, unless the one that
-// was grabbed has gone. The keyboard's gap stays at a queue's end if a step sent it there. Any
-// other stays with that item if it's at the item's own place, however it came to be there, and
-// otherwise stays ahead of the items that came after it.
+// was grabbed has gone. The keyboard's gap stays at a queue's end if it was sent there. Any other
+// stays with that item if it's at the item's own place, however it came to be there, and otherwise
+// stays ahead of the items that came after it. Two or more items whose gap would be sent to that
+// place in a queue go to the queue's end.
 pub fn Board.update(edit self, take lanes: List<Lane<K>>, options: Options? = none) -> Outcome<K>
     fails Problem<K> {
   spec wanted_options = options else old @layout.options
@@ -375,7 +376,7 @@ fn Board.release(edit self) -> Outcome<K> {
 fn Board.pick_up(edit self, key: K, selection: [K]) -> Outcome<K> {
   if @is_dragging() { return :nothing }
   load = Load.of(@lanes, key, selection, @layout.options) else return :nothing
-  @gesture = :dragging(Drag { steering: :keyboard(Cursor.at(load.home)), load })
+  @gesture = :dragging(Drag { steering: :keyboard(Cursor.home(load)), load })
   :picked_up
 }
 

@@ -13,7 +13,12 @@ pub type Step = up | down | left | right | home | end
 // index is.
 pub data Cursor { lane: Size, index: Size, is_at_end: Bool = false }
 
-pub fn Cursor.at(slot: Slot) -> Cursor { Cursor { lane: slot.lane, index: slot.index } }
+// The cursor for the grabbed item's own place. In a queue, that turn is only good for the one item,
+// so two or more go to the end.
+pub fn Cursor.home<K: Key + Copy + Owned>(load: Load<K>) -> Cursor {
+  Slot { lane, index } = load.home
+  Cursor { lane, index, is_at_end: load.targets[lane].is_queue and load.block.count() >= 2 }
+}
 
 // The slot that the cursor asks for.
 pub fn Cursor.wanted(self, targets: [Target]) -> Slot {
@@ -89,7 +94,7 @@ pub fn resumed<K: Key + Copy + Owned>(
   claim is_resumed(cursor, result, old_lanes, old_load, lanes, load)
 
   // If lanes have come or gone, the position that was asked for may now mean another lane.
-  if lanes.size != old_lanes.size { return Cursor.at(load.home) }
+  if lanes.size != old_lanes.size { return Cursor.home(load) }
 
   // The gap has no reason to move, and this keeps the index that the arrows remember.
   lane = cursor.lane
@@ -101,7 +106,7 @@ pub fn resumed<K: Key + Copy + Owned>(
 
   rest = staying_items(old_lanes[lane], old_load.keys)
   place = Slot { lane, index: cursor.gap_index(rest.size) }
-  if place == old_load.home { return Cursor.at(load.home) }
+  if place == old_load.home { return Cursor.home(load) }
   Cursor { lane, index: index_ahead_of(rest[place.index..], staying_items(lanes[lane], load.keys)) }
 }
 
@@ -119,6 +124,17 @@ fn index_ahead_of<K: Key + Copy + Owned>(followers: [Item<K>], items: [Item<K>])
 // The cursor names just this slot.
 pub spec fn Cursor.is_at(self, slot: Slot) -> Bool {
   @lane == slot.lane and @index == slot.index and not @is_at_end
+}
+
+// The cursor is at the grabbed item's own place. If that's in a queue and several items are
+// carried, it's as End would then leave it.
+pub spec fn Cursor.is_home<K: Key + Copy + Owned>(self, load: Load<K>) -> Bool {
+  target = load.targets.get(load.home.lane) else return false
+  if target.is_queue and load.block.count() > 1 {
+    @lane == load.home.lane and @index == load.home.index and @is_at_end
+  } else {
+    @is_at(load.home)
+  }
 }
 
 // How many items are ahead of the gap, if `count` of them stay in its lane.
@@ -191,7 +207,7 @@ pub spec fn is_resumed<K: Key + Copy + Owned>(
   lanes: [Lane<K>],
   load: Load<K>,
 ) -> Bool {
-  if lanes.size != old_lanes.size { return to.is_at(load.home) }
+  if lanes.size != old_lanes.size { return to.is_home(load) }
   old_lane = old_lanes.get(from.lane) else return false
   lane = lanes[from.lane]
   if keys_of(lane.items) == keys_of(old_lane.items) { return to == from }
@@ -201,7 +217,7 @@ pub spec fn is_resumed<K: Key + Copy + Owned>(
 
   rest = staying(old_lane, old_load.keys)
   index = from.count_ahead(rest.size)
-  if from.lane == old_load.home.lane and index == old_load.home.index { return to.is_at(load.home) }
+  if from.lane == old_load.home.lane and index == old_load.home.index { return to.is_home(load) }
   to.lane == from.lane
     and not to.is_at_end
     and is_ahead_of(to.index, rest[index..], staying(lane, load.keys))

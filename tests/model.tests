@@ -17,7 +17,7 @@ pub type Model {
   grabbed: Text = "",
   // During a press this is the selection, and during a drag it's the keys that are carried.
   held: List<Text> = [],
-  // A step has sent the keyboard's gap to the end of a queue.
+  // The keyboard's gap has been sent to the end of a queue.
   is_queued: Bool = false,
 }
 
@@ -45,7 +45,7 @@ pub fn Model.handle(edit self, event: Event<Text>) -> Outcome<Text> {
     (:pick_up(key, selection), :nothing | :press(_)) => if keys_in(@lanes).has(key) {
       (@grabbed, @held) = (key, selection)
       @lift()
-      (@hold, @is_queued) = (:keyboard(@home()), false)
+      @go_home()
       return :picked_up
     }
     (:step(step), :keyboard(wanted)) => @step(wanted, step)
@@ -224,6 +224,13 @@ fn Model.home(self) -> Slot {
   panic("the grabbed item is on the board")
 }
 
+// With two or more items in a queue, it's as if End were then pressed.
+fn Model.go_home(edit self) {
+  home = @home()
+  (@hold, @is_queued) = (:keyboard(home), false)
+  if @lanes[home.lane].is_queue and @held.size > 1 { @step(home, :end) }
+}
+
 fn Model.shown_index(self, wanted: Slot) -> Size {
   last = @staying(wanted.lane).size
   if @is_queued { last } else { min(wanted.index, last) }
@@ -233,20 +240,24 @@ fn Model.shown_index(self, wanted: Slot) -> Size {
 fn Model.keep_place(edit self, wanted: Slot, before: Model) {
   lane = wanted.lane
   if @lanes.size != before.lanes.size {
-    (@hold, @is_queued) = (:keyboard(@home()), false)
+    @go_home()
   } else if keys_in([@lanes[lane]]) != keys_in([before.lanes[lane]]) {
     @is_queued = @is_queued and @lanes[lane].is_queue
-    end = Slot { lane, index: @staying(lane).size }
-    @hold = :keyboard(if @is_queued { end } else { @kept(wanted, before) })
+    shown = Slot { lane, index: before.shown_index(wanted) }
+    if @is_queued {
+      @hold = :keyboard(Slot { lane, index: @staying(lane).size })
+    } else if shown == before.home() {
+      @go_home()
+    } else {
+      @hold = :keyboard(@kept(shown, before))
+    }
   }
 }
 
-// Where the gap is once its lane's keys have changed, unless it's waiting at the end of a queue.
-fn Model.kept(self, wanted: Slot, before: Model) -> Slot {
-  lane = wanted.lane
-  index = before.shown_index(wanted)
-  if before.home() == (Slot { lane, index }) { return @home() }
-  for follower in before.staying(lane)[index..] {
+// The slot that's just ahead of the items that came after `shown`.
+fn Model.kept(self, shown: Slot, before: Model) -> Slot {
+  lane = shown.lane
+  for follower in before.staying(lane)[shown.index..] {
     for at, item in @staying(lane) {
       if item.key == follower.key { return Slot { lane, index: at } }
     }
