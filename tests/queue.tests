@@ -171,12 +171,12 @@ test "a gap that was stepped to a queue's end stays there, even if that's the ca
   expect dropped(board)[1] == [11, 12, 14, 13]
 }
 
-test "the arrows remember their index until an update changes the queue" {
-  (queue, index): (List<Int>, Size) = each(([11, 12, 13], 1), ([12, 13], 2))
+test "the arrows remember their index, whatever an update does to the queue's cards" {
+  queue: List<Int> = each([11, 12, 13], [12, 13], [12, 13, 14], [])
   var board = holding(with_queue(), 2, [:right])
   _ = board.update(with_queue(queue))
   _ = board.handle(:step(:right))
-  expect board.slot() == Slot { lane: 2, index }
+  expect dropped(board)[2] == [21, 2, 22, 23]
 }
 
 test "a gap stays ahead of the chosen card when its lane becomes a queue, until the next step" {
