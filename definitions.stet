@@ -272,6 +272,12 @@ internal spec fn Board.waits_at_end_of(self, lane: Int) -> Bool {
   drag.steering is :keyboard(cursor) and cursor.lane == lane and cursor.is_at_end
 }
 
+// Any drag is by keyboard, and this is the index that its arrows remember.
+internal spec fn Board.remembers(self, index: Int) -> Bool {
+  :dragging(drag) = @gesture else return true
+  drag.steering is :keyboard(cursor) and cursor.index == index
+}
+
 internal spec fn Board.carries_several(self) -> Bool {
   @gesture is :dragging(drag) and carried(@lanes, drag.load.keys).size >= 2
 }

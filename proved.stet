@@ -129,6 +129,37 @@ fn stepping_never_jumps_a_queue<K: Key + Copy + Owned>(
   )
 }
 
+// Items that wait at a queue's end go on to an ordinary lane at the index that the arrows
+// remembered, or at its end if it's shorter. That's so after any updates that keep the number of
+// lanes and leave the queue a queue.
+fn a_busy_queue_keeps_the_place<K: Key + Copy + Owned>(
+  edit board: Board<K>,
+  lane: Size,
+  index: Size,
+  updates: [(List<Lane<K>>, Options?)],
+  step: Step,
+) -> ProofOnly<Bool> {
+  require lane < board.lanes.size
+
+  claim result
+
+  spec is_waiting = board.waits_at_end_of(lane) and board.remembers(index)
+  for (lanes, options) in updates {
+    invariant lane < board.lanes.size
+    invariant if is_waiting { board.waits_at_end_of(lane) and board.remembers(index) }
+
+    if lanes.size != board.lanes.size or not lanes[lane].is_queue { return proof_only(true) }
+    _ = board.update(lanes, options) catch _ { continue }
+  }
+
+  _ = board.handle(:step(step))
+  :dropped(move) = board.handle(:drop) else return proof_only(true)
+  spec is_fair = is_waiting and move.to.lane != lane and not board.lanes[move.to.lane].is_queue
+  proof_only(
+    not is_fair or move.to.index == index or (move.to.index < index and move.before is none)
+  )
+}
+
 // Two or more items that the keyboard picks up by one in a queue, and puts down without a step,
 // land after every item that stays there if it has room. That's still so after any updates that
 // leave the grabbed item in that queue, and two or more to carry.
@@ -370,6 +401,7 @@ fn call_everything<K: Key + Copy + Owned>(
   _ = trembling_changes_nothing(edit board, at, at, [])
   _ = lane_with_room_takes_the_drop(edit board, at, 0)
   _ = stepping_never_jumps_a_queue(edit board, :end, 0, [])
+  _ = a_busy_queue_keeps_the_place(edit board, 0, 0, [], :right)
   cancel_restores(edit board, events)
   _ = one_item_is_never_stranded(edit board, 0, 0)
   key = lanes[0].items[0].key
