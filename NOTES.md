@@ -3,7 +3,6 @@
 The code calls a list a *lane*, since `List` is the language's own type.
 
 ## Open questions about the spec
-- Should the arrows keep their remembered index when an `update` changes the queue that has the gap? The ticket only says that steps keep it, so they go on from the gap's new index, as in any lane. On a busy queue, that loses the user's place.
 - May the window stop early while there's no gap? The ticket leaves those stops alone, but passing a short, full lane can take the gap from a neighbor and then give it back. Where that would be the same slot, rule 17 wins: the window waits, with no gap, until the pointer moves.
 
 ## Rules that must always hold
@@ -55,7 +54,7 @@ The code calls a list a *lane*, since `List` is the language's own type.
 - Canceling doesn't undo scrolling, and nor does an `update` that takes the window away.
 - `update` matches lanes by position. A drag carries on unless the grabbed item has gone, and the keyboard's gap goes back to that item if the number of lanes has changed.
 - Once an `update` brings the grabbed item's own place to the keyboard's gap, the gap follows that item, unless it was sent to the end of a queue. With 1 2 3 4, pick up 2 and step to just ahead of 4. If updates give 1 2 4 and then 1 2 9 4, a drop leaves 1 2 9 4.
-- The arrows keep their remembered index over an `update` that leaves the gap's lane with the same keys in the same order. Carried items count in that, and sizes don't. After any other, they go on from the gap's new index.
+- The arrows keep their remembered index over an `update` that leaves the gap's lane with the same keys in the same order. Carried items count in that, and sizes don't. They also keep it over one that keeps the gap at the end of a queue that it was sent to. After any other, they go on from the gap's new index, or from the grabbed item's if the gap was sent back to that item.
 - If `update` shrinks the item that a pointer holds, it's held at its nearest point to where it was pressed.
 - No item joins a drag that's under way, even if it was selected, or was carried until an earlier `update` removed it.
 - A lane is a queue only if it's marked as one. A pointer gets a queue's end wherever along it it points, even with the queue's own items, and nothing scrolls to show that gap unless the pointer is at an edge.

@@ -110,7 +110,7 @@ A large selection would fill the view, so set `pile_limit`. Two or more carried 
 Give a lane `is_queue: true` if it's first come, first served. These rules hold for one item, a selection or a pile, along either axis. Capacity, canceling, the move and scrolling are as in any lane.
 - Wherever along a queue a pointer is, the gap opens at its end, after the last item that stays. That's also how a user sends one of its own items to the back.
 - A step into a queue gives its end, and so do an arrow along it, Home and End. None of these changes the index that the arrows remember, so crossing a queue doesn't lose the user's place.
-- If an `update` adds items to the queue, the gap is after those too. As in any lane whose keys have changed, the arrows then go on from the gap's new index.
+- If an `update` adds items to the queue, the gap is after those too. An update that keeps the gap at the end that it was sent to leaves the arrows' index as well.
 - One item that the keyboard picks up in a queue starts at its own place, so it keeps its turn if it's put straight down. Two or more start at the queue's end, as if End had been pressed, and go there whenever an `update` would send their gap to that place.
 - The keyboard's gap doesn't move just because an `update` marks or unmarks its lane.
 
@@ -159,7 +159,7 @@ These hold for every call that returns, with Int or Text keys. Other types of ke
 **Queues**
 - When a pointer asks for a queue that has room, the gap is after every item that stays there.
 - Items that are stepped into a queue, or along it, land after every item that stays there, if it has room. That's still so after any updates that keep the number of lanes and the grabbed item, and leave it a queue.
-- Those steps keep the index that the arrows remember for the next lane, though an `update` may change it.
+- Those steps keep the index that the arrows remember for the next lane, and so do those updates.
 - No event changes which lanes are queues.
 
 This doesn't mean that nothing can jump a queue. If an update marks a lane while the keyboard's gap is in the middle of it, a drop puts the items there, ahead of those that were waiting.
@@ -170,7 +170,7 @@ In every rule about `update`, a lane means a position in the list of lanes. If y
 - `Board.new` and `update` fail exactly when a key is repeated, or all the items together, with spacing and padding, are over a billion units long. A failed `update` changes nothing.
 - `update` keeps the window's scroll and each lane's, and keeps the options unless it's given new ones.
 - A drag carries on exactly when the grabbed item is still there, with the carried items that are left and no others. `update` returns `:canceled` if the drag ended, and otherwise `:gap_moved` exactly when `slot()` has changed.
-- If `update` keeps the number of lanes, and leaves the lane of the keyboard's gap with the same keys in the same order, the gap keeps its index, and so do the arrows. Any other update places the gap by the rules under Events, whether or not there's room, and the arrows go on from there.
+- If `update` keeps the number of lanes, and leaves the lane of the keyboard's gap with the same keys in the same order, the gap keeps its index, and so do the arrows. Any other update places the gap by the rules under Events, whether or not there's room. The arrows go on from there, except at a queue's end, where they do as "Queues" says.
 - An item that the keyboard picks up alone and puts down without a step leaves the lanes as they were last accepted, whatever updates came in between.
 - If the keyboard's gap is just ahead of an item X, and isn't at the grabbed item's own place, it's still just ahead of X after the next update. That update has to keep the number of lanes and the grabbed item, and leave X in its lane, with room there for the drop.
 

@@ -96,13 +96,10 @@ pub fn resumed<K: Key + Copy + Owned>(
   // If lanes have come or gone, the position that was asked for may now mean another lane.
   if lanes.size != old_lanes.size { return Cursor.home(load) }
 
-  // The gap has no reason to move, and this keeps the index that the arrows remember.
+  // The cursor still means what it did, and this keeps the index that the arrows remember.
   lane = cursor.lane
+  if cursor.is_at_end and lanes[lane].is_queue { return cursor }
   if has_same_keys(old_lanes[lane], lanes[lane]) { return cursor }
-
-  if cursor.is_at_end and lanes[lane].is_queue {
-    return Cursor { ..cursor, index: staying_items(lanes[lane], load.keys).size }
-  }
 
   rest = staying_items(old_lanes[lane], old_load.keys)
   place = Slot { lane, index: cursor.gap_index(rest.size) }
@@ -211,9 +208,7 @@ pub spec fn is_resumed<K: Key + Copy + Owned>(
   old_lane = old_lanes.get(from.lane) else return false
   lane = lanes[from.lane]
   if keys_of(lane.items) == keys_of(old_lane.items) { return to == from }
-  if from.is_at_end and lane.is_queue {
-    return to.lane == from.lane and to.is_at_end and to.index == staying(lane, load.keys).size
-  }
+  if from.is_at_end and lane.is_queue { return to == from }
 
   rest = staying(old_lane, old_load.keys)
   index = from.count_ahead(rest.size)

@@ -243,14 +243,9 @@ fn Model.keep_place(edit self, wanted: Slot, before: Model) {
     @go_home()
   } else if keys_in([@lanes[lane]]) != keys_in([before.lanes[lane]]) {
     @is_queued = @is_queued and @lanes[lane].is_queue
+    if @is_queued { return }
     shown = Slot { lane, index: before.shown_index(wanted) }
-    if @is_queued {
-      @hold = :keyboard(Slot { lane, index: @staying(lane).size })
-    } else if shown == before.home() {
-      @go_home()
-    } else {
-      @hold = :keyboard(@kept(shown, before))
-    }
+    if shown == before.home() { @go_home() } else { @hold = :keyboard(@kept(shown, before)) }
   }
 }
 
