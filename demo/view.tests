@@ -89,3 +89,47 @@ test "Done is headed as a queue, and a card that's let go at its top goes to its
   demo.mouse(:release(:left), 65, 2)
   expect demo.app.board.lanes[3].items.map(item => item.key) == ["Pick a date", "Book the hall"]
 }
+
+fn Demo.drag(edit self, from: (Int, Int), to: (Int, Int)) {
+  @mouse(:press(:left), from.0, from.1)
+  @mouse(:drag(:left), to.0, to.1)
+}
+
+// What the screen has above a lane's frame, and below it.
+fn Demo.edges(edit self, lane: Size) -> (Text, Text) {
+  frame = @app.board.frame(lane)
+  screen = @screen()
+  rows = [frame.y - 1, frame.y + frame.height].map(row => screen.lines()[row].pad_end(80))
+  cells = rows.map(row => row.char_list()[frame.x..frame.x + frame.width].map(cell => "{cell}"))
+  (cells[0].join(""), cells[1].join(""))
+}
+
+// "Done" gets the first five cards of "To do". The wheel may then take it back to its top.
+fn with_long_queue() -> Demo {
+  var demo = Demo {}
+  for _ in 0..5 {
+    demo.drag((5, 3), (65, 11))
+    demo.mouse(:release(:left), 65, 11)
+  }
+
+  for _ in 0..each(0, 3) { demo.mouse(:scroll_up, 65, 11) }
+  demo
+}
+
+test "a marker shows at the foot of a lane whose gap is below it" {
+  var demo = with_long_queue()
+  demo.drag((5, 3), (65, 11))
+  (head, foot) = demo.edges(3)
+  expect foot.contains("▼") and not head.contains("▲")
+  demo.mouse(:release(:left), 65, 11)
+  expect not demo.screen().contains("▼")
+}
+
+test "a card that's dropped out of sight is scrolled into view, with the focus" {
+  var demo = with_long_queue()
+  demo.drag((5, 3), (65, 11))
+  demo.mouse(:release(:left), 65, 11)
+  screen = demo.screen()
+  expect screen.lines()[19].ends_with("┃Buy candles     ┃")
+  expect screen.lines()[20].ends_with("╰────────────────╯")
+}
