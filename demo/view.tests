@@ -1,3 +1,5 @@
+import random { Rng }
+
 type Demo { app: App = App.new(), session: ui.Session = ui.Session.new((80, 24)) }
 
 fn Demo.screen(edit self) -> Text {
@@ -104,14 +106,20 @@ fn Demo.edges(edit self, lane: Size) -> (Text, Text) {
   (cells[0].join(""), cells[1].join(""))
 }
 
-// "Done" gets the first five cards of "To do". The wheel may then take it back to its top.
-fn with_long_queue() -> Demo {
+// "Done" gets this many of the first cards of "To do".
+fn with_done(count: Int) -> Demo {
   var demo = Demo {}
-  for _ in 0..5 {
+  for _ in 0..count {
     demo.drag((5, 3), (65, 11))
     demo.mouse(:release(:left), 65, 11)
   }
 
+  demo
+}
+
+// "Done" overflows, and the wheel may have taken it back to its top.
+fn with_long_queue() -> Demo {
+  var demo = with_done(5)
   for _ in 0..each(0, 3) { demo.mouse(:scroll_up, 65, 11) }
   demo
 }
@@ -132,4 +140,47 @@ test "a card that's dropped out of sight is scrolled into view, with the focus" 
   screen = demo.screen()
   expect screen.lines()[19].ends_with("┃Buy candles     ┃")
   expect screen.lines()[20].ends_with("╰────────────────╯")
+}
+
+// Most of these take cards to "To do" or "Done", which have no capacity and so can overflow.
+fn Demo.act(edit self, edit rng: Rng) {
+  (column, row) = ([5, 5, 25, 65, 65][rng.below(5)], rng.below(24))
+  keys = [" ", " ", "\r", "\u{1b}[A", "\u{1b}[B", "\u{1b}[C", "\u{1b}[D"]
+  match rng.below(10) {
+    0..=2 => @drag(([5, 65][rng.below(2)], 2 + rng.below(19)), (column, row))
+    3..=4 => @mouse(:release(:left), column, row)
+    5 => for _ in 0..8 {
+      @mouse(if row % 2 == 0 { :scroll_up } else { :scroll_down }, column, row)
+    }
+    6 => @session.advance(frame_time)
+    else => @session.send_keys(keys[rng.below(keys.size)])
+  }
+
+  _ = @screen()
+}
+
+test "a gap that's out of sight always has a marker, and a drop shows the focused card" (
+  seed: u64,
+) {
+  var rng = random.new(seed)
+  var demo = with_done(rng.below(7))
+  for _ in 0..50 {
+    was_dragging = demo.app.board.is_dragging()
+    demo.act(edit rng)
+    board = copy demo.app.board
+    for lane in 0..board.lanes.size {
+      frame = board.frame(lane)
+      gap = if board.slot()?.lane == lane { board.gap() else frame } else { frame }
+      (head, foot) = demo.edges(lane)
+      expect head.contains("▲") == (gap.y + gap.height <= frame.y)
+      expect foot.contains("▼") == (gap.y >= frame.y + frame.height)
+    }
+
+    if was_dragging and demo.app.notice.starts_with("Moved") {
+      card = board.placements().first_where(each => each.key == demo.app.focus)
+        else panic("the focus is on a card")
+      frame = board.frame(card.lane)
+      expect frame.y <= card.rect.y and card.rect.y + card.rect.height <= frame.y + frame.height
+    }
+  }
 }
