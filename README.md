@@ -42,7 +42,7 @@ shop is shifted by 0, 48
 wash went to lane 1, at 0
 ```
 
-demo/ is a task board for the terminal, with the mouse, the keyboard, selection, piles, a queue and scrolling. Build it with `stet build demo/main.stet -o tmp/demo`, and run tmp/demo.
+demo/ is a task board for the terminal, with the mouse, the keyboard, selection, piles, a queue and scrolling. It draws a marker at a lane's edge when the gap is wholly beyond it, and scrolls the focused card into view after a drop. Build it with `stet build demo/main.stet -o tmp/demo`, and run tmp/demo.
 
 ## Events
 `board.handle(event)` returns `:nothing`, `:clicked(key)`, `:picked_up`, `:gap_moved`, `:dropped(move)` or `:canceled`.

@@ -1,5 +1,5 @@
 // The demo's state, and how the terminal's events become the board's. Lengths are in cells.
-import draglists { Board, Event, Item, Lane, Options, Point, Rect, Step }
+import draglists { Board, Event, Item, Lane, Options, Placement, Point, Rect, Step }
 import extra/tui
 
 pub const lane_titles: List<Text> = ["To do", "Doing", "Review", "Done"]
@@ -111,6 +111,7 @@ fn App.send(edit self, event: Event<Text>) {
       @focus = move.keys[0]
       @selection.clear()
       @finish("Moved {move.keys.size.with_noun("card", "cards")} to {lane_titles[move.to.lane]}.")
+      @reveal_focus()
     }
     :canceled => @finish("Put back.")
   }
@@ -133,18 +134,13 @@ fn App.toggle(edit self, key: Str) {
 fn App.turn_wheel(edit self, at: Point, rows: Int) {
   lane = @board.lanes.find_where(each => each.frame.x <= at.x < each.frame.x + each.frame.width)
     else return
-  @scroll_by(lane, rows)
-}
-
-fn App.scroll_by(edit self, lane: Size, rows: Int) {
   @send(:scrolled(:lane(lane, (@board.lane_scroll(lane) + rows).clamp(0, @board.max_scroll(lane)))))
 }
 
 // Moves the focus to the nearest card in a direction, and scrolls that into view.
 fn App.move_focus(edit self, step: Step) {
-  cards = @board.placements()
-  now = cards.first_where(card => card.key == @focus) else panic("the focus is on a card")
-  candidates = cards.filter(card => match step {
+  now = @focused_card()
+  candidates = @board.placements().filter(card => match step {
     :up | :home => card.lane == now.lane and card.rect.y < now.rect.y
     :down | :end => card.lane == now.lane and card.rect.y > now.rect.y
     :left => card.lane < now.lane
@@ -156,7 +152,17 @@ fn App.move_focus(edit self, step: Step) {
     card => ((card.lane - now.lane).abs(), preference * (card.rect.y - now.rect.y).abs())
   ) else return
   @focus = next.key
-  frame = @board.frame(next.lane)
-  overhang = next.rect.y + next.rect.height - (frame.y + frame.height)
-  @scroll_by(next.lane, min(next.rect.y - frame.y, max(0, overhang)))
+  @reveal_focus()
+}
+
+fn App.reveal_focus(edit self) {
+  card = @focused_card()
+  frame = @board.frame(card.lane)
+  overhang = card.rect.y + card.rect.height - (frame.y + frame.height)
+  offset = @board.lane_scroll(card.lane) + min(card.rect.y - frame.y, max(0, overhang))
+  _ = @board.handle(:scrolled(:lane(card.lane, offset)))
+}
+
+fn App.focused_card(self) -> Placement<Text> {
+  @board.placements().first_where(card => card.key == @focus) else panic("the focus is on a card")
 }

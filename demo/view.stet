@@ -44,8 +44,20 @@ fn draw(app: App, edit screen: Frame) {
     put_rows(edit screen, card_rows(card, app), card.rect, clip, style)
   }
 
+  if board.slot() is some(slot) and board.gap() is some(gap) {
+    mark_hidden_gap(edit screen, gap, board.frame(slot.lane))
+  }
+
   screen.put(0, 22, app.notice, Style { color: :yellow })
   screen.put(0, 23, help, Style { dim: true })
+}
+
+// Points to a gap that's wholly beyond an edge of its lane's frame, from just outside that edge.
+fn mark_hidden_gap(edit screen: Frame, gap: Rect, frame: Rect) {
+  (column, foot) = (frame.x + frame.width / 2 - 2, frame.y + frame.height)
+  style = Style { color: :cyan, bold: true }
+  if gap.y + gap.height <= frame.y { screen.put(column, frame.y - 1, " ▲▲ ", style) }
+  if gap.y >= foot { screen.put(column, foot, " ▼▼ ", style) }
 }
 
 fn card_rows(card: Placement<Text>, app: App) -> List<Text> {

@@ -133,6 +133,16 @@ test "a marker shows at the foot of a lane whose gap is below it" {
   expect not demo.screen().contains("▼")
 }
 
+test "a marker shows at the head of a lane whose gap is above it" {
+  var demo = with_done(6)
+  demo.session.send_event(:key(:home, :plain))
+  demo.session.send_keys("\r")
+  for _ in 0..2 { demo.mouse(:scroll_down, 65, 11) }
+  expect not demo.screen().contains("▲")
+  demo.mouse(:scroll_down, 65, 11)
+  expect demo.edges(3).0.contains("▲")
+}
+
 test "a card that's dropped out of sight is scrolled into view, with the focus" {
   var demo = with_long_queue()
   demo.drag((5, 3), (65, 11))
