@@ -149,6 +149,7 @@ These hold for every call that returns, with Int or Text keys. Other types of ke
 - `gap()` is there exactly when `slot()` is.
 - Unless there's a pile, the gap starts at that slot and is just long enough for the carried items, and the drop puts them in it without making any other item jump.
 - A new board isn't scrolled. A `:scrolled` event sets the one offset that it names, and `frame` moves with the window.
+- While a lane has the gap, a pointer never asks for the window to go along it further than it takes to show that end of what's drawn in its frame, or another frame that's in line with it. That it gets that far is only tested.
 
 **Piles**
 - There's a pile exactly when two or more items are carried and they're longer than the limit, even after an `update`. `pile_size()` counts them, each has its depth, and no other item has one.
@@ -160,6 +161,7 @@ These hold for every call that returns, with Int or Text keys. Other types of ke
 - When a pointer asks for a queue that has room, the gap is after every item that stays there.
 - Items that are stepped into a queue, or along it, land after every item that stays there, if it has room. That's still so after any updates that keep the number of lanes and the grabbed item, and leave it a queue.
 - Those steps keep the index that the arrows remember for the next lane, and so do those updates.
+- Two or more items that the keyboard picks up by one in a queue, and puts down without a step, land after every item that stays there, if it has room. That's still so after any updates that leave the grabbed item in that queue, and two or more to carry.
 - No event changes which lanes are queues.
 
 This doesn't mean that nothing can jump a queue. If an update marks a lane while the keyboard's gap is in the middle of it, a drop puts the items there, ahead of those that were waiting.
@@ -175,7 +177,9 @@ In every rule about `update`, a lane means a position in the list of lanes. If y
 - If the keyboard's gap is just ahead of an item X, and isn't at the grabbed item's own place, it's still just ahead of X after the next update. That update has to keep the number of lanes and the grabbed item, and leave X in its lane, with room there for the drop.
 
 ## What's only tested
-- `max_scroll` and `scroll_requests`, including that scrolling starts at a lane's edge, that it stops, where it stops for a pile, and that it never turns the gap back within a lane under a still pointer.
+- `max_scroll` and the rest of `scroll_requests`, including that scrolling starts at an edge, that it stops, where a lane stops for a pile, and that a corner takes the window across to the last lane.
+- That the requested scrolling never brings the gap back to a slot under a still pointer, over lanes that stand side by side.
+- The sample board.
 - That a drag that isn't a pile is the same in every way as with the limit off. The rules above are proved for it whatever the limit is.
 - That a board with no queue is the same in every way as before there were queues. The rules above are proved for it.
 - That giving the board the same lanes or offsets again changes nothing that it reports.

@@ -84,34 +84,15 @@ pub spec fn Board.may_scroll_window_to(self, corner: Point) -> Bool {
   if drag.steering is :keyboard(_) { return true }
   slot = @slot() else return true
   lane = @lanes.get(slot.lane) else return false
-  Options { axis, spacing, padding, .. } = @options()
-  size = @options().window else return false
-
+  Options { spacing, padding, .. } = @options()
   (empty_room, gap_length) = if @has_pile() {
     (drag.load.indent(slot.lane), Int(drag.load.grabbed_size))
   } else {
     (0, length_of(carried(@lanes, drag.load.keys), spacing) - spacing)
   }
 
-  (first, last) = ends_of(lane.frame, axis)
-  start = first - @lane_scroll(slot.lane) + empty_room
-  end = start + length_of(staying(lane, drag.load.keys), spacing) + gap_length + 2 * padding
-  (from, to, length) = match axis {
-    :vertical => (@window_scroll().y, corner.y, size.height)
-    :horizontal => (@window_scroll().x, corner.x, size.width)
-  }
-
-  is_on_the_way(from, to, length, (start.clamp(first, last), end.clamp(first, last)))
-    or any at, other in @lanes {
-      at != slot.lane
-        and not are_side_by_side(lane.frame, other.frame, axis)
-        and is_on_the_way(from, to, length, ends_of(other.frame, axis))
-    }
-}
-
-// A window of this length goes back only until the first end shows, and forward until the second.
-spec fn is_on_the_way(from: Int, to: Int, length: Int, ends: (Int, Int)) -> Bool {
-  to == from or if to < from { ends.0 <= to } else { to + length <= ends.1 }
+  end = empty_room + length_of(staying(lane, drag.load.keys), spacing) + gap_length + 2 * padding
+  scrolling.is_needed(corner, slot.lane, empty_room, end, @layout)
 }
 
 // Two or more items are carried, and lined up they'd be longer than the pile limit.

@@ -7,9 +7,7 @@ part definitions, proofs/draglists
 import ./core/drag { Drag }
 import ./core/drawing
 import ./core/keyboard { Cursor }
-import ./core/geometry {
-  are_equally_long, are_side_by_side, ends_of, is_inside, is_wholly_before, max_length,
-}
+import ./core/geometry { are_equally_long, is_inside, is_wholly_before, max_length }
 import ./core/lanes as lane_rules {
   all_items, are_keys_unique, can_hold, carried, carried_keys, copies, has_key, is_moved,
   is_on_board, keys_of, length_of, move_items, repeated_key, staying,

@@ -1,8 +1,8 @@
 // Laws about several calls. This file is only here for its proofs, and users can't import it.
 import ./draglists {
-  Board, Event, Lane, Options, Placement, Position, Rect, Slot, Step, is_offered_its_place,
-  keeps_its_side, pile_gap_fits, pile_lands_as_shown, lands_as_shown, lands_in_place, stays_ahead,
-  stays_in_place,
+  Board, Event, Lane, Options, Placement, Position, Rect, Slot, Step, carries_one, home_is_in,
+  is_offered_its_place, keeps_its_side, pile_gap_fits, pile_lands_as_shown, lands_as_shown,
+  lands_in_place, stays_ahead, stays_in_place,
 }
 import ./core/geometry { are_equally_long, is_inside }
 import ./core/keyboard { is_across }
@@ -176,6 +176,7 @@ fn a_selection_never_jumps_its_queue<K: Key + Copy + Owned>(
 
   if not is_queued_in(board.lanes, lane, key) { return proof_only(true) }
   _ = board.handle(:pick_up(key, selection))
+  proof home_is_in(board, lane, key)
   spec var are_several = board.carries_several()
   for (lanes, options) in updates {
     invariant board.has_grabbed(key)
@@ -183,6 +184,7 @@ fn a_selection_never_jumps_its_queue<K: Key + Copy + Owned>(
 
     if not is_queued_in(lanes, lane, key) { return proof_only(true) }
     _ = board.update(lanes, options) catch _ { continue }
+    proof home_is_in(board, lane, key)
     spec are_several = are_several and board.carries_several()
   }
 
@@ -229,6 +231,7 @@ fn putting_straight_down_moves_nothing<K: Key + Copy + Owned>(
 
   var given = copy board.lanes
   _ = board.handle(:pick_up(key, []))
+  proof carries_one(board, key)
   for (lanes, options) in updates {
     // Each update leaves the gap at the item's own place, or else ends the drag.
     invariant identical(board.lanes, given) and board.leaves_in_place(key)

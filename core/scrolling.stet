@@ -1,6 +1,6 @@
 // Decides what to ask the caller to scroll during a drag.
 import ./drag { Drag }
-import ./geometry { Axis, Point, Rect, Span, max_length }
+import ./geometry { Axis, Point, Rect, Span, are_side_by_side, ends_of, max_length }
 import ./lanes { Lane, Slot }
 import ./layout { Layout, Scroll }
 import ./load { Load }
@@ -51,6 +51,8 @@ pub fn requests<K: Key + Copy + Owned>(
   layout: Layout,
   elapsed: Duration,
 ) -> List<Scroll> {
+  claim every request in result { is_within_stops(request, drag, layout) }
+
   match drag.steering {
     :pointer(pointer) => if pointer_request(drag, pointer, layout, elapsed) is some(request) {
       [request]
@@ -81,6 +83,8 @@ fn window_for_pointer<K: Key + Copy + Owned>(
   layout: Layout,
   elapsed: Duration,
 ) -> Scroll? {
+  claim if result is some(request) { is_within_stops(request, drag, layout) }
+
   window = try layout.window()
   if layout.in_window(pointer.aim) is none { return none }
   options = layout.options
@@ -141,7 +145,16 @@ fn worth_showing<K: Key + Copy + Owned>(load: Load<K>, lane: Size, layout: Layou
   start = frame.start - layout.lane_scroll(lane)
   var first = (start + load.empty_room(lane)).clamp(frame.start, frame.end())
   var last = (start + length_with_gap(load, lane, layout.options)).clamp(frame.start, frame.end())
+  spec drawn = (first, last)
   for at, other in layout.frames {
+    invariant first == drawn.0 or any each, rect in layout.frames {
+      each != lane and not are_side_by_side(own, rect, axis) and first == ends_of(rect, axis).0
+    }
+
+    invariant last == drawn.1 or any each, rect in layout.frames {
+      each != lane and not are_side_by_side(own, rect, axis) and last == ends_of(rect, axis).1
+    }
+
     if at != lane and other.span(axis.other()).overlaps(own.span(axis.other())) {
       first = min(first, other.span(axis).start)
       last = max(last, other.span(axis).end())
@@ -293,4 +306,46 @@ fn advanced(offset: Int, distance: Int, low: Int, high: Int) -> Int {
   claim if low <= offset <= high { low <= result <= high }
 
   (offset + distance).clamp(min(low, offset), max(high, offset))
+}
+
+// The claims are written in terms of these definitions, which are never compiled.
+
+// If this is a pointer's request for the window, and a lane has the gap, that lane needs it.
+pub spec fn is_within_stops<K: Key + Copy + Owned>(
+  request: Scroll,
+  drag: Drag<K>,
+  layout: Layout,
+) -> Bool {
+  if drag.steering is :keyboard(_) { return true }
+  :window(corner) = request else return true
+  slot = drag.slot(layout) else return true
+  end = length_with_gap(drag.load, slot.lane, layout.options)
+  is_needed(corner, slot.lane, drag.load.empty_room(slot.lane), end, layout)
+}
+
+// What's drawn in this lane runs from `start` to `end`. On its way to the corner, the window
+// doesn't pass the point where the end of that shows, as far as it's in the frame, or the end of
+// another frame that's in line with it.
+pub spec fn is_needed(corner: Point, lane: Int, start: Int, end: Int, layout: Layout) -> Bool {
+  own = layout.frames.get(lane) else return false
+  size = layout.options.window else return false
+  axis = layout.options.axis
+  (first, last) = ends_of(own, axis)
+  origin = first - layout.lane_scroll(lane)
+  drawn = ((origin + start).clamp(first, last), (origin + end).clamp(first, last))
+  (from, to, length) = match axis {
+    :vertical => (layout.window_scroll.y, corner.y, size.height)
+    :horizontal => (layout.window_scroll.x, corner.x, size.width)
+  }
+
+  is_on_the_way(from, to, length, drawn) or any at, other in layout.frames {
+    at != lane
+      and not are_side_by_side(own, other, axis)
+      and is_on_the_way(from, to, length, ends_of(other, axis))
+  }
+}
+
+// A window of this length goes back only until the first end shows, and forward until the second.
+spec fn is_on_the_way(from: Int, to: Int, length: Int, ends: (Int, Int)) -> Bool {
+  to == from or if to < from { ends.0 <= to } else { to + length <= ends.1 }
 }

@@ -78,13 +78,42 @@ internal proof fn is_offered_its_place<K: Key + Copy + Owned>(
   require board.gesture is :dragging(drag)
     and drag.load.is_of(board.lanes[lane].items[index].key, [])
     and drag.steering is :keyboard(cursor)
-    and cursor.is_at(drag.load.home)
+    and cursor.is_home(drag.load)
 
   claim board.slot() == Slot { lane, index }
 
+  carries_one(board, board.lanes[lane].items[index].key)
   if board.gesture is :dragging(drag) {
     home_is_at(board, lane, index)
     lane_rules.one_is_carried(board.lanes, drag.load.keys, drag.load.grabbed, lane, index)
+  }
+}
+
+// Only one item has the key, so a drag of just that key keeps its turn in a queue.
+internal proof fn carries_one<K: Key + Copy + Owned>(board: Board<K>, key: K) {
+  require every other: K {
+    if board.is_carrying(other) { other == key }
+  }
+
+  claim not board.carries_several()
+
+  if board.gesture is :dragging(drag) {
+    items = carried(board.lanes, drag.load.keys)
+    lane_rules.key_is_carried_once(board.lanes, drag.load.keys, key)
+    prove every item in items { item.key == key }
+    prove if items.size >= 2 { items[0].key == key and items[1].key == key }
+  }
+}
+
+// Only one item has the grabbed key, so the load's home is in the lane that holds it.
+internal proof fn home_is_in<K: Key + Copy + Owned>(board: Board<K>, lane: Size, key: K) {
+  require board.has_grabbed(key) and lane < board.lanes.size
+  require board.lanes[lane].items.any(item => item.key == key)
+
+  claim board.gesture is :dragging(drag) and drag.load.home.lane == lane
+
+  if board.lanes[lane].items.find_where(item => item.key == key) is some(index) {
+    home_is_at(board, lane, index)
   }
 }
 
@@ -144,6 +173,7 @@ internal proof fn stays_in_place<K: Key + Copy + Owned>(held: Board<K>, updated:
 
   claim updated.leaves_in_place(key)
 
+  carries_one(updated, key)
   if held.gesture is :dragging(drag) and updated.lanes.size == held.lanes.size {
     at = drag.load.home.lane
     items = held.lanes[at].items
