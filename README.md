@@ -73,7 +73,7 @@ In a drag by keyboard, an update keeps the gap in its place:
 | `scroll_requests(elapsed)` | The offsets that you should scroll to now |
 | `frame(lane)`, `lane_scroll(lane)`, `max_scroll(lane)`, `window_scroll()` | Where a lane is, and how things are scrolled |
 
-- Lengths are whole numbers up to a billion, in any unit. For fractions of a pixel, use a smaller unit and scale the options.
+- Lengths are whole numbers up to a billion, in any unit, and an item's size starts at 1. For fractions of a pixel, use a smaller unit and scale the options.
 - A lane accepts drops in its frame and within `reach` of it. Don't resize a frame to fit the gap, since that would move lanes under the pointer. If the items and the gap overflow it, let it scroll as far as `max_scroll`, and pull it back if that shrinks, as a browser does.
 
 | Option | Default | What it sets |
@@ -117,6 +117,14 @@ Give a lane `is_queue: true` if it's first come, first served. These rules hold 
 **Under a pointer, a long queue's gap may be out of sight,** since a lane only scrolls while the pointer is at its edge. If `gap()` is outside `frame(lane)`, draw a marker at that edge. A drag by keyboard asks for its gap to be scrolled into view, as usual.
 
 ## Limits
+- **Send only one pointer's events.** The board can't tell two fingers apart. Until a drag has started, a second press replaces the first, so the first finger's next move drags the second one's item.
+- **An item's size starts at 1,** and a size of 0 panics. Give a collapsed or unmeasured item a size of 1, or leave it out.
+- **Lanes have no keys, and are matched by position.** If an `update` swaps or removes lanes, a scroll offset stays at its position and passes to another list, even one that can't scroll that far. So does a gap that was stepped to, if the number of lanes is the same, and the update may report nothing. Send `:cancel` before you reorder your lanes, and report their offsets afterward.
+- **A click that slips beyond the `slack` is a drag.** In a queue, that sends the item to the back, which may be out of sight. Raise the slack if that's too easy.
+- **A press keeps its item when an `update` moves that item,** even to another lane. If the click then slips, the item is dropped under the pointer, which undoes that move. To prevent it, send `:cancel` when the pressed item changes lanes.
+- **A lane that has just become a queue can be jumped.** Marking it doesn't move the keyboard's gap, so a drop before the next step can put the items ahead of some that were waiting.
+- **A pile can leave a scrolled lane looking empty, with its gap out of sight.** If it carries off many of that lane's items, the rest close up, and may all be before the frame's start. The lane only scrolls back once the pointer goes to that edge, so draw a marker there.
+- **Items can land in a lane that's wholly outside the window,** if it's the nearest to the pointer and within `reach`.
 - **A frame with no area still takes drops,** by keyboard or from within `reach`, so that an empty lane that has shrunk to nothing can be filled. To hide a lane, leave it out of the lanes that you give. Or give it a `capacity` of 0, so that it takes no items from other lanes.
 - **The gap may open out of sight** when items are held past the end of a frame or the window. That's how a user drops at the end of a lane whose frame just fits its items. Carry out `scroll_requests`, which scrolls toward it. If `gap()` is still outside `frame(lane)` or the window, draw a marker at that edge. Spare room at the end of a frame lets its last gap show.
 - **Where lanes are stacked or overlap, the gap can come back to a slot under a still pointer,** while the window scrolls across them. A wide lane can lose the gap to a narrow one, and then get it back. Over lanes that stand side by side it never does, if you only scroll as you're asked to.
