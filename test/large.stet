@@ -1,6 +1,6 @@
 // Drags half of a million items, which fill nearly all of the length that a board may have, and
 // prints how long the calls take.
-import draglists { Board, Item, Lane, Options, Point, Rect, Slot }
+import draglists { Board, Extent, Item, Lane, Options, Point, Rect, Slot }
 
 const lane_count = 10
 const lane_size = 100_000
@@ -58,6 +58,26 @@ fn main() {
   update_under_the_keyboard(edit board)
   carry_a_pile(evens)
   join_a_queue(evens)
+  hold_in_a_corner()
+}
+
+// The frames fit their items, so the window goes across to the last lane and then past every slot
+// in it.
+fn hold_in_a_corner() {
+  lanes = List.filled_by(lane_count, position => {
+    short = lane(position)
+    Lane { ..short, frame: Rect { ..short.frame, height: short.items.sum(item => item.size) + 1 } }
+  })
+
+  var board = Board.new(lanes, Options { window: Extent { width: 300, height: 1000 } })
+  _ = board.handle(:press(Point { x: 50, y: 0 }, []))
+  _ = board.handle(:move(Point { x: 299, y: 999 }))
+  timed("scroll the window", 2 * lane_size, () => {
+    for request in board.scroll_requests(1s) { _ = board.handle(:scrolled(request)) }
+  })
+
+  check(board.slot() == Slot { lane: 9, index: lane_size }, "the slot in the window's corner")
+  check(board.gap()?.y == 999, "where the window stops")
 }
 
 // The same items are taken to the second lane, which is a queue, by pointer and then by keyboard.
@@ -87,6 +107,9 @@ fn join_a_queue(evens: [Int]) {
   timed("update a queue", 1, () => { _ = board.update(lanes) })
   timed("drop in a queue", 1, () => { _ = board.handle(:drop) })
   check(board.lanes[1].items[end.index + 1..].map(item => item.key) == evens, "the queue's order")
+
+  timed("pick up in a queue", 1, () => { _ = board.handle(:pick_up(0, [0, 2])) })
+  check(board.slot()?.index == board.lanes[1].items.size - 2, "a selection's slot in its queue")
 }
 
 // The same items are held by the last of them in the first lane, and taken to the start of that
