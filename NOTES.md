@@ -4,6 +4,7 @@ The code calls a list a *lane*, since `List` is the language's own type.
 
 ## Open questions about the spec
 - May the window stop early while there's no gap? The ticket leaves those stops alone, but passing a short, full lane can take the gap from a neighbor and then give it back. Where that would be the same slot, rule 17 wins: the window waits, with no gap, until the pointer moves.
+- Which index do the arrows remember when an `update` changes the number of lanes, and a selection's gap was already at the end of the grabbed card's queue? One rule sends it there afresh, as if End had been pressed at that card's place, and another leaves the index alone. They take the card's index, since the old position may now mean another lane.
 
 ## Rules that must always hold
 1. No card is ever lost or doubled: each is in exactly one list.
