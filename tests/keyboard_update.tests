@@ -1,34 +1,13 @@
 // Where an update leaves the gap of a drag by keyboard.
-import draglists { Board, Item, Lane, Move, Rect, Slot, Step }
-
-// The lanes stand from left to right, and each has the capacity.
-fn lanes_of(lists: [List<Int>], capacity: Size? = none) -> List<Lane<Int>> {
-  List.filled_by(lists.size, position => Lane<Int> {
-    items: lists[position].map(key => Item<Int> { key, size: 20 }),
-    frame: Rect { x: 120 * position, y: 0, width: 100, height: 300 },
-    capacity,
-  })
-}
-
-// Picks up the first of `selection` with the rest of it, and takes the steps.
-fn holding(take lanes: List<Lane<Int>>, selection: [Int], steps: [Step]) -> Board<Int> {
-  var board = Board.new(lanes)
-  expect board.handle(:pick_up(selection[0], selection)) == :picked_up
-  for step in steps { _ = board.handle(:step(step)) }
-  board
-}
+import draglists { Board, Move, Slot, Step }
+import ./helpers { dropped, holding, lanes_of }
 
 fn holding_2(steps: [Step], capacity: Size? = none) -> Board<Int> {
-  holding(lanes_of([[1, 2, 3], [11, 12, 13]], capacity), [2], steps)
-}
-
-fn dropped(take board: Board<Int>) -> List<List<Int>> {
-  expect board.handle(:drop) is :dropped(_)
-  board.lanes.map(lane => lane.items.map(item => item.key))
+  holding(lanes_of([[1, 2, 3], [11, 12, 13]], capacity), 2, steps)
 }
 
 test "an item that's put straight down keeps its place when another is added above it" {
-  var board = holding(lanes_of([[1, 2, 3, 4, 5]]), [3], [])
+  var board = holding(lanes_of([[1, 2, 3, 4, 5]]), 3, [])
   outcome = board.update(lanes_of([[9, 1, 2, 3, 4, 5]]))
   expect dropped(board) == [[9, 1, 2, 3, 4, 5]]
   expect outcome == :gap_moved
@@ -77,7 +56,7 @@ test "a gap that has stepped away and back is at the item's own place again" {
 
 // Takes 4 across a lane that only has 11, and that an update replaces while the gap is in it.
 fn dropped_beyond(middle: List<Int>) -> List<Int> {
-  var board = holding(lanes_of([[1, 2, 3, 4], [11], [21, 22, 23, 24]]), [4], [:right])
+  var board = holding(lanes_of([[1, 2, 3, 4], [11], [21, 22, 23, 24]]), 4, [:right])
   _ = board.update(lanes_of([[1, 2, 3, 4], middle, [21, 22, 23, 24]]))
   _ = board.handle(:step(:right))
   dropped(board)[2]
@@ -89,7 +68,7 @@ test "the arrows remember their index until an update changes the gap's lane" {
 }
 
 test "the arrows remember their index when only sizes or other lanes change" {
-  var board = holding(lanes_of([[1, 2, 3, 4], [11], [21, 22, 23, 24]]), [4], [:right])
+  var board = holding(lanes_of([[1, 2, 3, 4], [11], [21, 22, 23, 24]]), 4, [:right])
   var lanes = lanes_of([[4, 1], [11], [9, 21, 22, 23, 24]])
   lanes[1].items[0].size = 50
   expect board.update(lanes) == :nothing
@@ -99,7 +78,7 @@ test "the arrows remember their index when only sizes or other lanes change" {
 
 test "a gap can be at the item's own place while the arrows remember a greater index" {
   lanes = lanes_of([[1, 2], [11, 12, 13]])
-  board = holding(lanes, [2], [:right, :end, :left])
+  board = holding(lanes, 2, [:right, :end, :left])
 
   var changed = board
   _ = changed.update(lanes_of([[1, 2, 9], [11, 12, 13]]))
@@ -118,13 +97,13 @@ test "the item that the gap stays ahead of is the first in the old order" {
 }
 
 test "the gap doesn't follow a carried item that came after it" {
-  var board = holding(lanes_of([[1, 2, 3], [11, 12, 13]]), [2, 12], [:right])
+  var board = holding(lanes_of([[1, 2, 3], [11, 12, 13]]), 2, [:right], selection: [2, 12])
   _ = board.update(lanes_of([[1, 2, 3], [12, 9, 11, 13]]))
   expect dropped(board) == [[1, 3], [9, 11, 2, 12, 13]]
 }
 
 test "the item's own place is kept while its lane has no room for the selection" {
-  var board = holding(lanes_of([[1, 2, 3], [11]], capacity: 3), [2, 11], [])
+  var board = holding(lanes_of([[1, 2, 3], [11]], capacity: 3), 2, [], selection: [2, 11])
   expect board.update(lanes_of([[2, 3, 1], [11]], capacity: 3)) == :nothing
   expect board.slot() is none
   expect board.update(lanes_of([[2, 3], [11]], capacity: 3)) == :gap_moved
@@ -132,7 +111,7 @@ test "the item's own place is kept while its lane has no room for the selection"
 }
 
 test "once an update brings the item's own place to the gap, the gap stays with the item" {
-  var board = holding(lanes_of([[1, 2, 3, 4]]), [2], [:down])
+  var board = holding(lanes_of([[1, 2, 3, 4]]), 2, [:down])
   _ = board.update(lanes_of([[1, 2, 4]]))
   _ = board.update(lanes_of([[1, 2, 9, 4]]))
   expect dropped(board) == [[1, 2, 9, 4]]

@@ -1,24 +1,13 @@
 // Behavior that could surprise a user, and that README.md gives under "Limits".
-import draglists { Board, Extent, Item, Lane, Options, Point, Rect, Slot }
-
-// The lanes are 200 wide and 600 tall, with 20 between them.
-fn lanes_of(lists: [List<Int>]) -> List<Lane<Int>> {
-  List.filled_by(lists.size, position => Lane<Int> {
-    items: lists[position].map(key => Item<Int> { key, size: 40 }),
-    frame: Rect { x: 220 * position, y: 0, width: 200, height: 600 },
-  })
-}
+import draglists { Board, Extent, Lane, Options, Slot }
+import ./helpers { arrangement, lanes_of, move_to, numbers, press }
 
 fn three_lanes() -> List<Lane<Int>> { lanes_of([[1, 2, 3], [11, 12, 13], [21, 22, 23]]) }
 
-fn press(edit board: Board<Int>, x: Int, y: Int, selection: List<Int> = []) {
-  expect board.handle(:press(Point { x, y }, selection)) == :nothing
-}
-
 fn let_go_at(take board: Board<Int>, x: Int, y: Int) -> List<List<Int>> {
-  _ = board.handle(:move(Point { x, y }))
+  move_to(edit board, x, y)
   expect board.handle(:release) is :dropped(_)
-  board.lanes.map(lane => lane.items.map(item => item.key))
+  arrangement(board)
 }
 
 test "a click that slips beyond the slack sends a queue's card to the back" {
@@ -53,17 +42,17 @@ test "when lanes are swapped, a gap and a scroll offset stay at their position" 
 }
 
 test "a pile can leave a scrolled lane looking empty, with its gap out of sight" {
-  lanes = lanes_of([[1, 2, 3], List.filled_by(100, at => 100 + at)])
+  lanes = lanes_of([[1, 2, 3], numbers(100, 200)])
   var board = Board.new(lanes, Options { pile_limit: 100 })
   _ = board.handle(:scrolled(:lane(1, 3400)))
-  press(edit board, 100, 60, [2] + List.filled_by(20, at => 180 + at))
-  _ = board.handle(:move(Point { x: 320, y: 300 }))
+  press(edit board, 100, 60, [2] + numbers(180, 200))
+  move_to(edit board, 320, 300)
   expect board.gap()?.y == -200 and board.scroll_requests(16ms) == []
 }
 
 test "a pointer is offered a lane within reach that's wholly outside the window" {
   var board = Board.new(three_lanes(), Options { window: Extent { width: 438, height: 600 } })
   press(edit board, 100, 60)
-  _ = board.handle(:move(Point { x: 435, y: 60 }))
+  move_to(edit board, 435, 60)
   expect board.slot() == (Slot { lane: 2, index: 1 }) and board.frame(2).x > 438
 }

@@ -1,31 +1,24 @@
 // Carrying a large selection as a pile.
-import draglists { Board, Extent, Item, ItemSize, Lane, Options, Placement, Point, Rect, Slot }
-import ./helpers { scroll_until_still }
+import draglists { Board, Extent, Item, ItemSize, Lane, Options, Rect, Slot }
+import ./helpers {
+  arrangement, hold_at, lane_of, move_to, numbers, placement_of, press, scroll_until_still,
+}
 
 const piling = Options { pile_limit: 120 }
 
-// A lane that's 200 wide and 600 tall, with 20 between it and the next.
-fn lane_of(position: Size, cards: [(Int, ItemSize)]) -> Lane<Int> {
-  Lane {
-    items: cards.map(((key, size)) => Item<Int> { key, size }),
-    frame: Rect { x: 220 * position, y: 0, width: 200, height: 600 },
-  }
+// Each card is given as its key and its size.
+fn uneven_lane(position: Size, cards: [(Int, ItemSize)]) -> Lane<Int> {
+  Lane { ..lane_of(position, []), items: cards.map(((key, size)) => Item<Int> { key, size }) }
 }
-
-fn even_lane(position: Size, keys: [Int]) -> Lane<Int> {
-  lane_of(position, keys.map(key => (key, ItemSize(40))))
-}
-
-fn numbers(from: Int, until: Int) -> List<Int> { List.filled_by(until - from, at => from + at) }
 
 fn playlist(options: Options = piling) -> Board<Int> {
-  Board.new([even_lane(0, numbers(0, 200))], options)
+  Board.new([lane_of(0, numbers(0, 200))], options)
 }
 
 fn holding_thirty(options: Options = piling) -> Board<Int> {
   var board = playlist(options)
-  _ = board.handle(:press(Point { x: 100, y: 300 }, numbers(0, 30)))
-  expect board.handle(:move(Point { x: 100, y: 305 })) == :picked_up
+  press(edit board, 100, 300, numbers(0, 30))
+  expect move_to(edit board, 100, 305) == :picked_up
   board
 }
 
@@ -35,11 +28,9 @@ fn holding_four() -> Board<Int> {
   board
 }
 
-fn card(board: Board<Int>, key: Int) -> Placement<Int> {
-  board.placements().first_where(each => each.key == key) else panic("no such card")
+fn tops(board: Board<Int>, keys: [Int]) -> List<Int> {
+  keys.map(key => placement_of(board, key).rect.y)
 }
-
-fn tops(board: Board<Int>, keys: [Int]) -> List<Int> { keys.map(key => card(board, key).rect.y) }
 
 // Every rectangle in which a carried card is drawn.
 fn carried_rects(board: Board<Int>) -> List<Rect> {
@@ -52,10 +43,6 @@ fn rect(x: Int, y: Int, height: Int) -> Rect { Rect { x, y, width: 200, height }
 
 fn staying_in_view(board: Board<Int>) -> Int {
   board.placements().count(each => not each.is_dragged and -each.rect.height < each.rect.y < 600)
-}
-
-fn arrangement(board: Board<Int>) -> List<List<Int>> {
-  board.lanes.map(lane => lane.items.map(item => item.key))
 }
 
 // Each card that has a depth, with that depth.
@@ -85,7 +72,7 @@ test "the grabbed card is on top of a pile, and the rest are in the board's orde
 
   board = holding_thirty()
   expect board.pile_size() == 30
-  expect [7, 0, 29, 30].map(key => card(board, key).depth) == [0, 1, 29, none]
+  expect [7, 0, 29, 30].map(key => placement_of(board, key).depth) == [0, 1, 29, none]
 }
 
 test "keys that aren't on the board don't count toward a pile" {
@@ -96,16 +83,16 @@ test "keys that aren't on the board don't count toward a pile" {
 
 test "there's no pile before a drag starts, or after it ends" {
   var pressed = playlist(), ended = holding_four()
-  _ = pressed.handle(:press(Point { x: 100, y: 300 }, numbers(0, 30)))
+  press(edit pressed, 100, 300, numbers(0, 30))
   _ = ended.handle(each(:drop, :cancel))
   for board in [pressed, ended] { expect board.pile_size() is none and depths(board) == [] }
 }
 
 test "an update decides afresh, from the cards that are left and the new sizes and options" {
   var board = holding_four()
-  _ = board.update([even_lane(0, [2, 4, 6])])
+  _ = board.update([lane_of(0, [2, 4, 6])])
   expect board.pile_size() is none and depths(board) == []
-  _ = board.update([lane_of(0, [(6, 40), (4, 41), (2, 40)])])
+  _ = board.update([uneven_lane(0, [(6, 40), (4, 41), (2, 40)])])
   expect board.pile_size() == 3 and depths(board) == [(6, 0), (4, 1), (2, 2)]
   _ = board.update(board.lanes, Options {})
   expect board.pile_size() is none
@@ -116,7 +103,7 @@ test "an update decides afresh, from the cards that are left and the new sizes a
 test "a pile is drawn as the grabbed card, over a gap where that card rests" {
   var board = holding_thirty()
   expect carried_rects(board) == [rect(0, 285, 40)]
-  expect [0, 7, 29].map(key => card(board, key).offset.y) == [285, 5, -875]
+  expect [0, 7, 29].map(key => placement_of(board, key).offset.y) == [285, 5, -875]
   expect board.slot() == Slot { lane: 0, index: 0 } and board.gap() == rect(0, 280, 40)
   expect tops(board, [30]) == [320]
   expect board.handle(:release) is :dropped(_)
@@ -126,7 +113,7 @@ test "a pile is drawn as the grabbed card, over a gap where that card rests" {
 test "far down a list, a pile leaves the other cards in view" {
   var board = holding_thirty()
   _ = board.handle(:scrolled(:lane(0, 3000)))
-  _ = board.handle(:move(Point { x: 100, y: 300 }))
+  move_to(edit board, 100, 300)
   expect board.slot() == Slot { lane: 0, index: 75 } and board.gap() == rect(0, 280, 40)
   expect tops(board, [104, 105]) == [240, 320] and staying_in_view(board) == 14
   _ = board.handle(:release)
@@ -137,20 +124,20 @@ test "far down a list, a pile leaves the other cards in view" {
 test "with the limit off, the same selection fills the view" {
   var board = holding_thirty(Options {})
   _ = board.handle(:scrolled(:lane(0, 3000)))
-  _ = board.handle(:move(Point { x: 100, y: 300 }))
+  move_to(edit board, 100, 300)
   expect board.slot() == Slot { lane: 0, index: 75 } and board.gap() == rect(0, 0, 1200)
   expect staying_in_view(board) == 0 and board.pile_size() is none
 }
 
 fn holding_unequal_cards_at(y: Int) -> Board<Int> {
   lanes = [
-    lane_of(0, [(1, 100), (2, 40), (3, 60), (4, 30)]),
-    lane_of(1, [(11, 50), (12, 80), (13, 20)]),
+    uneven_lane(0, [(1, 100), (2, 40), (3, 60), (4, 30)]),
+    uneven_lane(1, [(11, 50), (12, 80), (13, 20)]),
   ]
 
   var board = Board.new(lanes, Options { ..piling, spacing: 10 })
-  _ = board.handle(:press(Point { x: 100, y: 160 }, [2, 3, 4]))
-  _ = board.handle(:move(Point { x: 320, y }))
+  press(edit board, 100, 160, [2, 3, 4])
+  move_to(edit board, 320, y)
   board
 }
 
@@ -181,14 +168,14 @@ test "the keyboard carries a pile in its gap" {
 
 test "cards that an update leaves no longer than the limit are lined up again" {
   var board = holding_four()
-  expect board.update([even_lane(0, numbers(0, 8) + numbers(9, 200))]) == :nothing
+  expect board.update([lane_of(0, numbers(0, 8) + numbers(9, 200))]) == :nothing
   expect board.pile_size() is none and depths(board) == []
   expect board.slot() == Slot { lane: 0, index: 4 } and board.gap() == rect(0, 160, 120)
   expect tops(board, [0, 2, 4, 6]) == [0, 160, 200, 240]
 }
 
 test "a pile counts as all of its cards, and with no gap it's where the grabbed card rests" {
-  lanes = [Lane { ..even_lane(0, [1, 2, 3]), capacity: 5 }, even_lane(1, [11, 12, 13])]
+  lanes = [Lane { ..lane_of(0, [1, 2, 3]), capacity: 5 }, lane_of(1, [11, 12, 13])]
   var board = Board.new(lanes, piling)
   _ = board.handle(:pick_up(2, [2, 11, 12, 13]))
   expect board.gap() is none and board.pile_size() == 4
@@ -201,16 +188,16 @@ test "a pile counts as all of its cards, and with no gap it's where the grabbed 
 }
 
 test "only the grabbed card's list has empty room, and cards from other lists add none" {
-  var board = Board.new([even_lane(0, [1, 2, 3]), even_lane(1, [11, 12, 13, 14])], piling)
+  var board = Board.new([lane_of(0, [1, 2, 3]), lane_of(1, [11, 12, 13, 14])], piling)
   _ = board.handle(:pick_up(13, [1, 2, 12, 13]))
   expect tops(board, [3, 11, 13, 14]) == [0, 40, 80, 120]
 }
 
 test "a pile is as wide as the grabbed card under a pointer, and as its gap by keyboard" {
-  narrow = Lane { ..even_lane(1, [11]), frame: Rect { x: 220, y: 0, width: 50, height: 600 } }
-  var pointed = Board.new([even_lane(0, [1, 2, 3]), narrow], piling), stepped = copy pointed
-  _ = pointed.handle(:press(Point { x: 0, y: 0 }, [1, 2, 3, 11]))
-  _ = pointed.handle(:move(Point { x: 230, y: 0 }))
+  narrow = Lane { ..lane_of(1, [11]), frame: Rect { x: 220, y: 0, width: 50, height: 600 } }
+  var pointed = Board.new([lane_of(0, [1, 2, 3]), narrow], piling), stepped = copy pointed
+  press(edit pointed, 0, 0, [1, 2, 3, 11])
+  move_to(edit pointed, 230, 0)
   expect carried_rects(pointed) == [rect(230, 0, 40)]
   _ = stepped.handle(:pick_up(1, [1, 2, 3, 11]))
   _ = stepped.handle(:step(:right))
@@ -218,17 +205,11 @@ test "a pile is as wide as the grabbed card under a pointer, and as its gap by k
 }
 
 test "another list grows by just the pile's gap" {
-  var board = Board.new([even_lane(0, numbers(0, 200)), even_lane(1, numbers(200, 220))], piling)
+  var board = Board.new([lane_of(0, numbers(0, 200)), lane_of(1, numbers(200, 220))], piling)
   _ = board.handle(:pick_up(7, numbers(0, 30)))
   expect (board.max_scroll(0), board.max_scroll(1)) == (7400, 200)
   _ = board.handle(:step(:right))
   expect (board.max_scroll(0), board.max_scroll(1)) == (7400, 240)
-}
-
-// Moves the pointer, and carries out the scroll requests until there are no more.
-fn hold_at(edit board: Board<Int>, x: Int, y: Int) {
-  _ = board.handle(:move(Point { x, y }))
-  scroll_until_still(edit board)
 }
 
 test "a pile at an edge scrolls no further than the cards and the gap" {
@@ -260,8 +241,8 @@ test "a list that's past a stop isn't pulled back, but can be scrolled toward it
 }
 
 test "a list with no empty room scrolls back to its start, and forward over what's left in it" {
-  var board = Board.new([even_lane(0, numbers(0, 10)), even_lane(1, numbers(10, 50))], piling)
-  _ = board.handle(:press(Point { x: 100, y: 300 }, numbers(0, 20)))
+  var board = Board.new([lane_of(0, numbers(0, 10)), lane_of(1, numbers(10, 50))], piling)
+  press(edit board, 100, 300, numbers(0, 20))
   hold_at(edit board, 320, 599)
   expect board.lane_scroll(1) == 640 and board.max_scroll(1) == 1000
   hold_at(edit board, 320, 0)
@@ -271,7 +252,7 @@ test "a list with no empty room scrolls back to its start, and forward over what
 test "a pile of a whole list doesn't scroll its gap out of view" {
   var board = playlist()
   _ = board.handle(:scrolled(:lane(0, 3000)))
-  _ = board.handle(:press(Point { x: 100, y: 300 }, numbers(0, 200)))
+  press(edit board, 100, 300, numbers(0, 200))
   hold_at(edit board, 100, each(0, 599))
   expect board.lane_scroll(0) == 3000 and board.gap() == rect(0, 280, 40)
 }

@@ -1,10 +1,10 @@
 import draglists { Board, Lane, Options, Point, Rect, Slot }
-import ./helpers { board_of, column, described, move_to, placement_of, press_at }
+import ./helpers { board_of, column, described, keys, move_to, placement_of, press }
 
 // Takes hold of the first lane at one height, with a selection, and lets go at a point.
 fn after_drag(description: Str, selection: Str, from_y: Int, x: Int, y: Int) -> Text {
   var board = board_of(description)
-  press_at(edit board, 50, from_y, selection)
+  press(edit board, 50, from_y, keys(selection))
   move_to(edit board, x, y)
   _ = board.handle(:release)
   described(board)
@@ -31,23 +31,23 @@ test after_drag {
 
 test "a press that stays within the slack is a click" {
   var board = board_of("ab")
-  press_at(edit board, 50, 30)
+  press(edit board, 50, 30)
   expect move_to(edit board, 52, 32) == :nothing and not board.is_dragging()
   expect board.handle(:release) == :clicked("b")
-  press_at(edit board, 50, 30)
+  press(edit board, 50, 30)
   expect move_to(edit board, 52, 33) == :picked_up
 }
 
 test "a press on spacing, beside a lane or on a clipped item holds nothing" {
   var board = board_of("AB", Options { spacing: 10 })
   (x, y) = each((50, 200), (100, 10), (50, 300))
-  press_at(edit board, x, y)
+  press(edit board, x, y)
   expect move_to(edit board, 50, 100) == :nothing and board.handle(:release) == :nothing
 }
 
 test "the carried items line up around the one that's held" {
   var board = board_of("abcde", Options { spacing: 5 })
-  press_at(edit board, 30, 57, "ace")
+  press(edit board, 30, 57, keys("ace"))
   move_to(edit board, 40, 157)
   expect placement_of(board, "c").offset == Point { x: 10, y: 100 }
   expect ["a", "c", "e"].map(key => placement_of(board, key).rect.y) == [125, 150, 175]
@@ -55,7 +55,7 @@ test "the carried items line up around the one that's held" {
 
 test "a full lane isn't offered, and nor is its neighbor in its place" {
   var board = Board.new([column(0, "ab"), column(1, "c", capacity: 1)])
-  press_at(edit board, 50, 10)
+  press(edit board, 50, 10)
   move_to(edit board, 50, 50)
   expect move_to(edit board, 125, 10) == :gap_moved and board.slot() is none
   expect board.handle(:release) == :canceled and described(board) == "ab|c"
@@ -70,7 +70,7 @@ test "a frame with no area takes drops, unless its capacity is 0" {
 
   var board = Board.new([column(0, "a"), shrunk])
   if each(false, true) {
-    press_at(edit board, 50, 10)
+    press(edit board, 50, 10)
     move_to(edit board, 130, 5)
     _ = board.handle(:release)
   } else {
@@ -85,7 +85,7 @@ test "a frame with no area takes drops, unless its capacity is 0" {
 test "the gap opens past the end of a frame that just fits its items" {
   snug = Lane { ..column(1, "bc"), frame: Rect { x: 120, y: 0, width: 100, height: 40 } }
   var board = Board.new([column(0, "a"), snug])
-  press_at(edit board, 50, 10)
+  press(edit board, 50, 10)
   move_to(edit board, 170, 50)
   expect board.gap() == Rect { x: 120, y: 40, width: 100, height: 20 }
   expect board.scroll_requests(1s) == [:lane(1, 20)]
@@ -95,7 +95,7 @@ test "the gap opens past the end of a frame that just fits its items" {
 
 test "a hand that trembles on the line between two slots doesn't shake the gap" {
   var board = board_of("aB")
-  press_at(edit board, 50, 10)
+  press(edit board, 50, 10)
   move_to(edit board, 50, 111)
   for y in [110, 111, 108, 112, 111] { expect move_to(edit board, 50, y) == :nothing }
   expect move_to(edit board, 50, 106) == :gap_moved and board.slot() == Slot { lane: 0, index: 0 }
@@ -104,16 +104,16 @@ test "a hand that trembles on the line between two slots doesn't shake the gap" 
 test "where frames overlap, the later lane is on top" {
   popup = Lane { ..column(0, "b"), frame: Rect { x: 50, y: 0, width: 100, height: 100 } }
   var board = Board.new([column(0, "a"), popup])
-  press_at(edit board, 60, 10)
+  press(edit board, 60, 10)
   expect board.handle(:release) == :clicked("b")
 }
 
 test "a drag by pointer ignores the keys and a second finger, but can be canceled" {
   var board = board_of("abc")
-  press_at(edit board, 50, 10)
+  press(edit board, 50, 10)
   move_to(edit board, 50, 50)
   expect board.handle(each(:step(:up), :drop, :pick_up("b", []))) == :nothing
-  expect press_at(edit board, 50, 30) == :nothing
+  expect board.handle(:press(Point { x: 50, y: 30 }, [])) == :nothing
   expect board.handle(:cancel) == :canceled
   expect board.handle(:release) == :nothing and described(board) == "abc"
 }
@@ -122,5 +122,5 @@ test "a drag by keyboard ignores the pointer until it's pressed" {
   var board = board_of("abc")
   _ = board.handle(:pick_up("a", []))
   expect move_to(edit board, 50, 50) == :nothing and board.handle(:release) == :nothing
-  expect press_at(edit board, 50, 50) == :canceled
+  expect board.handle(:press(Point { x: 50, y: 50 }, [])) == :canceled
 }

@@ -1,20 +1,13 @@
 // Lanes that are first come, first served.
-import draglists { Board, Item, Lane, Move, Options, Outcome, Point, Rect, Slot, Step }
+import draglists { Board, Lane, Move, Options, Rect, Slot, Step }
+import ./helpers { arrangement, dropped, holding, lanes_of, move_to, numbers, placement_of, press }
 
-// The lanes are 200 wide and 600 tall, with 20 between them, and the second is a queue.
-fn lanes_of(lists: [List<Int>]) -> List<Lane<Int>> {
-  List.filled_by(lists.size, position => Lane<Int> {
-    items: lists[position].map(key => Item<Int> { key, size: 40 }),
-    frame: Rect { x: 220 * position, y: 0, width: 200, height: 600 },
-    is_queue: position == 1,
-  })
+// Three lanes, of which the second is a queue of these cards.
+fn with_queue(cards: List<Int> = [11, 12, 13]) -> List<Lane<Int>> {
+  lanes_of([[1, 2, 3], cards, [21, 22, 23]], queue: 1)
 }
 
-fn with_queue(queue: List<Int> = [11, 12, 13]) -> List<Lane<Int>> {
-  lanes_of([[1, 2, 3], queue, [21, 22, 23]])
-}
-
-fn with_long_queue() -> List<Lane<Int>> { with_queue(List.filled_by(300, at => 100 + at)) }
+fn with_long_queue() -> List<Lane<Int>> { with_queue(numbers(100, 400)) }
 
 fn with_full_queue() -> List<Lane<Int>> {
   var lanes = with_queue()
@@ -22,74 +15,45 @@ fn with_full_queue() -> List<Lane<Int>> {
   lanes
 }
 
-fn unmarked(queue: List<Int> = [11, 12, 13]) -> List<Lane<Int>> {
-  with_queue(queue).map(lane => Lane { ..lane, is_queue: false })
-}
-
-fn press(edit board: Board<Int>, x: Int, y: Int, selection: List<Int> = []) {
-  expect board.handle(:press(Point { x, y }, selection)) == :nothing
-}
-
-fn move(edit board: Board<Int>, x: Int, y: Int) -> ignorable Outcome<Int> {
-  board.handle(:move(Point { x, y }))
+fn unmarked(cards: List<Int> = [11, 12, 13]) -> List<Lane<Int>> {
+  with_queue(cards).map(lane => Lane { ..lane, is_queue: false })
 }
 
 // Takes 2 to this height in the queue.
 fn pointing_with_2(take lanes: List<Lane<Int>>, y: Int) -> Board<Int> {
   var board = Board.new(lanes)
   press(edit board, 100, 60)
-  expect move(edit board, 320, y) == :picked_up
-  board
-}
-
-fn holding(
-  take lanes: List<Lane<Int>>,
-  key: Int,
-  steps: [Step],
-  selection: List<Int> = [],
-) -> Board<Int> {
-  var board = Board.new(lanes)
-  expect board.handle(:pick_up(key, selection)) == :picked_up
-  for step in steps { _ = board.handle(:step(step)) }
+  expect move_to(edit board, 320, y) == :picked_up
   board
 }
 
 // A card's rectangle, at this height in the queue.
 fn in_queue(y: Int) -> Rect { Rect { x: 220, y, width: 200, height: 40 } }
 
-fn arrangement(board: Board<Int>) -> List<List<Int>> {
-  board.lanes.map(lane => lane.items.map(item => item.key))
-}
-
-fn dropped(take board: Board<Int>) -> List<List<Int>> {
-  expect board.handle(:drop) is :dropped(_)
-  arrangement(board)
-}
-
 test "a pointer gets a queue's end, wherever along it it points" {
   var board = pointing_with_2(with_queue(), 20)
   expect board.slot() == (Slot { lane: 1, index: 3 }) and board.gap() == in_queue(120)
-  expect board.placements().first_where(each => each.key == 11)?.rect == in_queue(0)
-  expect move(edit board, 320, 70) == :nothing
+  expect placement_of(board, 11).rect == in_queue(0)
+  expect move_to(edit board, 320, 70) == :nothing
   expect board.handle(:release)
     == :dropped(Move { keys: [2], to: Slot { lane: 1, index: 3 }, before: none })
-  expect board.lanes == lanes_of([[1, 3], [11, 12, 13, 2], [21, 22, 23]])
+  expect board.lanes == lanes_of([[1, 3], [11, 12, 13, 2], [21, 22, 23]], queue: 1)
 }
 
 test "under a pointer, a long queue's gap is out of sight, and only an edge scrolls it" {
   var board = pointing_with_2(with_long_queue(), 300)
   expect board.slot() == (Slot { lane: 1, index: 300 }) and board.gap() == in_queue(12_000)
   expect board.scroll_requests(1s) == []
-  expect move(edit board, 320, 599) == :nothing
+  expect move_to(edit board, 320, 599) == :nothing
   expect board.scroll_requests(1s) == [:lane(1, 900)]
 }
 
 test "a pointer sends a queue's own card to the back" {
   var board = Board.new(with_queue())
   press(edit board, 320, 20)
-  move(edit board, 100, 60)
+  move_to(edit board, 100, 60)
   expect board.slot() == Slot { lane: 0, index: 1 }
-  move(edit board, 320, 60)
+  move_to(edit board, 320, 60)
   expect board.slot() == (Slot { lane: 1, index: 2 }) and board.gap() == in_queue(80)
   _ = board.handle(:release)
   expect arrangement(board)[1] == [12, 13, 11]
@@ -98,7 +62,7 @@ test "a pointer sends a queue's own card to the back" {
 test "a pile goes to a queue's end" {
   var board = Board.new(with_queue(), Options { pile_limit: 100 })
   press(edit board, 100, 100, [1, 3, 22])
-  move(edit board, 320, 20)
+  move_to(edit board, 320, 20)
   expect board.slot() == (Slot { lane: 1, index: 3 }) and board.gap() == in_queue(120)
   _ = board.handle(:release)
   expect arrangement(board) == [[2], [11, 12, 13, 1, 3, 22], [21, 23]]
@@ -162,7 +126,7 @@ test "any step along a queue sends its own card to the back" {
 }
 
 test "an arrow that finds no lane to go to leaves a queue's card in its place" {
-  expect dropped(holding(lanes_of([[1], [11, 12]]), 11, [:right]))[1] == [11, 12]
+  expect dropped(holding(lanes_of([[1], [11, 12]], queue: 1), 11, [:right]))[1] == [11, 12]
 }
 
 test "a gap that was stepped to a queue's end stays there, even if that's the card's own place" {
@@ -211,21 +175,21 @@ test "a selection leaves its queue at the grabbed card's index" {
 
 test "an update that adds a lane leaves a selection at its queue's end" {
   var board = holding(with_queue(), 11, [:end], selection: [2, 11])
-  expect board.update(lanes_of([[1, 2, 3], [11, 12, 13], [21, 22, 23], []])) == :nothing
+  expect board.update(lanes_of([[1, 2, 3], [11, 12, 13], [21, 22, 23], []], queue: 1)) == :nothing
   expect dropped(board)[1] == [12, 13, 2, 11]
 }
 
 test "an update that adds a lane gives back its turn to the one card that's left" {
   var board = holding(with_queue(), 11, [:end], selection: [2, 11])
-  expect board.update(lanes_of([[1, 3], [11, 12, 13], [21, 22, 23], []])) == :gap_moved
+  expect board.update(lanes_of([[1, 3], [11, 12, 13], [21, 22, 23], []], queue: 1)) == :gap_moved
   expect dropped(board)[1] == [11, 12, 13]
 }
 
 test "a selection's gap follows the grabbed card into a queue, and stays at its end" {
   var board = holding(with_queue(), 2, [], selection: [2, 22])
-  expect board.update(lanes_of([[1, 3], [11, 2, 12, 13], [21, 22, 23]])) == :gap_moved
+  expect board.update(lanes_of([[1, 3], [11, 2, 12, 13], [21, 22, 23]], queue: 1)) == :gap_moved
   expect dropped(board)[1] == [11, 12, 13, 2, 22]
-  expect board.update(lanes_of([[1, 3, 2], [11, 12, 13, 14], [21, 22, 23]])) == :gap_moved
+  expect board.update(lanes_of([[1, 3, 2], [11, 12, 13, 14], [21, 22, 23]], queue: 1)) == :gap_moved
   expect dropped(board)[1] == [11, 12, 13, 14, 2, 22]
 }
 

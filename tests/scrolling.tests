@@ -1,6 +1,6 @@
 import draglists { Board, Lane, Options, Point, Rect, Scroll, Slot }
 import ./helpers {
-  board_of, column, described, keys, move_to, placement_of, press_at, scroll_until_still,
+  board_of, column, described, keys, move_to, placement_of, press, scroll_until_still,
 }
 
 // The first lane is 1020 long, and is scrolled by 300. Its frame shows B and then C.
@@ -12,7 +12,7 @@ fn long_board(options: Options = Options {}) -> Board<Text> {
 
 fn requests_at(y: Int, elapsed: Duration) -> List<Scroll> {
   var board = long_board(Options { scroll_edge: 50, scroll_speed: 1000 })
-  press_at(edit board, 50, 150)
+  press(edit board, 50, 150)
   move_to(edit board, 60, y)
   board.scroll_requests(elapsed)
 }
@@ -37,7 +37,7 @@ test requests_at {
 test "rounding exceeds a slow speed, unless the requests are far enough apart" {
   (calls, distance) = each((125, 125), (20, 20))
   var board = long_board(Options { scroll_speed: 20 })
-  press_at(edit board, 50, 150)
+  press(edit board, 50, 150)
   move_to(edit board, 50, 299)
   for _ in 0..calls {
     for request in board.scroll_requests(1s / calls) { _ = board.handle(:scrolled(request)) }
@@ -49,13 +49,13 @@ test "rounding exceeds a slow speed, unless the requests are far enough apart" {
 test "a scrolled lane is drawn and pressed where it shows" {
   var board = long_board()
   expect placement_of(board, "C").rect.y == 100
-  press_at(edit board, 50, 100)
+  press(edit board, 50, 100)
   expect board.handle(:release) == :clicked("C")
 }
 
 test "an item that's picked up near an edge doesn't scroll until it's taken toward that edge" {
   var board = long_board()
-  press_at(edit board, 50, 280)
+  press(edit board, 50, 280)
   move_to(edit board, 70, 283)
   expect board.scroll_requests(16ms) == []
   move_to(edit board, 70, 290)
@@ -65,7 +65,7 @@ test "an item that's picked up near an edge doesn't scroll until it's taken towa
 test "an item that's taken away from an edge and back scrolls, once it's back by more than the slack" {
   (start, away, toward) = each((280, 270, 1), (20, 30, -1))
   var board = long_board()
-  press_at(edit board, 50, start)
+  press(edit board, 50, start)
   move_to(edit board, 50, away)
   move_to(edit board, 70, away + 4 * toward)
   expect board.scroll_requests(16ms) == []
@@ -79,7 +79,7 @@ test "an item that's taken away from an edge and back scrolls, once it's back by
 
 test "a tremble at the start of the scrolling zone doesn't stop and start it" {
   var board = long_board(Options { scroll_edge: 50 })
-  press_at(edit board, 50, 150)
+  press(edit board, 50, 150)
   move_to(edit board, 50, 251)
   requests = board.scroll_requests(100ms)
   move_to(edit board, 50, 248)
@@ -89,14 +89,14 @@ test "a tremble at the start of the scrolling zone doesn't stop and start it" {
 test "the middle third of a frame never scrolls" {
   (y, scrolls) = each((99, true), (100, false), (199, false), (200, true))
   var board = long_board(Options { scroll_edge: 1000 })
-  press_at(edit board, 50, 150)
+  press(edit board, 50, 150)
   move_to(edit board, 50, y)
   expect (board.scroll_requests(16ms) != []) == scrolls
 }
 
 test "under a still pointer, scrolling carries the gap through each slot in turn" {
   var board = long_board()
-  press_at(edit board, 170, 10)
+  press(edit board, 170, 10)
   move_to(edit board, 50, 295)
   var slots = scroll_until_still(edit board)
   slots.dedup()
@@ -108,7 +108,7 @@ test "under a still pointer, scrolling carries the gap through each slot in turn
 
 test "the wheel moves the gap, and leaves the dragged item under the pointer" {
   var board = long_board()
-  press_at(edit board, 50, 150)
+  press(edit board, 50, 150)
   move_to(edit board, 60, 150)
   expect board.handle(:scrolled(:lane(0, 100))) == :gap_moved
   expect board.slot() == Slot { lane: 0, index: 1 } and placement_of(board, "C").rect.y == 100

@@ -4,7 +4,7 @@ import draglists {
   Axis, Board, Event, Extent, Item, Lane, Options, Outcome, Placement, Point, Rect, Slot, Step,
 }
 import random { Rng }
-import ./helpers { keys, placement_of, returns_in, scroll_until_still }
+import ./helpers { arrangement, keys, placement_of, returns_in, scroll_until_still }
 import ./model { Model }
 
 fn one_of(edit rng: Rng, numbers: [Int]) -> Int { numbers[rng.below(numbers.size)] }
@@ -75,10 +75,6 @@ fn random_event(edit rng: Rng, board: Board<Text>) -> Event<Text> {
     17 => :cancel
     else => :scrolled(:lane(item.lane, rng.below(board.max_scroll(item.lane) + 10) - 5))
   }
-}
-
-fn arrangement(board: Board<Text>) -> List<List<Text>> {
-  board.lanes.map(lane => lane.items.map(item => item.key))
 }
 
 fn dragged_keys(board: Board<Text>) -> List<Text> {

@@ -1,12 +1,12 @@
 import draglists { Board, Extent, Options, Point, Rect, Slot }
 import ./helpers {
-  board_of, column, described, keys, move_to, placement_of, press_at, scroll_until_still,
+  board_of, column, described, keys, move_to, placement_of, press, scroll_until_still,
 }
 
 // a is held, with b, over the top of the second lane.
 fn mid_drag() -> Board<Text> {
   var board = board_of("abc|d")
-  press_at(edit board, 50, 10, "ab")
+  press(edit board, 50, 10, keys("ab"))
   move_to(edit board, 170, 10)
   board
 }
@@ -32,7 +32,7 @@ test "a drag ends if the item that's held is deleted" {
 
 test "a press ends if its item is deleted" {
   var board = board_of("ab")
-  press_at(edit board, 50, 10)
+  press(edit board, 50, 10)
   _ = board.update([column(0, "b")])
   expect move_to(edit board, 50, 100) == :nothing and not board.is_dragging()
 }
@@ -102,7 +102,7 @@ test "an item that was deleted during a drag doesn't rejoin it" {
 
 test "an item that shrinks while it's held can still be taken to the end of a long lane" {
   var board = board_of("Abcdefghijklmnopqrstuvwxyz")
-  press_at(edit board, 50, 190)
+  press(edit board, 50, 190)
   if each(false, true) { move_to(edit board, 50, 199) }
   var collapsed = board.lanes
   collapsed[0].items[0].size = 20
