@@ -1,6 +1,10 @@
 // Builds boards, acts on them and reads them back, for all the other tests.
 import draglists {
-  Board, Item, ItemSize, Lane, Options, Outcome, Placement, Point, Rect, Slot, Step,
+  Board, Extent, Item, ItemSize, Lane, Options, Outcome, Placement, Point, Rect, Slot, Step,
+}
+
+pub fn seen_through(width: u16, height: u16) -> Options {
+  Options { window: Extent { width, height } }
 }
 
 // Boards of letters, whose items have two sizes.

@@ -1,3 +1,4 @@
+// Scrolling a lane, on a board that has no window.
 import draglists { Board, Lane, Options, Point, Rect, Scroll, Slot }
 import ./helpers {
   board_of, column, described, keys, move_to, placement_of, press, scroll_until_still,

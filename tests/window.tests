@@ -1,7 +1,10 @@
+// What a window shows, and how far it scrolls. Tests of whether scrolling turns the gap back go in
+// still_pointer.tests.
 import draglists { Board, Extent, Lane, Options, Point, Rect, Slot, Step }
-import ./helpers { board_of, column, move_to, placement_of, press, scroll_until_still }
-
-fn seen_through(width: u16, height: u16) -> Options { Options { window: Extent { width, height } } }
+import ./helpers {
+  board_of, column, hold_at, lane_of, move_to, numbers, placement_of, press, scroll_until_still,
+  seen_through,
+}
 
 test "a scrolled window shifts the frames, the items and what a press finds" {
   var board = board_of("a|b|c", seen_through(200, 300))
@@ -46,28 +49,56 @@ test "the window scrolls to the end of a lane's frame, and then the lane scrolls
   expect board.lane_scroll(0) == 320 and board.slot() == Slot { lane: 0, index: 3 }
 }
 
-test "a lane doesn't scroll against the window" {
-  strip = Lane { ..column(0, "bcdefgh"), frame: Rect { x: 0, y: 340, width: 100, height: 60 } }
-  var board = Board.new([column(0, "a"), strip], seen_through(100, 350))
-  _ = board.handle(:scrolled(:lane(1, 80)))
-  press(edit board, 50, 10)
-  move_to(edit board, 50, 340)
-  move_to(edit board, 50, 305)
-  scroll_until_still(edit board)
-  expect board.window_scroll().y == 50 and board.lane_scroll(1) == 80
+test "a taller neighbor doesn't keep a lane from scrolling at the window's foot" {
+  var board =
+    Board.new([lane_of(0, numbers(0, 100)), lane_of(1, [], height: 2000)], seen_through(640, 600))
+  press(edit board, 100, 60)
+  hold_at(edit board, 100, 590)
+  expect board.window_scroll() == (Point { x: 0, y: 0 }) and board.lane_scroll(0) == 3400
+  expect board.slot() == (Slot { lane: 0, index: 99 }) and board.gap()?.y == 560
 }
 
-test "a short lane at the window's foot scrolls back, once the window has no further to go" {
-  strip = Lane { ..column(0, "bcdefgh"), frame: Rect { x: 0, y: 355, width: 100, height: 45 } }
-  height = u16(each(400, 350))
-  var board = Board.new([column(0, "a"), strip], seen_through(100, height))
-  _ = board.handle(:scrolled(:lane(1, 80)))
-  press(edit board, 50, 10)
-  move_to(edit board, 50, height - 22)
-  scroll_until_still(edit board)
-  move_to(edit board, 50, board.frame(1).y)
-  scroll_until_still(edit board)
-  expect board.lane_scroll(1) == 0 and board.slot() == Slot { lane: 1, index: 0 }
+test "the window goes on to a lane that's in line, and stops at the end of its cards" {
+  lanes = [lane_of(0, [1, 2, 3]), lane_of(1, [], height: 2000), lane_of(0, [21, 22, 23], y: 1000)]
+  var board = Board.new(lanes, seen_through(640, 600))
+  press(edit board, 100, 60)
+  hold_at(edit board, 100, 590)
+  expect board.window_scroll() == Point { x: 0, y: 560 }
+  expect board.slot() == (Slot { lane: 2, index: 3 }) and board.gap()?.y == 560
+}
+
+test "a pile doesn't scroll the window into empty space, either way" {
+  var board = Board.new([lane_of(0, numbers(0, 200), height: 8000)], Options {
+    ..seen_through(640, 600),
+    pile_limit: 120,
+  })
+
+  press(edit board, 100, 300, numbers(0, 30))
+  hold_at(edit board, 100, 599)
+  expect board.window_scroll() == Point { x: 0, y: 6520 }
+  expect board.slot() == (Slot { lane: 0, index: 170 }) and board.gap()?.y == 560
+  hold_at(edit board, 100, 0)
+  expect board.window_scroll() == Point { x: 0, y: 280 }
+  expect board.slot() == (Slot { lane: 0, index: 0 }) and board.gap()?.y == 0
+}
+
+test "a window that's past its stop isn't pulled back" {
+  var board = Board.new([lane_of(0, numbers(0, 20), height: 2000)], seen_through(640, 600))
+  _ = board.handle(:scrolled(:window(Point { x: 0, y: 500 })))
+  press(edit board, 100, 60)
+  hold_at(edit board, 100, 590)
+  expect board.window_scroll() == Point { x: 0, y: 500 }
+}
+
+test "with no gap, the window goes to the end of the tallest frame" {
+  full = Lane { ..lane_of(1, [11, 12, 13]), capacity: 3 }
+  var board = Board.new(
+    [lane_of(0, [1, 2, 3]), full, lane_of(2, [21, 22, 23], height: 2000)],
+    seen_through(640, 600),
+  )
+  press(edit board, 100, 60)
+  expect hold_at(edit board, 320, 590) == [none]
+  expect board.window_scroll() == Point { x: 0, y: 1400 }
 }
 
 test "the keyboard scrolls the lane and the window at once" {
@@ -101,14 +132,6 @@ test "a lane scrolls at its own edge, far from the window's" {
   var board = board_of("aBCD", seen_through(100, 600))
   press(edit board, 50, 10)
   move_to(edit board, 50, 299)
-  expect board.scroll_requests(100ms) == [:lane(0, 90)]
-}
-
-test "a wheel that scrolls the window back doesn't stop a lane from scrolling on" {
-  var board = board_of("aBCD", seen_through(100, 600))
-  press(edit board, 50, 10)
-  move_to(edit board, 50, 310)
-  _ = board.handle(:scrolled(:window(Point { x: 0, y: -5 })))
   expect board.scroll_requests(100ms) == [:lane(0, 90)]
 }
 
