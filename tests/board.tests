@@ -1,5 +1,5 @@
 import draglists { Board, Extent, Item, Lane, Options, Point, Rect }
-import ./helpers { board_of, column, described, placement_of }
+import ./helpers { board_of, column, described, lane_of, placement_of }
 
 test "items are stacked with padding before them and spacing between them" {
   board = board_of("aBc|d", Options { spacing: 5, padding: 8 })
@@ -35,6 +35,21 @@ test "the items may be a billion units long in all, and no more" {
 test "the padding counts toward that length, even if there are no items" {
   expect board_of("", Options { padding: 500_000_000, spacing: 9 }) succeeds
   expect board_of("", Options { padding: 500_000_001, spacing: 9 }) fails :too_long
+}
+
+// Why these lanes can't make a board, or none if they can.
+fn refusal_of(lanes: List<Lane<Int>>) -> Text? {
+  _ = Board.new(lanes) catch problem { return "{problem}" }
+  none
+}
+
+test "a refusal says what's wrong" {
+  expect refusal_of([lane_of(0, [1, 2, 1])]) == "two items have the same key"
+
+  var long = lane_of(0, [1, 2])
+  for edit item in long.items { item.size = 600_000_000 }
+  expect refusal_of([long])
+    == "the items would be more than 1000000000 units long if they shared a lane"
 }
 
 test "a drag works with every number at its limit" {

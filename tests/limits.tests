@@ -1,6 +1,6 @@
 // Behavior that could surprise a user, and that README.md gives under "Limits".
-import draglists { Board, Extent, Lane, Options, Slot }
-import ./helpers { arrangement, lanes_of, move_to, numbers, press }
+import draglists { Board, Extent, Lane, Options, Point, Rect, Slot }
+import ./helpers { arrangement, lanes_of, move_to, numbers, press, seen_through }
 
 fn three_lanes() -> List<Lane<Int>> { lanes_of([[1, 2, 3], [11, 12, 13], [21, 22, 23]]) }
 
@@ -55,4 +55,25 @@ test "a pointer is offered a lane within reach that's wholly outside the window"
   press(edit board, 100, 60)
   move_to(edit board, 435, 60)
   expect board.slot() == (Slot { lane: 2, index: 1 }) and board.frame(2).x > 438
+}
+
+test "where lanes overlap, a wide one loses the gap to a narrow one and gets it back" {
+  var lanes = lanes_of([[1, 2, 3], [11, 12, 13]])
+  lanes[0].frame = Rect { ..lanes[0].frame, width: 2000 }
+  lanes[1].frame = Rect { ..lanes[1].frame, x: 800 }
+  var board = Board.new(lanes, seen_through(640, 600))
+  press(edit board, 100, 60)
+  move_to(edit board, 639, 60)
+  expect board.slot() == Slot { lane: 0, index: 1 }
+
+  // The window's x, and the new slot, each time that the gap moves.
+  var changes = List<(Int, Slot?)>()
+  while board.scroll_requests(16ms) is [request] {
+    if board.handle(:scrolled(request)) == :gap_moved {
+      changes.push((board.window_scroll().x, board.slot()))
+    }
+  }
+
+  expect changes == [(165, Slot { lane: 1, index: 1 }), (375, Slot { lane: 0, index: 1 })]
+  expect board.scroll_requests(16ms) == [] and board.window_scroll() == Point { x: 1360, y: 0 }
 }

@@ -1,6 +1,8 @@
 // Lanes that are first come, first served.
 import draglists { Board, Lane, Move, Options, Rect, Slot, Step }
-import ./helpers { arrangement, dropped, holding, lanes_of, move_to, numbers, placement_of, press }
+import ./helpers {
+  arrangement, dropped, holding, lane_of, lanes_of, move_to, numbers, placement_of, press,
+}
 
 // Three lanes, of which the second is a queue of these cards.
 fn with_queue(cards: List<Int> = [11, 12, 13]) -> List<Lane<Int>> {
@@ -66,6 +68,20 @@ test "a pile goes to a queue's end" {
   expect board.slot() == (Slot { lane: 1, index: 3 }) and board.gap() == in_queue(120)
   _ = board.handle(:release)
   expect arrangement(board) == [[2], [11, 12, 13, 1, 3, 22], [21, 23]]
+}
+
+test "a pile goes to the end of a horizontal queue" {
+  var lanes = with_queue()
+  for at in 0..lanes.size {
+    lanes[at].frame = Rect { x: 0, y: 220 * at, width: 600, height: 200 }
+  }
+
+  var board = Board.new(lanes, Options { axis: :horizontal, pile_limit: 100 })
+  press(edit board, 100, 100, [1, 3, 22])
+  move_to(edit board, 20, 320)
+  expect board.pile_size() == 3 and board.gap() == Rect { x: 120, y: 220, width: 40, height: 200 }
+  _ = board.handle(:release)
+  expect arrangement(board)[1] == [11, 12, 13, 1, 3, 22]
 }
 
 test "a pointer isn't offered a full queue" {
@@ -171,6 +187,21 @@ test "a selection with only one card on the board keeps its turn" {
 
 test "a selection leaves its queue at the grabbed card's index" {
   expect dropped(holding(with_queue(), 12, [:right], selection: [2, 12]))[2] == [21, 2, 12, 22, 23]
+}
+
+test "an update that adds a lane gives the arrows the grabbed card's new index" {
+  board = holding(with_queue(), 12, [], selection: [2, 12])
+  lanes = with_queue([10, 11, 12, 13])
+
+  var widened = board
+  _ = widened.update(lanes + [lane_of(3, [])])
+  _ = widened.handle(:step(:right))
+  expect dropped(widened)[2] == [21, 22, 2, 12, 23]
+
+  var as_wide = board
+  _ = as_wide.update(lanes)
+  _ = as_wide.handle(:step(:right))
+  expect dropped(as_wide)[2] == [21, 2, 12, 22, 23]
 }
 
 test "an update that adds a lane leaves a selection at its queue's end" {

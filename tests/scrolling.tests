@@ -1,7 +1,8 @@
 // Scrolling a lane, on a board that has no window.
 import draglists { Board, Lane, Options, Point, Rect, Scroll, Slot }
 import ./helpers {
-  board_of, column, described, keys, move_to, placement_of, press, scroll_until_still,
+  board_of, column, described, keys, lane_of, move_to, numbers, placement_of, press,
+  scroll_until_still,
 }
 
 // The first lane is 1020 long, and is scrolled by 300. Its frame shows B and then C.
@@ -134,6 +135,17 @@ test "the keyboard asks for the gap to be shown" {
   scroll_until_still(edit board)
   _ = board.handle(:step(:home))
   expect board.scroll_requests(16ms) == [:lane(0, 0)]
+}
+
+test "a scroll edge of 0 turns off the pointer's scrolling, but not the keyboard's" {
+  var board = Board.new([lane_of(0, numbers(0, 100))], Options { scroll_edge: 0 })
+  press(edit board, 100, 60)
+  expect move_to(edit board, 100, 599) == :picked_up
+  expect board.scroll_requests(16ms) == []
+  _ = board.handle(:cancel)
+  _ = board.handle(:pick_up(1, []))
+  _ = board.handle(:step(:end))
+  expect board.scroll_requests(16ms) == [:lane(0, 3400)]
 }
 
 test "a gap that's longer than its frame is shown from its start" {

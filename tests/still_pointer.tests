@@ -14,6 +14,17 @@ fn fitted(counts: [Size]) -> List<Lane<Int>> {
   )
 }
 
+test "in the window's corner, it scrolls across the lanes as far as it can, and then along them" {
+  var board = Board.new(fitted([30, 30, 30, 30, 30]), seen_through(640, 600))
+  press(edit board, 100, 60)
+  move_to(edit board, 639, 599)
+  expect board.scroll_requests(16ms) == [:window(Point { x: 15, y: 0 })]
+  _ = board.handle(:scrolled(:window(Point { x: 435, y: 0 })))
+  expect board.scroll_requests(16ms) == [:window(Point { x: 440, y: 0 })]
+  _ = board.handle(:scrolled(:window(Point { x: 440, y: 0 })))
+  expect board.scroll_requests(16ms) == [:window(Point { x: 440, y: 15 })]
+}
+
 test "in the window's corner, the gap doesn't jump back and forth between two lanes" {
   var board = Board.new(fitted([30, 30, 17, 16, 30]), seen_through(640, 600))
   press(edit board, 100, 60)

@@ -22,6 +22,18 @@ test "nothing can be pressed through a window that has no area" {
   expect board.handle(:release) == :nothing
 }
 
+test "scrolling isn't undone by a cancel, or by an update that takes the window away" {
+  var board = Board.new([lane_of(0, numbers(0, 100)), lane_of(3, [])], seen_through(640, 600))
+  press(edit board, 100, 60)
+  move_to(edit board, 100, 300)
+  _ = board.handle(:scrolled(:lane(0, 500)))
+  _ = board.handle(:scrolled(:window(Point { x: 30, y: 0 })))
+  expect board.handle(:cancel) == :canceled
+  expect board.lane_scroll(0) == 500 and board.window_scroll() == Point { x: 30, y: 0 }
+  _ = board.update(board.lanes, Options { window: none })
+  expect board.lane_scroll(0) == 500 and board.window_scroll() == Point { x: 30, y: 0 }
+}
+
 test "the window's edge brings the other lanes under the pointer, and stops at the last" {
   var board = board_of("a|||", seen_through(200, 300))
   press(edit board, 50, 10)
