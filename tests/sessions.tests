@@ -4,13 +4,21 @@ import draglists {
   Axis, Board, Event, Extent, Item, Lane, Options, Outcome, Placement, Point, Rect, Slot, Step,
 }
 import random { Rng }
-import ./helpers { arrangement, keys, placement_of, returns_in, scroll_until_still }
+import ./helpers { arrangement, keys, move_to, placement_of, press, returns_in, scroll_until_still }
 import ./model { Model }
 
 fn one_of(edit rng: Rng, numbers: [Int]) -> Int { numbers[rng.below(numbers.size)] }
 
-// The keys come from a small pool, so that an update keeps some of the items. Over half of the
-// boards have no queue.
+// The keys come from a small pool, so that an update keeps some of the items.
+const key_pool = "abcdefghijkl"
+
+fn random_capacity(edit rng: Rng) -> Size? {
+  if rng.below(2) == 0 { rng.below(7) } else { none }
+}
+
+fn random_step(edit rng: Rng) -> Step { Step.all[rng.below(Step.all.size)] }
+
+// Over half of the boards have no queue.
 fn random_lanes(edit rng: Rng, axis: Axis) -> List<Lane<Text>> {
   has_queues = rng.below(2) == 0
   var lanes = List<Lane<Text>>()
@@ -22,11 +30,11 @@ fn random_lanes(edit rng: Rng, axis: Axis) -> List<Lane<Text>> {
       :horizontal => Rect { x: along, y: across, width: length, height: 50 }
     }
 
-    capacity: Size? = if rng.below(2) == 0 { rng.below(7) } else { none }
+    capacity = random_capacity(edit rng)
     lanes.push(Lane { items: [], frame, capacity, is_queue: has_queues and rng.below(2) == 0 })
   }
 
-  for key in "abcdefghijkl".chars {
+  for key in key_pool.chars {
     if rng.below(5) == 0 { continue }
     item = Item<Text> { key: "{key}", size: one_of(edit rng, [1, 2, 15, 20, 45, 300]) }
     edit lane = lanes[rng.below(lanes.size)]
@@ -48,9 +56,9 @@ fn random_options(edit rng: Rng, slack: u8, has_window: Bool) -> Options {
   }
 }
 
-fn random_board(edit rng: Rng, slack: u8, has_window: Bool) -> (Board<Text>, Options) {
+fn random_board(edit rng: Rng, slack: u8, has_window: Bool) -> Board<Text> {
   options = random_options(edit rng, slack, has_window)
-  (Board.new(random_lanes(edit rng, options.axis), options), options)
+  Board.new(random_lanes(edit rng, options.axis), options)
 }
 
 fn random_point(edit rng: Rng) -> Point { Point { x: rng.below(280) - 30, y: rng.below(280) - 30 } }
@@ -70,7 +78,7 @@ fn random_event(edit rng: Rng, board: Board<Text>) -> Event<Text> {
     3..=9 => :move(random_point(edit rng))
     10 => :release
     11 => :pick_up(item.key, selection)
-    12..=15 => :step(Step.all[rng.below(Step.all.size)])
+    12..=15 => :step(random_step(edit rng))
     16 => :drop
     17 => :cancel
     else => :scrolled(:lane(item.lane, rng.below(board.max_scroll(item.lane) + 10) - 5))
@@ -107,7 +115,8 @@ fn staying_in(board: Board<Text>, lane: Size) -> List<Placement<Text>> {
 }
 
 // The gap is as long as the top item, and the pile lands between the items on either side of it.
-fn check_pile(board: Board<Text>, slot: Slot, dropped: Board<Text>, axis: Axis) {
+fn check_pile(board: Board<Text>, slot: Slot, dropped: Board<Text>) {
+  axis = board.options().axis
   gap = board.gap() else panic("a slot has a gap")
   top = board.placements().first_where(each => each.depth == 0) else panic("a pile has a top")
   index = arrangement(board)[top.lane].find(top.key) else panic("an item is in its lane")
@@ -129,7 +138,8 @@ fn check_pile(board: Board<Text>, slot: Slot, dropped: Board<Text>, axis: Axis) 
 }
 
 // The gap has room. Unless there's a pile, everything is drawn where a drop would leave it.
-fn check_offer(board: Board<Text>, axis: Axis) {
+fn check_offer(board: Board<Text>) {
+  axis = board.options().axis
   slot = board.slot() else return
   lane = board.lanes[slot.lane]
   count = after_drop(board, slot)[slot.lane].size
@@ -140,7 +150,7 @@ fn check_offer(board: Board<Text>, axis: Axis) {
   _ = dropped.handle(:drop)
   expect arrangement(dropped) == after_drop(board, slot)
   if board.pile_size() is not none {
-    check_pile(board, slot, dropped, axis)
+    check_pile(board, slot, dropped)
     return
   }
 
@@ -201,16 +211,16 @@ fn check_redraw(board: Board<Text>) {
 
 test "the rules hold through a random session" (seed: u64, has_window: Bool) {
   var rng = random.new(seed)
-  var (board, options) = random_board(edit rng, 4, has_window)
+  var board = random_board(edit rng, 4, has_window)
   for _ in 0..80 {
     before = board
     match rng.below(20) {
-      0 => _ = board.update(random_lanes(edit rng, options.axis))
+      0 => _ = board.update(random_lanes(edit rng, board.options().axis))
       1..=3 => check_scrolling(edit board)
       else => check_outcome(before, board.handle(random_event(edit rng, before)), board)
     }
 
-    check_offer(board, options.axis)
+    check_offer(board)
     check_redraw(board)
   }
 }
@@ -232,7 +242,7 @@ fn check_against(model: Model, board: Board<Text>) {
 // As well as the usual events, these have scrolled windows, small moves, presses that miss, and
 // keys or lanes that aren't on the board.
 fn any_event(edit rng: Rng, board: Board<Text>, pointer: Point) -> Event<Text> {
-  strangers = keys("aabcdefghijkl").filter(_ => rng.below(2) == 0)
+  strangers = keys("a{key_pool}").filter(_ => rng.below(2) == 0)
   match rng.below(16) {
     0 => :scrolled(:window(Point { x: rng.below(60) - 10, y: rng.below(60) - 10 }))
     1 => :scrolled(:lane(rng.below(5), rng.below(60) - 10))
@@ -248,7 +258,7 @@ fn edited_lanes(edit rng: Rng, take lanes: List<Lane<Text>>, axis: Axis) -> List
   at = rng.below(lanes.size)
   match rng.below(7) {
     0 => return random_lanes(edit rng, axis)
-    1 => lanes[at].capacity = if rng.below(2) == 0 { rng.below(7) } else { none }
+    1 => lanes[at].capacity = random_capacity(edit rng)
     2 => _ = lanes[at].items.pop()
     3 => lanes.swap(0, at)
     4 => lanes[at].frame = Rect { ..lanes[0].frame, y: one_of(edit rng, [0, 40, 100]) }
@@ -261,8 +271,8 @@ fn edited_lanes(edit rng: Rng, take lanes: List<Lane<Text>>, axis: Axis) -> List
 
 test "the board agrees with a plain model through a random session" (seed: u64, has_window: Bool) {
   var rng = random.new(seed)
-  var (board, options) = random_board(edit rng, 4, has_window)
-  var model = Model.new(board.lanes, options), pointer = Point { x: 0, y: 0 }
+  var board = random_board(edit rng, 4, has_window)
+  var model = Model.new(board.lanes, board.options()), pointer = Point { x: 0, y: 0 }
   for _ in 0..120 {
     if rng.below(6) == 0 {
       new_options: Options? = if rng.below(3) == 0 {
@@ -287,11 +297,11 @@ test "the board agrees with a plain model through a random session" (seed: u64, 
 // lanes themselves stay.
 fn shared_edits(edit rng: Rng, take lanes: List<Lane<Text>>) -> List<Lane<Text>> {
   for _ in 0..rng.below(4) {
-    key = keys("abcdefghijkl")[rng.below(12)]
+    key = keys(key_pool)[rng.below(key_pool.size)]
     for edit lane in lanes { lane.items.retain(item => item.key != key) }
     edit lane = lanes[rng.below(lanes.size)]
     if rng.below(4) == 0 {
-      lane.capacity = if rng.below(2) == 0 { rng.below(7) } else { none }
+      lane.capacity = random_capacity(edit rng)
     } else {
       lane.items.insert(rng.below(lane.items.size + 1), Item { key, size: 20 })
     }
@@ -303,15 +313,15 @@ fn shared_edits(edit rng: Rng, take lanes: List<Lane<Text>>) -> List<Lane<Text>>
 
 // Unless a drag is under way, picks up a random item by keyboard, with a random selection.
 fn random_key_event(edit rng: Rng, board: Board<Text>) -> Event<Text> {
-  if board.is_dragging() { return :step(Step.all[rng.below(Step.all.size)]) }
-  selection = keys("abcdefghijkl").filter(_ => rng.below(5) == 0)
+  if board.is_dragging() { return :step(random_step(edit rng)) }
+  selection = keys(key_pool).filter(_ => rng.below(5) == 0)
   :pick_up(rng.choice(selection) else "a", selection)
 }
 
 test "a drag by keyboard agrees with the plain model through many edits" (seed: u64) {
   var rng = random.new(seed)
-  var (board, options) = random_board(edit rng, 4, false)
-  var model = Model.new(board.lanes, options)
+  var board = random_board(edit rng, 4, false)
+  var model = Model.new(board.lanes, board.options())
   for _ in 0..60 {
     if rng.below(2) == 0 {
       lanes = shared_edits(edit rng, model.lanes)
@@ -327,12 +337,12 @@ test "a drag by keyboard agrees with the plain model through many edits" (seed: 
 
 test "an item that's picked up and put straight down leaves the lanes as last given" (seed: u64) {
   var rng = random.new(seed)
-  var (board, options) = random_board(edit rng, 4, false)
+  var board = random_board(edit rng, 4, false)
   var lanes = board.lanes
-  for key in keys("abcdefghijkl") {
+  for key in keys(key_pool) {
     _ = board.handle(:pick_up(key, []))
     for _ in 0..rng.below(5) {
-      lanes = shared_edits(edit rng, edited_lanes(edit rng, lanes, options.axis))
+      lanes = shared_edits(edit rng, edited_lanes(edit rng, lanes, board.options().axis))
       _ = board.update(lanes)
     }
 
@@ -343,14 +353,15 @@ test "an item that's picked up and put straight down leaves the lanes as last gi
 
 test "a selection that's picked up in a queue and put straight down lands last" (seed: u64) {
   var rng = random.new(seed)
-  (start, options) = random_board(edit rng, 4, false)
-  for key in keys("abcdefghijkl") {
+  start = random_board(edit rng, 4, false)
+  axis = start.options().axis
+  for key in keys(key_pool) {
     var board = copy start
     lane = queue_with(board, key) else continue
-    _ = board.handle(:pick_up(key, [key] + keys("abcdefghijkl").filter(_ => rng.below(4) == 0)))
+    _ = board.handle(:pick_up(key, [key] + keys(key_pool).filter(_ => rng.below(4) == 0)))
     while dragged_keys(board).size >= 2 and queue_with(board, key) == lane {
       if board.slot() is some(slot) { expect slot.lane == lane and key_after_gap(board) is none }
-      _ = board.update(shared_edits(edit rng, edited_lanes(edit rng, board.lanes, options.axis)))
+      _ = board.update(shared_edits(edit rng, edited_lanes(edit rng, board.lanes, axis)))
     }
   }
 }
@@ -366,11 +377,11 @@ fn key_after_gap(take board: Board<Text>) -> Text? {
 
 test "a gap that was stepped to just ahead of an item stays ahead of it" (seed: u64) {
   var rng = random.new(seed)
-  (start, _) = random_board(edit rng, 4, false)
-  for key in keys("abcdefghijkl") {
+  start = random_board(edit rng, 4, false)
+  for key in keys(key_pool) {
     var board = copy start
     _ = board.handle(:pick_up(key, []))
-    for _ in 0..3 { _ = board.handle(:step(Step.all[rng.below(Step.all.size)])) }
+    for _ in 0..3 { _ = board.handle(:step(random_step(edit rng))) }
     slot = board.slot() else continue
     chosen = key_after_gap(board) else continue
     if after_drop(board, slot) == arrangement(board) { continue }
@@ -386,13 +397,23 @@ test "a gap that was stepped to just ahead of an item stays ahead of it" (seed: 
   }
 }
 
-// Presses the corner of a random item, with a random selection, and starts a drag if it's showing.
-fn start_drag(edit rng: Rng, edit board: Board<Text>) -> Bool {
-  placements = board.placements()
-  item = rng.choice(placements) else return false
-  selection = placements.filter(_ => rng.below(2) == 0).map(each => each.key)
-  _ = board.handle(:press(item.rect.corner(), selection))
-  board.handle(:move(Point { x: -500, y: -500 })) == :picked_up
+// Presses the corners of random items, with random selections, until one is showing and a drag
+// starts. Returns false if none was. With `may_scroll`, each try first takes the window to a lane.
+fn start_drag(edit rng: Rng, edit board: Board<Text>, may_scroll: Bool = false) -> ignorable Bool {
+  for _ in 0..20 {
+    if may_scroll {
+      corner = board.lanes[rng.below(board.lanes.size)].frame.corner()
+      _ = board.handle(:scrolled(:window(corner)))
+    }
+
+    placements = board.placements()
+    item = rng.choice(placements) else return false
+    selection = placements.filter(_ => rng.below(2) == 0).map(each => each.key)
+    press(edit board, item.rect.x, item.rect.y, selection)
+    if move_to(edit board, -500, -500) == :picked_up { return true }
+  }
+
+  false
 }
 
 // The offsets at which what's drawn in the gap's lane would start, and end, at the padding.
@@ -408,7 +429,8 @@ fn offsets_for_ends(board: Board<Text>, lane: Size) -> (Int, Int) {
 
 test "the gap is the one that's nearest to the carried items, or a queue's last" (seed: u64) {
   var rng = random.new(seed)
-  var (board, options) = random_board(edit rng, 0, false)
+  var board = random_board(edit rng, 0, false)
+  options = board.options()
   if not start_drag(edit rng, edit board) { return }
   for _ in 0..40 {
     _ = board.handle(:move(random_point(edit rng)))
@@ -439,7 +461,7 @@ test "a pointer that trembles within the slack moves the gap at most once" (
   has_window: Bool,
 ) {
   var rng = random.new(seed)
-  var (board, _) = random_board(edit rng, 4, has_window)
+  var board = random_board(edit rng, 4, has_window)
   if not start_drag(edit rng, edit board) { return }
   var spot = random_point(edit rng)
   for _ in 0..100 {
@@ -491,10 +513,7 @@ test "taking items to the edge of a lane that has more beyond it always scrolls 
   }
 
   var board = Board.new(random_lanes(edit rng, options.axis), options)
-  for _ in 0..10 {
-    if start_drag(edit rng, edit board) { break }
-  }
-
+  start_drag(edit rng, edit board)
   for _ in 0..40 {
     lane = rng.below(board.lanes.size)
     _ = board.handle(:scrolled(:lane(lane, rng.below(board.max_scroll(lane) + 1))))
@@ -511,11 +530,8 @@ test "taking items to the edge of a lane that has more beyond it always scrolls 
 
 test "holding items at the edge of a lane scrolls it to its stop, and no further" (seed: u64) {
   var rng = random.new(seed)
-  var (board, _) = random_board(edit rng, 4, false)
-  for _ in 0..10 {
-    if start_drag(edit rng, edit board) { break }
-  }
-
+  var board = random_board(edit rng, 4, false)
+  start_drag(edit rng, edit board)
   for _ in 0..20 {
     lane = rng.below(board.lanes.size)
     _ = board.handle(:scrolled(:lane(lane, rng.below(board.max_scroll(lane) + 1))))
@@ -547,12 +563,7 @@ fn random_drag_in_window(edit rng: Rng, may_overlap: Bool) -> Board<Text> {
   }
 
   var board = Board.new(lanes, options)
-  for _ in 0..20 {
-    corner = lanes[rng.below(lanes.size)].frame.corner()
-    _ = board.handle(:scrolled(:window(corner)))
-    if start_drag(edit rng, edit board) { break }
-  }
-
+  start_drag(edit rng, edit board, may_scroll: true)
   board
 }
 
@@ -677,8 +688,8 @@ test "holding still never brings the gap back to a slot that it has left" (
 
 test "the keyboard brings its gap into its frame, wherever the lane was scrolled" (seed: u64) {
   var rng = random.new(seed)
-  var (board, options) = random_board(edit rng, 4, false)
-  axis = options.axis
+  var board = random_board(edit rng, 4, false)
+  axis = board.options().axis
   for _ in 0..40 {
     _ = board.handle(random_key_event(edit rng, board))
     lane = board.slot()?.lane else continue
@@ -776,7 +787,7 @@ test "a board that's accepted can be dragged and scrolled to its limits" (seed: 
       else => {
         events: List<Event<Text>> = [
           :pick_up("a", keys("ac")),
-          :step(Step.all[rng.below(6)]),
+          :step(random_step(edit rng)),
           :release,
           :drop,
         ]
