@@ -16,6 +16,7 @@ import ./core/layout as screen { Layout }
 import ./core/load { Load, are_piled }
 import ./core/options as settings
 import ./core/pointer { Pointer }
+import ./core/scroll_limits
 import ./core/scrolling
 
 pub type Axis = geometry.Axis
@@ -324,8 +325,8 @@ pub fn Board.lane_scroll(self, lane: Size) -> Int {
 pub fn Board.max_scroll(self, lane: Size) -> Int {
   require lane < @lanes.size
 
-  :dragging(drag) = @gesture else return scrolling.limit_at_rest(@lanes, lane, @layout)
-  scrolling.limit_during(drag, @lanes, lane, @layout)
+  :dragging(drag) = @gesture else return scroll_limits.limit_at_rest(@lanes, lane, @layout)
+  scroll_limits.limit_during(drag.load, drag.slot(@layout), @lanes, lane, @layout)
 }
 
 fn Board.is_keyboard_drag(self) -> Bool {

@@ -1,49 +1,13 @@
 // Decides what to ask the caller to scroll during a drag.
 import ./drag { Drag }
 import ./geometry { Axis, Point, Rect, Span, are_side_by_side, ends_of, max_length }
-import ./lanes { Lane, Slot }
+import ./keyboard_scrolling { reveal_gap }
+import ./lanes { Slot }
 import ./layout { Layout, Scroll }
 import ./load { Load }
 import ./options { Options }
 import ./pointer { Pointer }
-
-// How far a lane has to scroll to show the end of its items, when nothing is being dragged.
-pub fn limit_at_rest<K: Key + Copy + Owned>(lanes: [Lane<K>], lane: Size, layout: Layout) -> Int {
-  length = lanes[lane].items.sum(item => item.size + layout.options.spacing)
-  limit_for(padded(length, layout.options), lane, layout)
-}
-
-// The gap can add to that, but picking items up never takes from it, or the lane would lurch under
-// the pointer.
-pub fn limit_during<K: Key + Copy + Owned>(
-  drag: Drag<K>,
-  lanes: [Lane<K>],
-  lane: Size,
-  layout: Layout,
-) -> Int {
-  at_rest = limit_at_rest(lanes, lane, layout)
-  if drag.slot(layout)?.lane != lane { return at_rest }
-  max(at_rest, limit_with_gap(drag.load, lane, layout))
-}
-
-// How far the lane that has the gap has to scroll to show the end of what's drawn in it.
-fn limit_with_gap<K: Key + Copy + Owned>(load: Load<K>, lane: Size, layout: Layout) -> Int {
-  limit_for(length_with_gap(load, lane, layout.options), lane, layout)
-}
-
-fn limit_for(length: Int, lane: Size, layout: Layout) -> Int {
-  max(0, length - layout.frame(lane).span(layout.options.axis).length)
-}
-
-// The length of all that's in the lane that has the gap, including any empty room.
-fn length_with_gap<K: Key + Copy + Owned>(load: Load<K>, lane: Size, options: Options) -> Int {
-  padded(load.empty_room(lane) + load.targets[lane].track.length() + load.displacement, options)
-}
-
-// `length` includes the spacing after each item.
-fn padded(length: Int, options: Options) -> Int {
-  max(0, length - options.spacing) + 2 * options.padding
-}
+import ./scroll_limits { advanced, lane_request, length_with_gap, moved_window }
 
 // The scrolling that a drag calls for, in a frame that has lasted this long.
 pub fn requests<K: Key + Copy + Owned>(
@@ -201,61 +165,6 @@ fn is_pushed_toward(corner: Point, pointer: Pointer, layout: Layout) -> Bool {
   })
 }
 
-// Scrolls the gap into its lane's frame, and then the part that's in the frame into the window.
-fn reveal_gap<K: Key + Copy + Owned>(drag: Drag<K>, layout: Layout) -> List<Scroll> {
-  slot = drag.slot(layout) else return []
-  axis = layout.options.axis
-  frame = layout.frame(slot.lane)
-  gap = drag.gap(layout) else panic("a slot has a gap")
-  distance = distance_to_reveal(gap.span(axis), frame.span(axis), layout.options.padding)
-
-  var found = List<Scroll>()
-  if lane_request(drag.load, slot.lane, distance, layout) is some(request) { found.push(request) }
-
-  window = layout.window() else return found
-  along = Span {
-    start: gap.span(axis).start - distance,
-    length: min(gap.span(axis).length, frame.span(axis).length),
-  }
-
-  shown = axis.rect(along, frame.span(axis.other()))
-  margin = layout.options.padding
-  distances = Point {
-    x: distance_to_reveal(shown.span(:horizontal), window.span(:horizontal), margin),
-    y: distance_to_reveal(shown.span(:vertical), window.span(:vertical), margin),
-  }
-
-  if moved_window(layout, window, distances) is some(corner) { found.push(:window(corner)) }
-  found
-}
-
-// Scrolls the lane that has the gap, but no further than the ends of what's drawn in it, so that a
-// pile doesn't scroll into empty space. Returns none if the lane can't scroll that way.
-fn lane_request<K: Key + Copy + Owned>(
-  load: Load<K>,
-  lane: Size,
-  distance: Int,
-  layout: Layout,
-) -> Scroll? {
-  if distance == 0 { return none }
-  now = layout.lane_scroll(lane)
-  offset = advanced(now, distance, load.empty_room(lane), limit_with_gap(load, lane, layout))
-  if offset == now { none } else { :lane(lane, offset) }
-}
-
-// The window's new corner, or none if it can't scroll that way on either axis.
-fn moved_window(layout: Layout, window: Rect, distances: Point) -> Point? {
-  now = layout.window_scroll
-  (left, right) = layout.window_limits(:horizontal, window.width)
-  (top, bottom) = layout.window_limits(:vertical, window.height)
-  corner = Point {
-    x: advanced(now.x, distances.x, left, right),
-    y: advanced(now.y, distances.y, top, bottom),
-  }
-
-  if corner == now { none } else { corner }
-}
-
 // How deep the pointer is in a zone at the edge of a view, out of the zone's size. The depth is
 // negative at the view's start.
 data Pressure { depth: Int, zone: Int }
@@ -291,21 +200,6 @@ fn distance_for(pressure: Pressure, elapsed: Duration, options: Options) -> Int 
 
   // No two offsets are further apart than this.
   pressure.depth.sign() * Int(min((dividend + divisor - 1) / divisor, 2 * max_length))
-}
-
-// The least scrolling that shows `target`, with a margin if that fits. If the target itself doesn't
-// fit, its start is shown.
-fn distance_to_reveal(target: Span, view: Span, wanted_margin: Int) -> Int {
-  margin = ((view.length - target.length) / 2).clamp(0, wanted_margin)
-  min(target.start - margin - view.start, max(0, target.end() + margin - view.end()))
-}
-
-// Moves an offset as far as a limit. One that's already past the limit isn't pulled back.
-fn advanced(offset: Int, distance: Int, low: Int, high: Int) -> Int {
-  claim min(offset, offset + distance) <= result <= max(offset, offset + distance)
-  claim if low <= offset <= high { low <= result <= high }
-
-  (offset + distance).clamp(min(low, offset), max(high, offset))
 }
 
 // The claims are written in terms of these definitions, which are never compiled.
