@@ -24,8 +24,8 @@ pub spec fn Board.is_place_asked_for(self, slot: Slot) -> Bool {
   rest = staying(lane, drag.load.keys)
   match drag.steering {
     :keyboard(cursor) => slot.index == cursor.count_ahead(rest.size)
-    :pointer(_) if lane.is_queue => slot.index == rest.size
-    :pointer(pointer) => {
+    :pointer(_, _) if lane.is_queue => slot.index == rest.size
+    :pointer(pointer, _) => {
       position = pointer.block_position(slot.lane, drag.load, @layout)
       is_nearest_gap(slot.index, position, rest, @layout.options.spacing)
     }
@@ -92,7 +92,7 @@ pub spec fn Board.may_scroll_window_to(self, corner: Point) -> Bool {
   }
 
   end = empty_room + length_of(staying(lane, drag.load.keys), spacing) + gap_length + 2 * padding
-  scrolling.is_needed(corner, slot.lane, empty_room, end, @layout)
+  pointer_scrolling.is_needed(corner, slot.lane, empty_room, end, @layout)
 }
 
 // Two or more items are carried, and lined up they'd be longer than the pile limit.
@@ -110,7 +110,7 @@ pub spec fn Board.draws(self, placed: Placement<K>) -> Bool {
 // If a pointer is holding this item, it's on it. In a lane with no width, it's on the item's edge.
 pub spec fn Board.keeps_hold_of(self, placed: Placement<K>) -> Bool {
   :dragging(drag) = @gesture else return true
-  :pointer(pointer) = drag.steering else return true
+  :pointer(pointer, _) = drag.steering else return true
   placed.key != drag.load.grabbed
     or (0 <= pointer.at.x - placed.rect.x < max(1, placed.rect.width)
       and 0 <= pointer.at.y - placed.rect.y < max(1, placed.rect.height))
@@ -165,7 +165,7 @@ pub spec fn Board.lifts(self, event: Event<K>, after: Board<K>) -> Bool {
       and cursor.is_home(drag.load)
     :move(at) => @gesture is :pressed(press)
       and drag.load.is_of(press.key, press.selection)
-      and drag.steering is :pointer(pointer)
+      and drag.steering is :pointer(pointer, _)
       and pointer.at == at
       and pointer.aim == at
       and pointer.grip == press.pointer.grip
@@ -180,12 +180,13 @@ pub spec fn Board.carries_on(self, event: Event<K>, after: Board<K>) -> Bool {
   identical(next.load, drag.load) and match (drag.steering, event) {
     (:keyboard(from), :step(step)) => next.steering is :keyboard(to)
       and keyboard.is_step(from, to, step, drag.load.targets, @layout)
-    (:pointer(from), :move(at)) => next.steering is :pointer(to)
+    (:pointer(from, _), :move(at)) => next.steering is :pointer(to, _)
       and to.at == at
       and to.grip == from.grip
       and to.aim == if from.is_near(at, @layout.options.slack) { from.aim } else { at }
-    (:pointer(from), :scrolled(_)) =>
-      next.steering is :pointer(to) and to.differs_only_in_trail(from)
+    (:pointer(from, trail), :scrolled(_)) => next.steering is :pointer(to, next_trail)
+      and identical(to, from)
+      and next_trail.has_same_start(trail)
     else => identical(next.steering, drag.steering)
   }
 }
@@ -216,7 +217,7 @@ pub spec fn Board.is_ended_by(self, event: Event<K>) -> Bool {
 pub spec fn Board.is_let_go_by(self, event: Event<K>) -> Bool {
   :dragging(drag) = @gesture else return false
   match drag.steering {
-    :pointer(_) => event is :release
+    :pointer(_, _) => event is :release
     :keyboard(_) => event is :drop
   }
 }
@@ -226,7 +227,7 @@ internal spec fn Board.is_settled_at(self, at: Point) -> Bool {
   match @gesture {
     :idle => true
     :pressed(press) => press.pointer.is_near(at, @layout.options.slack)
-    :dragging(drag) => if drag.steering is :pointer(pointer) {
+    :dragging(drag) => if drag.steering is :pointer(pointer, _) {
       pointer.is_near(at, @layout.options.slack)
     } else {
       true

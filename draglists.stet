@@ -16,8 +16,10 @@ import ./core/layout as screen { Layout }
 import ./core/load { Load, are_piled }
 import ./core/options as settings
 import ./core/pointer { Pointer }
+import ./core/pointer_scrolling
 import ./core/scroll_limits
 import ./core/scrolling
+import ./core/still_pointer { Trail }
 
 pub type Axis = geometry.Axis
 pub type Coordinate = geometry.Coordinate
@@ -342,7 +344,7 @@ fn Board.press(edit self, at: Point, selection: [K]) -> Outcome<K> {
 
   @gesture = :idle
   item = drawing.item_at(at, @lanes, @layout) else return :nothing
-  pointer = Pointer.new(at, at.minus(item.rect.corner()), @layout)
+  pointer = Pointer.new(at, at.minus(item.rect.corner()))
   @gesture = :pressed(Press { key: item.key, selection, pointer })
   :nothing
 }
@@ -353,7 +355,7 @@ fn Board.move(edit self, at: Point) -> Outcome<K> {
     if not pointer.move_to(at, @layout) { return :nothing }
     load = Load.of(@lanes, press.key, press.selection, @layout.options)
       else panic("a pressed item is on the board")
-    @gesture = :dragging(Drag { load, steering: :pointer(pointer) })
+    @gesture = :dragging(Drag { load, steering: :pointer(pointer, Trail.new(@layout)) })
     return :picked_up
   }
 
@@ -387,12 +389,7 @@ fn Board.step(edit self, step: Step) -> Outcome<K> {
 
 fn Board.scrolled(edit self, scroll: Scroll) -> Outcome<K> {
   shown = @slot()
-  if edit @gesture is :dragging(drag) {
-    if edit drag.steering is :pointer(pointer) {
-      scrolling.extend_trail(edit pointer, scroll, shown, @layout)
-    }
-  }
-
+  if edit @gesture is :dragging(drag) { drag.record_scroll(scroll, shown, @layout) }
   @layout.set_scroll(scroll)
   @change_since(shown)
 }

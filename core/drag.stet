@@ -2,12 +2,13 @@
 import ./geometry { Point, Rect }
 import ./keyboard { Cursor, Step }
 import ./lanes { Lane, Slot, carried_keys }
-import ./layout { Layout }
+import ./layout { Layout, Scroll }
 import ./load { Load }
 import ./options { Options }
 import ./pointer { Pointer }
+import ./still_pointer { Trail }
 
-pub type Steering = keyboard(Cursor) | pointer(Pointer)
+pub type Steering = keyboard(Cursor) | pointer(Pointer, Trail)
 
 pub data Drag<K: Key + Copy + Owned> { load: Load<K>, steering: Steering }
 
@@ -20,7 +21,7 @@ pub fn Drag.slot(self, layout: Layout) -> Slot? {
 
   match @steering {
     :keyboard(cursor) => @load.offer(cursor.wanted(@load.targets))
-    :pointer(pointer) => @load.offer(try pointer.wanted(@load, layout))
+    :pointer(pointer, _) => pointer.slot(@load, layout)
   }
 }
 
@@ -37,7 +38,14 @@ pub fn Drag.step(edit self, step: Step, layout: Layout) {
 }
 
 pub fn Drag.move_pointer(edit self, at: Point, layout: Layout) {
-  if edit @steering is :pointer(pointer) { _ = pointer.move_to(at, layout) }
+  if edit @steering is :pointer(pointer, trail) {
+    if pointer.move_to(at, layout) { trail = Trail.new(layout) }
+  }
+}
+
+// Takes a report of scrolling. `gap` and `layout` are from before it.
+pub fn Drag.record_scroll(edit self, scroll: Scroll, gap: Slot?, layout: Layout) {
+  if edit @steering is :pointer(pointer, trail) { trail.record(scroll, pointer, gap, layout) }
 }
 
 // The same drag over lanes that have changed, or none if the grabbed item has gone.
@@ -56,6 +64,6 @@ pub fn Drag.resumed(self, before: [Lane<K>], lanes: [Lane<K>], options: Options)
 pub spec fn Drag.asks_for(self, lane: Int, layout: Layout) -> Bool {
   match @steering {
     :keyboard(cursor) => cursor.lane == lane
-    :pointer(pointer) => layout.is_pointed_at(lane, pointer.aim)
+    :pointer(pointer, _) => layout.is_pointed_at(lane, pointer.aim)
   }
 }

@@ -134,7 +134,7 @@ pub fn during<K: Key + Copy + Owned>(
 // rests, which is where a gap at that item's own place would be.
 fn pile_rect<K: Key + Copy + Owned>(drag: Drag<K>, slot: Slot?, layout: Layout) -> Rect {
   match drag.steering {
-    :pointer(pointer) => {
+    :pointer(pointer, _) => {
       Point { x, y } = pointer.held_corner(drag.load, layout)
       Rect { ..drag.gap_at(drag.load.home, layout), x, y }
     }
@@ -154,7 +154,7 @@ fn carried_rect<K: Key + Copy + Owned>(
   axis = layout.options.axis
   start = drag.load.block.start(index)
   match drag.steering {
-    :pointer(pointer) => {
+    :pointer(pointer, _) => {
       held = pointer.held_corner(drag.load, layout)
       along = Span { ..rest.span(axis), start: held.along(axis) - drag.load.grabbed_start + start }
       axis.rect(along, Span { ..rest.span(axis.other()), start: held.along(axis.other()) })
@@ -258,7 +258,7 @@ pub spec fn is_previewed<K: Key + Copy + Owned>(
   }
 
   if placed.depth is not none { return false }
-  if placed.is_dragged and drag.steering is :pointer(pointer) {
+  if placed.is_dragged and drag.steering is :pointer(pointer, _) {
     return follows(placed, pointer, drag.load, lanes, layout)
   }
 
@@ -295,7 +295,7 @@ spec fn is_pile_rect<K: Key + Copy + Owned>(
   layout: Layout,
 ) -> Bool {
   load = drag.load
-  if drag.steering is :pointer(pointer) {
+  if drag.steering is :pointer(pointer, _) {
     return layout.is_sized(rect, load.home.lane, load.grabbed_size)
       and pointer.is_trailed_by(rect, load.grabbed_start, load, layout)
   }

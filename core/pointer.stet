@@ -8,14 +8,6 @@ import ./lanes { Slot }
 import ./layout { Layout }
 import ./load { Load }
 
-// What scrolling has done since a pointer last took aim, so that further scrolling doesn't undo it.
-pub data Trail {
-  // The slots that the gap was in while the window scrolled.
-  slots: Set<Slot> = Set(),
-  // The way that the gap's lane last scrolled: 1 is forward, -1 is back, and 0 is not at all.
-  lane_direction: Int = 0,
-}
-
 pub type Pointer {
   pub readonly at: Point,
   // The point that chooses the slot. It only catches up with `at` once that's more than the slack
@@ -26,22 +18,17 @@ pub type Pointer {
   // The corners of the box around every point that has been aimed at.
   least: Point,
   greatest: Point,
-  // How far the window was scrolled when the pointer last took aim.
-  window_scroll: Point,
-  pub trail: Trail = Trail {},
 }
 
-pub fn Pointer.new(at: Point, grip: Point, layout: Layout) -> Pointer {
-  Pointer { at, aim: at, grip, least: at, greatest: at, window_scroll: layout.window_scroll }
+pub fn Pointer.new(at: Point, grip: Point) -> Pointer {
+  Pointer { at, aim: at, grip, least: at, greatest: at }
 }
 
-// Returns true if the pointer has moved far enough to count.
+// Returns true if the pointer has moved far enough to take aim again.
 pub fn Pointer.move_to(edit self, at: Point, layout: Layout) -> Bool {
   @at = at
   if at.distance_to(@aim) <= layout.options.slack { return false }
   @aim = at
-  @window_scroll = layout.window_scroll
-  @trail = Trail {}
   @least = Point { x: min(@least.x, at.x), y: min(@least.y, at.y) }
   @greatest = Point { x: max(@greatest.x, at.x), y: max(@greatest.y, at.y) }
   true
@@ -52,19 +39,19 @@ pub fn Pointer.travel(self, axis: Axis, sign: Int) -> Int {
   (if sign > 0 { @aim.minus(@least) } else { @greatest.minus(@aim) }).along(axis)
 }
 
-// How far the window has scrolled along an axis while the pointer has been still.
-pub fn Pointer.window_travel(self, axis: Axis, layout: Layout) -> Int {
-  layout.window_scroll.minus(@window_scroll).along(axis)
-}
-
 // The corner of the grabbed item, as it's drawn.
 pub fn Pointer.held_corner<K: Key + Copy + Owned>(self, load: Load<K>, layout: Layout) -> Point {
   @at.minus(@grip_on(load, layout))
 }
 
+// Where the pointer has the gap, or none if no lane is on offer.
+pub fn Pointer.slot<K: Key + Copy + Owned>(self, load: Load<K>, layout: Layout) -> Slot? {
+  load.offer(try @wanted(load, layout))
+}
+
 // The slot whose gap would be nearest to the carried items, in the lane that's aimed at. In a
 // queue, it's the last slot.
-pub fn Pointer.wanted<K: Key + Copy + Owned>(self, load: Load<K>, layout: Layout) -> Slot? {
+fn Pointer.wanted<K: Key + Copy + Owned>(self, load: Load<K>, layout: Layout) -> Slot? {
   lane = try layout.lane_near(try layout.in_window(@aim))
   target = load.targets[lane]
   if target.is_queue { return Slot { lane, index: target.track.count() } }
@@ -83,10 +70,6 @@ fn Pointer.grip_on<K: Key + Copy + Owned>(self, load: Load<K>, layout: Layout) -
 }
 
 // The claims are written in terms of these definitions, which are never compiled.
-
-pub spec fn Pointer.differs_only_in_trail(self, other: Pointer) -> Bool {
-  identical(self, Pointer { ..other, trail: @trail })
-}
 
 pub spec fn Pointer.is_near(self, at: Point, slack: Int) -> Bool {
   (at.x - @aim.x).abs() + (at.y - @aim.y).abs() <= slack
