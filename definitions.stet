@@ -86,7 +86,7 @@ pub spec fn Board.may_scroll_window_to(self, corner: Point) -> Bool {
   lane = @lanes.get(slot.lane) else return false
   Options { spacing, padding, .. } = @options()
   (empty_room, gap_length) = if @has_pile() {
-    (drag.load.indent(slot.lane), Int(drag.load.grabbed_size))
+    (drag.load.empty_room_if_piled(slot.lane), Int(drag.load.grabbed_size))
   } else {
     (0, length_of(carried(@lanes, drag.load.keys), spacing) - spacing)
   }
@@ -162,7 +162,7 @@ pub spec fn Board.lifts(self, event: Event<K>, after: Board<K>) -> Bool {
   match event {
     :pick_up(key, selection) => drag.load.is_of(key, selection)
       and drag.steering is :keyboard(cursor)
-      and cursor.is_home(drag.load)
+      and cursor.is_initial(drag.load)
     :move(at) => @gesture is :pressed(press)
       and drag.load.is_of(press.key, press.selection)
       and drag.steering is :pointer(pointer, _)
@@ -239,13 +239,13 @@ internal spec fn Board.is_settled_at(self, at: Point) -> Bool {
 internal spec fn Board.leaves_in_place(self, key: K) -> Bool {
   :dragging(drag) = @gesture else return true
   drag.steering is :keyboard(cursor)
-    and cursor.is_at(drag.load.home)
+    and cursor.is_at(drag.load.own_place)
     and every other: K { @is_carrying(other) == (other == key) }
 }
 
 // A drag by keyboard has its gap somewhere other than the grabbed item's own place.
 internal spec fn Board.is_stepped_away(self) -> Bool {
-  @gesture is :dragging(drag) and drag.steering is :keyboard(_) and @slot() != drag.load.home
+  @gesture is :dragging(drag) and drag.steering is :keyboard(_) and @slot() != drag.load.own_place
 }
 
 // Any drag is by keyboard, and its gap has been sent to the end of this lane.
@@ -270,7 +270,7 @@ internal spec fn Board.has_grabbed(self, key: K) -> Bool {
 
 // The slot is the grabbed item's own place.
 internal spec fn Board.is_own_place(self, slot: Slot) -> Bool {
-  @gesture is :dragging(drag) and slot == drag.load.home
+  @gesture is :dragging(drag) and slot == drag.load.own_place
 }
 
 // `landed` is the lane's items after the move. This one is ahead of those that moved and was drawn

@@ -377,7 +377,7 @@ fn Board.release(edit self) -> Outcome<K> {
 fn Board.pick_up(edit self, key: K, selection: [K]) -> Outcome<K> {
   if @is_dragging() { return :nothing }
   load = Load.of(@lanes, key, selection, @layout.options) else return :nothing
-  @gesture = :dragging(Drag { steering: :keyboard(Cursor.home(load)), load })
+  @gesture = :dragging(Drag { steering: :keyboard(Cursor.initial(load)), load })
   :picked_up
 }
 

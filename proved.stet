@@ -1,6 +1,6 @@
 // Laws about several calls. This file is only here for its proofs, and users can't import it.
 import ./draglists {
-  Board, Event, Lane, Options, Placement, Position, Rect, Slot, Step, carries_one, home_is_in,
+  Board, Event, Lane, Options, Placement, Position, Rect, Slot, Step, carries_one, own_place_is_in,
   is_offered_its_place, keeps_its_side, pile_gap_fits, pile_lands_as_shown, lands_as_shown,
   lands_in_place, stays_ahead, stays_in_place,
 }
@@ -176,7 +176,7 @@ fn a_selection_never_jumps_its_queue<K: Key + Copy + Owned>(
 
   if not is_queued_in(board.lanes, lane, key) { return proof_only(true) }
   _ = board.handle(:pick_up(key, selection))
-  proof home_is_in(board, lane, key)
+  proof own_place_is_in(board, lane, key)
   spec var are_several = board.carries_several()
   for (lanes, options) in updates {
     invariant board.has_grabbed(key)
@@ -184,7 +184,7 @@ fn a_selection_never_jumps_its_queue<K: Key + Copy + Owned>(
 
     if not is_queued_in(lanes, lane, key) { return proof_only(true) }
     _ = board.update(lanes, options) catch _ { continue }
-    proof home_is_in(board, lane, key)
+    proof own_place_is_in(board, lane, key)
     spec are_several = are_several and board.carries_several()
   }
 

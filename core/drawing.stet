@@ -136,9 +136,9 @@ fn pile_rect<K: Key + Copy + Owned>(drag: Drag<K>, slot: Slot?, layout: Layout) 
   match drag.steering {
     :pointer(pointer, _) => {
       Point { x, y } = pointer.held_corner(drag.load, layout)
-      Rect { ..drag.gap_at(drag.load.home, layout), x, y }
+      Rect { ..drag.gap_at(drag.load.own_place, layout), x, y }
     }
-    :keyboard(_) => drag.gap_at(slot else drag.load.home, layout)
+    :keyboard(_) => drag.gap_at(slot else drag.load.own_place, layout)
   }
 }
 
@@ -245,15 +245,15 @@ pub spec fn is_previewed<K: Key + Copy + Owned>(
   lanes: [Lane<K>],
   layout: Layout,
 ) -> Bool {
-  home = lanes.get(placed.lane) else return false
+  own_lane = lanes.get(placed.lane) else return false
   if placed.is_dragged != drag.load.keys.has(placed.key) { return false }
-  if not is_offset_from_rest(placed, home.items, layout) { return false }
+  if not is_offset_from_rest(placed, own_lane.items, layout) { return false }
   if drag.load.is_pile {
     return if placed.is_dragged {
       has_its_depth(placed, drag.load, lanes)
         and is_pile_rect(placed.rect, drag, slot, lanes, layout)
     } else {
-      placed.depth is none and is_beside_pile(placed, drag.load, slot, home, layout)
+      placed.depth is none and is_beside_pile(placed, drag.load, slot, own_lane, layout)
     }
   }
 
@@ -262,7 +262,7 @@ pub spec fn is_previewed<K: Key + Copy + Owned>(
     return follows(placed, pointer, drag.load, lanes, layout)
   }
 
-  gap = slot else return is_laid_out(placed, placed.lane, home.items, layout)
+  gap = slot else return is_laid_out(placed, placed.lane, own_lane.items, layout)
   lane = if placed.is_dragged { gap.lane } else { placed.lane }
   is_laid_out(placed, lane, after_drop(lanes, drag.load.keys, gap, lane), layout)
 }
@@ -296,18 +296,18 @@ spec fn is_pile_rect<K: Key + Copy + Owned>(
 ) -> Bool {
   load = drag.load
   if drag.steering is :pointer(pointer, _) {
-    return layout.is_sized(rect, load.home.lane, load.grabbed_size)
-      and pointer.is_trailed_by(rect, load.grabbed_start, load, layout)
+    return layout.is_sized(rect, load.own_place.lane, load.grabbed_size)
+      and pointer.carries_at(rect, load.grabbed_start, load, layout)
   }
 
   if slot is some(gap) { return is_pile_gap(rect, gap, load, lanes, layout) }
-  home = lanes.get(load.home.lane) else return false
-  any index, item in home.items {
+  own_lane = lanes.get(load.own_place.lane) else return false
+  any index, item in own_lane.items {
     item.key == load.grabbed
       and layout.is_rect(
         rect,
-        load.home.lane,
-        length_of(home.items[..index], layout.options.spacing),
+        load.own_place.lane,
+        length_of(own_lane.items[..index], layout.options.spacing),
         load.grabbed_size,
       )
   }
@@ -325,7 +325,8 @@ pub spec fn is_pile_gap<K: Key + Copy + Owned>(
   lane = lanes.get(slot.lane) else return false
   rest = staying(lane, load.keys)
   if slot.index > rest.size { return false }
-  start = load.indent(slot.lane) + length_of(rest[..slot.index], layout.options.spacing)
+  start =
+    load.empty_room_if_piled(slot.lane) + length_of(rest[..slot.index], layout.options.spacing)
   layout.is_rect(rect, slot.lane, start, load.grabbed_size)
 }
 
@@ -343,7 +344,7 @@ pub spec fn is_beside_pile<K: Key + Copy + Owned>(
   rest = staying(lane, load.keys)
   any index, item in rest {
     is_after_gap = placed.lane == gap.lane and index >= gap.index
-    start = load.indent(placed.lane)
+    start = load.empty_room_if_piled(placed.lane)
       + length_of(rest[..index], spacing)
       + (if is_after_gap { load.grabbed_size + spacing } else { 0 })
     item.key == placed.key and layout.is_rect(placed.rect, placed.lane, start, item.size)
@@ -362,7 +363,7 @@ pub spec fn follows<K: Key + Copy + Owned>(
   any index, item in items {
     item.key == placed.key
       and layout.is_sized(placed.rect, placed.lane, item.size)
-      and pointer.is_trailed_by(
+      and pointer.carries_at(
         placed.rect,
         length_of(items[..index], layout.options.spacing),
         load,

@@ -13,10 +13,10 @@ pub type Step = up | down | left | right | home | end
 // index is.
 pub data Cursor { lane: Size, index: Size, is_at_end: Bool = false }
 
-// The cursor for the grabbed item's own place. In a queue, that turn is only good for the one item,
-// so two or more go to the end.
-pub fn Cursor.home<K: Key + Copy + Owned>(load: Load<K>) -> Cursor {
-  Slot { lane, index } = load.home
+// Where a drag by keyboard starts, or starts again after an update. That's the grabbed item's own
+// place. In a queue, that turn is only good for the one item, so two or more go to the end.
+pub fn Cursor.initial<K: Key + Copy + Owned>(load: Load<K>) -> Cursor {
+  Slot { lane, index } = load.own_place
   Cursor { lane, index, is_at_end: load.targets[lane].is_queue and load.block.count() >= 2 }
 }
 
@@ -94,7 +94,7 @@ pub fn resumed<K: Key + Copy + Owned>(
   claim is_resumed(cursor, result, old_lanes, old_load, lanes, load)
 
   // If lanes have come or gone, the position that was asked for may now mean another lane.
-  if lanes.size != old_lanes.size { return Cursor.home(load) }
+  if lanes.size != old_lanes.size { return Cursor.initial(load) }
 
   // The cursor still means what it did, and this keeps the index that the arrows remember.
   lane = cursor.lane
@@ -103,7 +103,7 @@ pub fn resumed<K: Key + Copy + Owned>(
 
   rest = staying_items(old_lanes[lane], old_load.keys)
   place = Slot { lane, index: cursor.gap_index(rest.size) }
-  if place == old_load.home { return Cursor.home(load) }
+  if place == old_load.own_place { return Cursor.initial(load) }
   Cursor { lane, index: index_ahead_of(rest[place.index..], staying_items(lanes[lane], load.keys)) }
 }
 
@@ -125,12 +125,12 @@ pub spec fn Cursor.is_at(self, slot: Slot) -> Bool {
 
 // The cursor is at the grabbed item's own place. If that's in a queue and several items are
 // carried, it's as End would then leave it.
-pub spec fn Cursor.is_home<K: Key + Copy + Owned>(self, load: Load<K>) -> Bool {
-  target = load.targets.get(load.home.lane) else return false
+pub spec fn Cursor.is_initial<K: Key + Copy + Owned>(self, load: Load<K>) -> Bool {
+  target = load.targets.get(load.own_place.lane) else return false
   if target.is_queue and load.block.count() > 1 {
-    @lane == load.home.lane and @index == load.home.index and @is_at_end
+    @lane == load.own_place.lane and @index == load.own_place.index and @is_at_end
   } else {
-    @is_at(load.home)
+    @is_at(load.own_place)
   }
 }
 
@@ -204,7 +204,7 @@ pub spec fn is_resumed<K: Key + Copy + Owned>(
   lanes: [Lane<K>],
   load: Load<K>,
 ) -> Bool {
-  if lanes.size != old_lanes.size { return to.is_home(load) }
+  if lanes.size != old_lanes.size { return to.is_initial(load) }
   old_lane = old_lanes.get(from.lane) else return false
   lane = lanes[from.lane]
   if keys_of(lane.items) == keys_of(old_lane.items) { return to == from }
@@ -212,7 +212,10 @@ pub spec fn is_resumed<K: Key + Copy + Owned>(
 
   rest = staying(old_lane, old_load.keys)
   index = from.count_ahead(rest.size)
-  if from.lane == old_load.home.lane and index == old_load.home.index { return to.is_home(load) }
+  if from.lane == old_load.own_place.lane and index == old_load.own_place.index {
+    return to.is_initial(load)
+  }
+
   to.lane == from.lane
     and not to.is_at_end
     and is_ahead_of(to.index, rest[index..], staying(lane, load.keys))

@@ -22,7 +22,7 @@ pub type Load<K: Key + Copy + Owned> {
   pub readonly grabbed_start: Int,
   pub readonly grabbed_size: ItemSize,
   // Where the grabbed item came from.
-  pub readonly home: Slot,
+  pub readonly own_place: Slot,
   pub readonly targets: List<Target>,
   // The items are stacked under the grabbed one, since they're too long to line up.
   pub readonly is_pile: Bool,
@@ -42,7 +42,7 @@ pub fn Load.of(lanes: [Lane<K>], grabbed: K, selection: [K], options: Options) -
 
   spacing = options.spacing
   keys = if selection.has(grabbed) { Set.of(selection) } else { Set.of([grabbed]) }
-  (home, length_ahead) = try place_of(lanes, grabbed, keys, spacing)
+  (own_place, length_ahead) = try place_of(lanes, grabbed, keys, spacing)
   items = carried_items(lanes, keys)
   targets = lanes.map(lane => target_of(lane, keys, items.size, spacing))
   block = Track.of(items, spacing)
@@ -58,7 +58,7 @@ pub fn Load.of(lanes: [Lane<K>], grabbed: K, selection: [K], options: Options) -
     grabbed_index: index,
     grabbed_start,
     grabbed_size,
-    home,
+    own_place,
     targets,
     is_pile,
     length_ahead,
@@ -112,7 +112,7 @@ pub fn Load.offer(self, wanted: Slot) -> Slot? {
 // The space that a lane starts with while there's a gap. A pile leaves some in the grabbed item's
 // lane, so that closing the holes doesn't slide that item's place away from under the user's hand.
 pub fn Load.empty_room(self, lane: Size) -> Int {
-  if @is_pile and lane == @home.lane { @length_ahead } else { 0 }
+  if @is_pile and lane == @own_place.lane { @length_ahead } else { 0 }
 }
 
 // Where the gap starts, measured from its lane's origin.
@@ -140,7 +140,7 @@ pub spec fn Load.is_from(self, lanes: [Lane<K>], options: Options) -> Bool {
   spacing = options.spacing
   @block.measures(carried(lanes, @keys), spacing)
     and @keys.has(@grabbed)
-    and is_place_of(@home, @length_ahead, @grabbed, @keys, lanes, spacing)
+    and is_place_of(@own_place, @length_ahead, @grabbed, @keys, lanes, spacing)
     and @measures_grabbed(carried(lanes, @keys), spacing)
     and @is_pile == are_piled(carried(lanes, @keys), options)
     and @displacement == (if @is_pile { @grabbed_size + spacing } else { @block.length() })
@@ -156,9 +156,10 @@ pub spec fn are_piled<K: Key + Copy + Owned>(items: [Item<K>], options: Options)
   items.size >= 2 and length_of(items, options.spacing) - options.spacing > limit
 }
 
-// How far along a lane its items start, while a pile has a gap.
-pub spec fn Load.indent(self, lane: Int) -> Int {
-  if lane == @home.lane { @length_ahead } else { 0 }
+// The claims' own definition of a lane's empty room, which they check `empty_room` against. Unlike
+// that, it doesn't ask whether there's a pile, since each claim decides that for itself.
+pub spec fn Load.empty_room_if_piled(self, lane: Int) -> Int {
+  if lane == @own_place.lane { @length_ahead } else { 0 }
 }
 
 pub spec fn Load.has_slot(self, slot: Slot) -> Bool {

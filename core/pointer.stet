@@ -65,7 +65,7 @@ fn Pointer.wanted<K: Key + Copy + Owned>(self, load: Load<K>, layout: Layout) ->
 // Where the grabbed item is held now. If an update has shrunk it, that's the nearest point to the
 // press that it still has.
 fn Pointer.grip_on<K: Key + Copy + Owned>(self, load: Load<K>, layout: Layout) -> Point {
-  item = layout.rect(load.home.lane, 0, load.grabbed_size)
+  item = layout.rect(load.own_place.lane, 0, load.grabbed_size)
   Rect { ..item, x: 0, y: 0 }.nearest_point(@grip)
 }
 
@@ -75,21 +75,22 @@ pub spec fn Pointer.is_near(self, at: Point, slack: Int) -> Bool {
   (at.x - @aim.x).abs() + (at.y - @aim.y).abs() <= slack
 }
 
-// `rect` is in line with the grabbed item, and starts this far into the carried items.
-pub spec fn Pointer.is_trailed_by<K: Key + Copy + Owned>(
+// The pointer carries an item at `rect`, which is in line with the grabbed item and starts this far
+// into the carried items.
+pub spec fn Pointer.carries_at<K: Key + Copy + Owned>(
   self,
   rect: Rect,
   start: Int,
   load: Load<K>,
   layout: Layout,
 ) -> Bool {
-  home = layout.frames.get(load.home.lane) else return false
+  own_frame = layout.frames.get(load.own_place.lane) else return false
   ahead = start - load.grabbed_start
   match layout.options.axis {
-    :vertical => rect.x == @at.x - nearest_in(@grip.x, home.width)
+    :vertical => rect.x == @at.x - nearest_in(@grip.x, own_frame.width)
       and rect.y == @at.y - nearest_in(@grip.y, load.grabbed_size) + ahead
     :horizontal => rect.x == @at.x - nearest_in(@grip.x, load.grabbed_size) + ahead
-      and rect.y == @at.y - nearest_in(@grip.y, home.height)
+      and rect.y == @at.y - nearest_in(@grip.y, own_frame.height)
   }
 }
 
@@ -103,7 +104,7 @@ pub spec fn Pointer.block_position<K: Key + Copy + Owned>(
 ) -> Int {
   grip = if layout.options.axis == :vertical { @grip.y } else { @grip.x }
   held = layout.position_in(lane, @aim) - nearest_in(grip, load.grabbed_size)
-  if load.is_pile { held - load.indent(lane) } else { held - load.grabbed_start }
+  if load.is_pile { held - load.empty_room_if_piled(lane) } else { held - load.grabbed_start }
 }
 
 // The nearest position in a stretch that starts at 0.

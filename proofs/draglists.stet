@@ -78,13 +78,13 @@ internal proof fn is_offered_its_place<K: Key + Copy + Owned>(
   require board.gesture is :dragging(drag)
     and drag.load.is_of(board.lanes[lane].items[index].key, [])
     and drag.steering is :keyboard(cursor)
-    and cursor.is_home(drag.load)
+    and cursor.is_initial(drag.load)
 
   claim board.slot() == Slot { lane, index }
 
   carries_one(board, board.lanes[lane].items[index].key)
   if board.gesture is :dragging(drag) {
-    home_is_at(board, lane, index)
+    own_place_is_at(board, lane, index)
     lane_rules.one_is_carried(board.lanes, drag.load.keys, drag.load.grabbed, lane, index)
   }
 }
@@ -105,15 +105,15 @@ internal proof fn carries_one<K: Key + Copy + Owned>(board: Board<K>, key: K) {
   }
 }
 
-// Only one item has the grabbed key, so the load's home is in the lane that holds it.
-internal proof fn home_is_in<K: Key + Copy + Owned>(board: Board<K>, lane: Size, key: K) {
+// Only one item has the grabbed key, so its own place is in the lane that holds it.
+internal proof fn own_place_is_in<K: Key + Copy + Owned>(board: Board<K>, lane: Size, key: K) {
   require board.has_grabbed(key) and lane < board.lanes.size
   require board.lanes[lane].items.any(item => item.key == key)
 
-  claim board.gesture is :dragging(drag) and drag.load.home.lane == lane
+  claim board.gesture is :dragging(drag) and drag.load.own_place.lane == lane
 
   if board.lanes[lane].items.find_where(item => item.key == key) is some(index) {
-    home_is_at(board, lane, index)
+    own_place_is_at(board, lane, index)
   }
 }
 
@@ -126,29 +126,30 @@ proof fn same_keys_keep_slots<K: Key + Copy + Owned>(held: Board<K>, updated: Bo
   claim if held.gesture is :dragging(drag) and updated.gesture is :dragging(next) {
     keys_of(staying(updated.lanes[at], next.load.keys))
         == keys_of(staying(held.lanes[at], drag.load.keys))
-      and (drag.load.home.lane != at or next.load.home == drag.load.home)
+      and (drag.load.own_place.lane != at or next.load.own_place == drag.load.own_place)
   }
 
   if held.gesture is :dragging(drag) and updated.gesture is :dragging(next) {
     old_items = held.lanes[at].items
     lane_rules.same_ones_stay(old_items, drag.load.keys, updated.lanes[at].items, next.load.keys)
     key = drag.load.grabbed
-    if drag.load.home.lane == at and old_items.find_where(item => item.key == key) is some(index) {
-      home_is_at(held, at, index)
-      home_is_at(updated, at, index)
+    if drag.load.own_place.lane == at
+        and old_items.find_where(item => item.key == key) is some(index) {
+      own_place_is_at(held, at, index)
+      own_place_is_at(updated, at, index)
     }
   }
 }
 
-// Only one item has the grabbed key, so the load's home is that item's slot.
-proof fn home_is_at<K: Key + Copy + Owned>(board: Board<K>, lane: Size, index: Size) {
+// Only one item has the grabbed key, so the load's `own_place` is that item's slot.
+proof fn own_place_is_at<K: Key + Copy + Owned>(board: Board<K>, lane: Size, index: Size) {
   require lane < board.lanes.size and index < board.lanes[lane].items.size
   require board.gesture is :dragging(drag)
     and drag.load.grabbed == board.lanes[lane].items[index].key
 
   claim board.gesture is :dragging(drag)
-    and drag.load.home.lane == lane
-    and drag.load.home.index
+    and drag.load.own_place.lane == lane
+    and drag.load.own_place.index
       == board.lanes[lane].items[..index].count(item => not drag.load.keys.has(item.key))
 
   has_key_only_at(board.lanes, lane, index)
@@ -175,12 +176,12 @@ internal proof fn stays_in_place<K: Key + Copy + Owned>(held: Board<K>, updated:
 
   carries_one(updated, key)
   if held.gesture is :dragging(drag) and updated.lanes.size == held.lanes.size {
-    at = drag.load.home.lane
+    at = drag.load.own_place.lane
     items = held.lanes[at].items
     if keys_of(updated.lanes[at].items) == keys_of(items) {
       same_keys_keep_slots(held, updated, at)
     } else if items.find_where(item => item.key == drag.load.grabbed) is some(index) {
-      home_is_at(held, at, index)
+      own_place_is_at(held, at, index)
     }
   }
 }
@@ -218,9 +219,9 @@ internal proof fn lands_in_place<K: Key + Copy + Owned>(
 
   if held.gesture is :dragging(drag) {
     lanes = held.lanes
-    lane = drag.load.home.lane
+    lane = drag.load.own_place.lane
     if lanes[lane].items.find_where(item => item.key == key) is some(index) {
-      home_is_at(held, lane, index)
+      own_place_is_at(held, lane, index)
       prove every at, each in lanes {
         every other, item in each.items {
           drag.load.keys.has(item.key) == (at == lane and other == index)
@@ -242,14 +243,14 @@ proof fn is_under_the_pointer<K: Key + Copy + Owned>(board: Board<K>, placed: Pl
 
   if board.gesture is :dragging(drag) and placed.key == drag.load.grabbed {
     lanes = board.lanes
-    home = drag.load.home.lane
+    own_lane = drag.load.own_place.lane
     lane_rules.key_is_carried_once(lanes, drag.load.keys, placed.key)
-    prove every index, item in lanes[home].items {
+    prove every index, item in lanes[own_lane].items {
       every other_index, other in lanes[placed.lane].items {
-        if item.key == other.key { home == placed.lane }
+        if item.key == other.key { own_lane == placed.lane }
       }
     } by {
-      lane_rules.key_has_one_place(lanes, home, index, placed.lane, other_index)
+      lane_rules.key_has_one_place(lanes, own_lane, index, placed.lane, other_index)
     }
   }
 }

@@ -45,7 +45,7 @@ pub fn Model.handle(edit self, event: Event<Text>) -> Outcome<Text> {
     (:pick_up(key, selection), :nothing | :press(_)) => if keys_in(@lanes).has(key) {
       (@grabbed, @held) = (key, selection)
       @lift()
-      @go_home()
+      @start_afresh()
       return :picked_up
     }
     (:step(step), :keyboard(wanted)) => @step(wanted, step)
@@ -212,7 +212,7 @@ fn Model.has_room(self, lane: Size) -> Bool {
   arrivals == 0 or @lanes[lane].items.size + arrivals <= limit
 }
 
-fn Model.home(self) -> Slot {
+fn Model.own_place(self) -> Slot {
   for at, lane in @lanes {
     var index = 0
     for item in lane.items {
@@ -225,10 +225,10 @@ fn Model.home(self) -> Slot {
 }
 
 // With two or more items in a queue, it's as if End were then pressed.
-fn Model.go_home(edit self) {
-  home = @home()
-  (@hold, @is_queued) = (:keyboard(home), false)
-  if @lanes[home.lane].is_queue and @held.size > 1 { @step(home, :end) }
+fn Model.start_afresh(edit self) {
+  own_place = @own_place()
+  (@hold, @is_queued) = (:keyboard(own_place), false)
+  if @lanes[own_place.lane].is_queue and @held.size > 1 { @step(own_place, :end) }
 }
 
 fn Model.shown_index(self, wanted: Slot) -> Size {
@@ -240,12 +240,16 @@ fn Model.shown_index(self, wanted: Slot) -> Size {
 fn Model.keep_place(edit self, wanted: Slot, before: Model) {
   lane = wanted.lane
   if @lanes.size != before.lanes.size {
-    @go_home()
+    @start_afresh()
   } else if keys_in([@lanes[lane]]) != keys_in([before.lanes[lane]]) {
     @is_queued = @is_queued and @lanes[lane].is_queue
     if @is_queued { return }
     shown = Slot { lane, index: before.shown_index(wanted) }
-    if shown == before.home() { @go_home() } else { @hold = :keyboard(@kept(shown, before)) }
+    if shown == before.own_place() {
+      @start_afresh()
+    } else {
+      @hold = :keyboard(@kept(shown, before))
+    }
   }
 }
 

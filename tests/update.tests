@@ -44,7 +44,7 @@ test "an update that's refused leaves the drag as it was" {
   expect board.placements() == before
 }
 
-test "the keyboard's gap goes home when a lane is removed" {
+test "the keyboard's gap goes back to the grabbed item when a lane is removed" {
   var board = board_of("ab|c|d")
   _ = board.handle(:pick_up("b", keys("b")))
   _ = board.handle(:step(:right))

@@ -74,14 +74,15 @@ pub proof fn own_place_is_at_rest<K: Key + Copy + Owned>(
 ) {
   require load.is_from(lanes, options)
 
-  spec lane = lanes[load.home.lane]
+  spec lane = lanes[load.own_place.lane]
   spec rest = staying(lane, load.keys)
 
-  claim load.home.index <= rest.size
+  claim load.own_place.index <= rest.size
   claim any index, item in lane.items {
     item.key == load.grabbed
       and length_of(lane.items[..index], options.spacing)
-        == load.indent(load.home.lane) + length_of(rest[..load.home.index], options.spacing)
+        == load.empty_room_if_piled(load.own_place.lane)
+          + length_of(rest[..load.own_place.index], options.spacing)
   }
 
   prove every index in 0..=lane.items.size {
