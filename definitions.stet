@@ -1,120 +1,48 @@
-// The claims on a Board are written in terms of these definitions, which are never compiled.
+// The claims in draglists.stet are written in terms of these definitions, which are never compiled.
+// They're in the order of the methods that use them. Terms that only the laws in proved.stet need
+// are in proofs/law_terms.stet.
 part of draglists
 
-// The slot exists, and its lane has room for everything that's being dragged.
-pub spec fn Board.can_land_at(self, slot: Slot) -> Bool {
-  :dragging(drag) = @gesture else return false
-  lane = @lanes.get(slot.lane) else return false
-  slot.index <= staying(lane, drag.load.keys).size and @has_room_in(slot.lane)
+// For `new` and `update`.
+
+// No key is repeated, and the items would fit in one lane.
+pub spec fn are_valid<K: Key + Copy + Owned>(lanes: [Lane<K>], options: Options) -> Bool {
+  length = max(0, length_of(all_items(lanes), options.spacing) - options.spacing)
+  are_keys_unique(lanes) and length + 2 * options.padding <= 1_000_000_000
 }
 
-pub spec fn Board.has_room_in(self, at: Int) -> Bool {
-  :dragging(drag) = @gesture else return false
-  lane = @lanes.get(at) else return false
-  can_hold(lane, staying(lane, drag.load.keys).size + carried(@lanes, drag.load.keys).size)
-}
+// The gesture in `before` goes on over these lanes if its item is in them. A drag keeps the carried
+// items that are left, and gains none.
+pub spec fn Board.resumes(self, before: Board<K>) -> Bool {
+  match before.gesture {
+    :idle => @gesture is :idle
+    :pressed(press) => if is_on_board(@lanes, press.key) {
+      identical(@gesture, before.gesture)
+    } else {
+      @gesture is :idle
+    }
+    :dragging(drag) => {
+      if not is_on_board(@lanes, drag.load.grabbed) { return @gesture is :idle }
+      :dragging(next) = @gesture else return false
+      is_steered = if drag.steering is :keyboard(from) {
+        next.steering is :keyboard(to)
+          and keyboard.is_resumed(from, to, before.lanes, drag.load, @lanes, next.load)
+      } else {
+        identical(next.steering, drag.steering)
+      }
 
-pub spec fn Board.is_asked_for(self, lane: Int) -> Bool {
-  @gesture is :dragging(drag) and drag.asks_for(lane, @layout)
-}
-
-pub spec fn Board.is_place_asked_for(self, slot: Slot) -> Bool {
-  :dragging(drag) = @gesture else return false
-  lane = @lanes.get(slot.lane) else return false
-  rest = staying(lane, drag.load.keys)
-  match drag.steering {
-    :keyboard(cursor) => slot.index == cursor.count_ahead(rest.size)
-    :pointer(_, _) if lane.is_queue => slot.index == rest.size
-    :pointer(pointer, _) => {
-      position = pointer.block_position(slot.lane, drag.load, @layout)
-      is_nearest_gap(slot.index, position, rest, @layout.options.spacing)
+      is_steered and next.load.grabbed == drag.load.grabbed and every key: K {
+        @is_carrying(key) == (before.is_carrying(key) and is_on_board(@lanes, key))
+      }
     }
   }
 }
 
-// No gap among these items would start nearer to the position, and no earlier one as near.
-spec fn is_nearest_gap<K: Key + Copy + Owned>(
-  index: Int,
-  position: Int,
-  items: [Item<K>],
-  spacing: Int,
-) -> Bool {
-  if not (0 <= index <= items.size) { return false }
-  own = (length_of(items[..index], spacing) - position).abs()
-  every other in 0..=items.size {
-    distance = (length_of(items[..other], spacing) - position).abs()
-    if other < index { distance > own } else { distance >= own }
-  }
+pub spec fn Board.is_carrying(self, key: K) -> Bool {
+  @gesture is :dragging(drag) and drag.load.keys.has(key) and is_on_board(@lanes, key)
 }
 
-// The move names the dragged items, the slot that's on offer and the item that stays just after
-// that slot. `after` has the items there.
-pub spec fn Board.leads_to(self, move: Move<K>, after: [Lane<K>]) -> Bool {
-  :dragging(drag) = @gesture else return false
-  @slot() == move.to
-    and move.keys == carried(@lanes, drag.load.keys).map(item => item.key)
-    and is_moved(@lanes, after, drag.load.keys, move.to)
-    and move.before == staying(@lanes[move.to.lane], drag.load.keys).get(move.to.index)?.key
-}
-
-// `gap` starts after the items that stay ahead of the slot, and is just long enough for the carried
-// items and the spacing between them. A pile's gap has rules of its own.
-pub spec fn Board.is_gap_at(self, gap: Rect, slot: Slot) -> Bool {
-  :dragging(drag) = @gesture else return false
-  if @has_pile() {
-    return drawing.is_pile_gap(gap, slot, drag.load, @lanes, @layout)
-  }
-
-  lane = @lanes.get(slot.lane) else return false
-  rest = staying(lane, drag.load.keys)
-  spacing = @layout.options.spacing
-  slot.index <= rest.size
-    and @layout.is_rect(
-      gap,
-      slot.lane,
-      length_of(rest[..slot.index], spacing),
-      length_of(carried(@lanes, drag.load.keys), spacing) - spacing,
-    )
-}
-
-// If a pointer has a gap, taking the window to this corner doesn't pass the point where the end of
-// what's drawn in that lane's frame shows, or the end of another frame that's in line with it.
-pub spec fn Board.may_scroll_window_to(self, corner: Point) -> Bool {
-  :dragging(drag) = @gesture else return false
-  if drag.steering is :keyboard(_) { return true }
-  slot = @slot() else return true
-  lane = @lanes.get(slot.lane) else return false
-  Options { spacing, padding, .. } = @options()
-  (empty_room, gap_length) = if @has_pile() {
-    (drag.load.empty_room_if_piled(slot.lane), Int(drag.load.grabbed_size))
-  } else {
-    (0, length_of(carried(@lanes, drag.load.keys), spacing) - spacing)
-  }
-
-  end = empty_room + length_of(staying(lane, drag.load.keys), spacing) + gap_length + 2 * padding
-  pointer_scrolling.is_needed(corner, slot.lane, empty_room, end, @layout)
-}
-
-// Two or more items are carried, and lined up they'd be longer than the pile limit.
-pub spec fn Board.has_pile(self) -> Bool {
-  @gesture is :dragging(drag) and are_piled(carried(@lanes, drag.load.keys), @layout.options)
-}
-
-// The item is drawn at rest, or during a drag, where letting go would leave it. A pile, and the
-// items around it, have rules of their own.
-pub spec fn Board.draws(self, placed: Placement<K>) -> Bool {
-  :dragging(drag) = @gesture else return drawing.is_at_rest(placed, @lanes, @layout)
-  drawing.is_previewed(placed, drag, @slot(), @lanes, @layout)
-}
-
-// If a pointer is holding this item, it's on it. In a lane with no width, it's on the item's edge.
-pub spec fn Board.keeps_hold_of(self, placed: Placement<K>) -> Bool {
-  :dragging(drag) = @gesture else return true
-  :pointer(pointer, _) = drag.steering else return true
-  placed.key != drag.load.grabbed
-    or (0 <= pointer.at.x - placed.rect.x < max(1, placed.rect.width)
-      and 0 <= pointer.at.y - placed.rect.y < max(1, placed.rect.height))
-}
+// For `handle`: a press, and the start, the course and the end of a drag.
 
 pub spec fn Board.is_pressed_at(self, at: Point, selection: [K]) -> Bool {
   match @gesture {
@@ -191,6 +119,10 @@ pub spec fn Board.carries_on(self, event: Event<K>, after: Board<K>) -> Bool {
   }
 }
 
+pub spec fn Board.is_change_reported(self, before: Board<K>, outcome: Outcome<K>) -> Bool {
+  if @slot() == before.slot() { outcome is :nothing } else { outcome is :gap_moved }
+}
+
 // What the report names is scrolled as it says, and everything else as it was.
 pub spec fn Board.has_recorded(self, scroll: Scroll, before: Board<K>) -> Bool {
   window = if scroll is :window(corner) { corner } else { before.window_scroll() }
@@ -201,10 +133,6 @@ pub spec fn Board.has_recorded(self, scroll: Scroll, before: Board<K>) -> Bool {
       @lane_scroll(lane) == before.lane_scroll(lane)
     }
   }
-}
-
-pub spec fn Board.is_change_reported(self, before: Board<K>, outcome: Outcome<K>) -> Bool {
-  if @slot() == before.slot() { outcome is :nothing } else { outcome is :gap_moved }
 }
 
 pub spec fn Board.is_ended_by(self, event: Event<K>) -> Bool {
@@ -222,117 +150,123 @@ pub spec fn Board.is_let_go_by(self, event: Event<K>) -> Bool {
   }
 }
 
-// A move to this point would be within the slack, or there's no pointer to move.
-internal spec fn Board.is_settled_at(self, at: Point) -> Bool {
-  match @gesture {
-    :idle => true
-    :pressed(press) => press.pointer.is_near(at, @layout.options.slack)
-    :dragging(drag) => if drag.steering is :pointer(pointer, _) {
-      pointer.is_near(at, @layout.options.slack)
-    } else {
-      true
-    }
-  }
-}
-
-// Any drag is by keyboard, carries just this item, and asks for the item's own place.
-internal spec fn Board.leaves_in_place(self, key: K) -> Bool {
-  :dragging(drag) = @gesture else return true
-  drag.steering is :keyboard(cursor)
-    and cursor.is_at(drag.load.own_place)
-    and every other: K { @is_carrying(other) == (other == key) }
-}
-
-// A drag by keyboard has its gap somewhere other than the grabbed item's own place.
-internal spec fn Board.is_stepped_away(self) -> Bool {
-  @gesture is :dragging(drag) and drag.steering is :keyboard(_) and @slot() != drag.load.own_place
-}
-
-// Any drag is by keyboard, and its gap has been sent to the end of this lane.
-internal spec fn Board.waits_at_end_of(self, lane: Int) -> Bool {
-  :dragging(drag) = @gesture else return true
-  drag.steering is :keyboard(cursor) and cursor.lane == lane and cursor.is_at_end
-}
-
-// Any drag is by keyboard, and this is the index that its arrows remember.
-internal spec fn Board.remembers(self, index: Int) -> Bool {
-  :dragging(drag) = @gesture else return true
-  drag.steering is :keyboard(cursor) and cursor.index == index
-}
-
-internal spec fn Board.carries_several(self) -> Bool {
-  @gesture is :dragging(drag) and carried(@lanes, drag.load.keys).size >= 2
-}
-
-internal spec fn Board.has_grabbed(self, key: K) -> Bool {
-  @gesture is :dragging(drag) and drag.load.grabbed == key
-}
-
-// The slot is the grabbed item's own place.
-internal spec fn Board.is_own_place(self, slot: Slot) -> Bool {
-  @gesture is :dragging(drag) and slot == drag.load.own_place
-}
-
-// `landed` is the lane's items after the move. This one is ahead of those that moved and was drawn
-// ahead of the gap, or is behind them and was drawn behind it.
-internal spec fn keeps_its_side<K: Key + Copy + Owned>(
-  placed: Placement<K>,
-  gap: Rect,
-  move: Move<K>,
-  landed: [Item<K>],
-  axis: Axis,
-) -> Bool {
-  any index, item in landed {
-    item.key == placed.key
-      and if index < move.to.index {
-        is_wholly_before(placed.rect, gap, axis)
-      } else {
-        index >= move.to.index + move.keys.size and is_wholly_before(gap, placed.rect, axis)
-      }
-  }
-}
-
-// The gap is in this lane, just ahead of the item with this key.
-internal spec fn Board.is_gap_ahead_of(self, key: K, at: Int) -> Bool {
+// The move names the dragged items, the slot that's on offer and the item that stays just after
+// that slot. `after` has the items there.
+pub spec fn Board.leads_to(self, move: Move<K>, after: [Lane<K>]) -> Bool {
   :dragging(drag) = @gesture else return false
-  slot = @slot() else return false
+  @slot() == move.to
+    and move.keys == carried(@lanes, drag.load.keys).map(item => item.key)
+    and is_moved(@lanes, after, drag.load.keys, move.to)
+    and move.before == staying(@lanes[move.to.lane], drag.load.keys).get(move.to.index)?.key
+}
+
+// For `slot`.
+
+// The slot exists, and its lane has room for everything that's being dragged.
+pub spec fn Board.can_land_at(self, slot: Slot) -> Bool {
+  :dragging(drag) = @gesture else return false
+  lane = @lanes.get(slot.lane) else return false
+  slot.index <= staying(lane, drag.load.keys).size and @has_room_in(slot.lane)
+}
+
+pub spec fn Board.has_room_in(self, at: Int) -> Bool {
+  :dragging(drag) = @gesture else return false
   lane = @lanes.get(at) else return false
-  slot.lane == at and staying(lane, drag.load.keys).get(slot.index)?.key == key
+  can_hold(lane, staying(lane, drag.load.keys).size + carried(@lanes, drag.load.keys).size)
 }
 
-// No key is repeated, and the items would fit in one lane.
-pub spec fn are_valid<K: Key + Copy + Owned>(lanes: [Lane<K>], options: Options) -> Bool {
-  length = max(0, length_of(all_items(lanes), options.spacing) - options.spacing)
-  are_keys_unique(lanes) and length + 2 * options.padding <= 1_000_000_000
+pub spec fn Board.is_asked_for(self, lane: Int) -> Bool {
+  @gesture is :dragging(drag) and drag.asks_for(lane, @layout)
 }
 
-pub spec fn Board.is_carrying(self, key: K) -> Bool {
-  @gesture is :dragging(drag) and drag.load.keys.has(key) and is_on_board(@lanes, key)
-}
-
-// The gesture in `before` goes on over these lanes if its item is in them. A drag keeps the carried
-// items that are left, and gains none.
-pub spec fn Board.resumes(self, before: Board<K>) -> Bool {
-  match before.gesture {
-    :idle => @gesture is :idle
-    :pressed(press) => if is_on_board(@lanes, press.key) {
-      identical(@gesture, before.gesture)
-    } else {
-      @gesture is :idle
-    }
-    :dragging(drag) => {
-      if not is_on_board(@lanes, drag.load.grabbed) { return @gesture is :idle }
-      :dragging(next) = @gesture else return false
-      is_steered = if drag.steering is :keyboard(from) {
-        next.steering is :keyboard(to)
-          and keyboard.is_resumed(from, to, before.lanes, drag.load, @lanes, next.load)
-      } else {
-        identical(next.steering, drag.steering)
-      }
-
-      is_steered and next.load.grabbed == drag.load.grabbed and every key: K {
-        @is_carrying(key) == (before.is_carrying(key) and is_on_board(@lanes, key))
-      }
+pub spec fn Board.is_place_asked_for(self, slot: Slot) -> Bool {
+  :dragging(drag) = @gesture else return false
+  lane = @lanes.get(slot.lane) else return false
+  rest = staying(lane, drag.load.keys)
+  match drag.steering {
+    :keyboard(cursor) => slot.index == cursor.count_ahead(rest.size)
+    :pointer(_, _) if lane.is_queue => slot.index == rest.size
+    :pointer(pointer, _) => {
+      position = pointer.block_position(slot.lane, drag.load, @layout)
+      is_nearest_gap(slot.index, position, rest, @layout.options.spacing)
     }
   }
+}
+
+// No gap among these items would start nearer to the position, and no earlier one as near.
+spec fn is_nearest_gap<K: Key + Copy + Owned>(
+  index: Int,
+  position: Int,
+  items: [Item<K>],
+  spacing: Int,
+) -> Bool {
+  if not (0 <= index <= items.size) { return false }
+  own = (length_of(items[..index], spacing) - position).abs()
+  every other in 0..=items.size {
+    distance = (length_of(items[..other], spacing) - position).abs()
+    if other < index { distance > own } else { distance >= own }
+  }
+}
+
+// For `placements`, `gap` and `pile_size`.
+
+// The item is drawn at rest, or during a drag, where letting go would leave it. A pile, and the
+// items around it, have rules of their own.
+pub spec fn Board.draws(self, placed: Placement<K>) -> Bool {
+  :dragging(drag) = @gesture else return drawing.is_at_rest(placed, @lanes, @layout)
+  drawing.is_previewed(placed, drag, @slot(), @lanes, @layout)
+}
+
+// If a pointer is holding this item, it's on it. In a lane with no width, it's on the item's edge.
+pub spec fn Board.keeps_hold_of(self, placed: Placement<K>) -> Bool {
+  :dragging(drag) = @gesture else return true
+  :pointer(pointer, _) = drag.steering else return true
+  placed.key != drag.load.grabbed
+    or (0 <= pointer.at.x - placed.rect.x < max(1, placed.rect.width)
+      and 0 <= pointer.at.y - placed.rect.y < max(1, placed.rect.height))
+}
+
+// `gap` starts after the items that stay ahead of the slot, and is just long enough for the carried
+// items and the spacing between them. A pile's gap has rules of its own.
+pub spec fn Board.is_gap_at(self, gap: Rect, slot: Slot) -> Bool {
+  :dragging(drag) = @gesture else return false
+  if @has_pile() {
+    return drawing.is_pile_gap(gap, slot, drag.load, @lanes, @layout)
+  }
+
+  lane = @lanes.get(slot.lane) else return false
+  rest = staying(lane, drag.load.keys)
+  spacing = @layout.options.spacing
+  slot.index <= rest.size
+    and @layout.is_rect(
+      gap,
+      slot.lane,
+      length_of(rest[..slot.index], spacing),
+      length_of(carried(@lanes, drag.load.keys), spacing) - spacing,
+    )
+}
+
+// Two or more items are carried, and lined up they'd be longer than the pile limit.
+pub spec fn Board.has_pile(self) -> Bool {
+  @gesture is :dragging(drag) and are_piled(carried(@lanes, drag.load.keys), @layout.options)
+}
+
+// For `scroll_requests`.
+
+// If a pointer has a gap, taking the window to this corner doesn't pass the point where the end of
+// what's drawn in that lane's frame shows, or the end of another frame that's in line with it.
+pub spec fn Board.may_scroll_window_to(self, corner: Point) -> Bool {
+  :dragging(drag) = @gesture else return false
+  if drag.steering is :keyboard(_) { return true }
+  slot = @slot() else return true
+  lane = @lanes.get(slot.lane) else return false
+  Options { spacing, padding, .. } = @options()
+  (empty_room, gap_length) = if @has_pile() {
+    (drag.load.empty_room_if_piled(slot.lane), Int(drag.load.grabbed_size))
+  } else {
+    (0, length_of(carried(@lanes, drag.load.keys), spacing) - spacing)
+  }
+
+  end = empty_room + length_of(staying(lane, drag.load.keys), spacing) + gap_length + 2 * padding
+  pointer_scrolling.is_needed(corner, slot.lane, empty_room, end, @layout)
 }

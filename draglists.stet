@@ -2,7 +2,7 @@
 
 pub module
 
-part definitions, proofs/draglists
+part definitions, proofs/draglists, proofs/law_terms
 
 import ./core/drag { Drag }
 import ./core/drawing
