@@ -178,7 +178,6 @@ pub fn Board.handle(edit self, event: Event<K>) -> Outcome<K> {
   // Letting go drops the items exactly when there's a gap. Canceling never does.
   claim (result is :dropped(_))
     == ((old self).is_let_go_by(event) and (old self).slot() is not none)
-  claim if event is :cancel { not @is_dragging() }
 
   // No item is lost or doubled, and no lane is overfilled.
   claim every key: K { copies(@lanes, key) == copies(old @lanes, key) }

@@ -1,6 +1,13 @@
 // Laws about several calls. This file is only here for its proofs, and users can't import it.
+//
+// A law is a function that makes the real calls. Most return whether the law held, and claim that
+// it always does, whatever their arguments are. Where a law has conditions, it holds trivially
+// outside them: it returns true early, or names them `applies` and ends with `not applies or …`.
+//
+// The laws' terms are in definitions.stet and proofs/law_terms.stet. A `proof` or `prove` line is
+// only a hint for the prover, and the lemmas that those cite are in proofs/draglists.stet.
 import ./draglists {
-  Board, Event, Lane, Options, Placement, Position, Rect, Slot, Step, carries_one, own_place_is_in,
+  Board, Event, Lane, Options, Position, Rect, Slot, Step, carries_one, own_place_is_in,
   is_offered_its_place, keeps_its_side, pile_gap_fits, pile_lands_as_shown, lands_as_shown,
   lands_in_place, stays_ahead, stays_in_place,
 }
@@ -69,7 +76,7 @@ fn lane_with_room_takes_the_drop<K: Key + Copy + Owned>(
   options = board.options()
   width = 2 * options.slack + 1
   spot = Rect { x: at.x - options.slack, y: at.y - options.slack, width, height: width }
-  spec is_fair = board.is_let_go_by(:release)
+  spec applies = board.is_let_go_by(:release)
     and board.has_room_in(lane)
     and is_inside(spot, board.frame(lane))
     and (if options.window is some(size) {
@@ -83,7 +90,7 @@ fn lane_with_room_takes_the_drop<K: Key + Copy + Owned>(
   _ = board.handle(:move(at))
   outcome = board.handle(:release)
   proof_only(
-    not is_fair
+    not applies
       or (outcome is :dropped(move)
         and move.to.lane == lane
         and (move.before is none or not is_queue))
@@ -122,10 +129,10 @@ fn stepping_never_jumps_a_queue<K: Key + Copy + Owned>(
     _ = board.update(lanes, options) catch _ { continue }
   }
 
-  spec is_fair = has_joined and board.has_room_in(lane)
+  spec applies = has_joined and board.has_room_in(lane)
   outcome = board.handle(:drop)
   proof_only(
-    not is_fair or (outcome is :dropped(move) and move.to.lane == lane and move.before is none)
+    not applies or (outcome is :dropped(move) and move.to.lane == lane and move.before is none)
   )
 }
 
@@ -154,9 +161,9 @@ fn a_busy_queue_keeps_the_place<K: Key + Copy + Owned>(
 
   _ = board.handle(:step(step))
   :dropped(move) = board.handle(:drop) else return proof_only(true)
-  spec is_fair = is_waiting and move.to.lane != lane and not board.lanes[move.to.lane].is_queue
+  spec applies = is_waiting and move.to.lane != lane and not board.lanes[move.to.lane].is_queue
   proof_only(
-    not is_fair or move.to.index == index or (move.to.index < index and move.before is none)
+    not applies or move.to.index == index or (move.to.index < index and move.before is none)
   )
 }
 
@@ -188,10 +195,10 @@ fn a_selection_never_jumps_its_queue<K: Key + Copy + Owned>(
     spec are_several = are_several and board.carries_several()
   }
 
-  spec is_fair = are_several and board.has_room_in(lane)
+  spec applies = are_several and board.has_room_in(lane)
   outcome = board.handle(:drop)
   proof_only(
-    not is_fair or (outcome is :dropped(move) and move.to.lane == lane and move.before is none)
+    not applies or (outcome is :dropped(move) and move.to.lane == lane and move.before is none)
   )
 }
 
@@ -264,27 +271,30 @@ fn gap_stays_ahead_of_the_chosen_item<K: Key + Copy + Owned>(
   slot = board.slot() else return proof_only(true)
   spec held = board
   _ = board.update(lanes, options) catch _ { return proof_only(true) }
-  spec is_fair = held.is_stepped_away()
+  spec applies = held.is_stepped_away()
     and held.is_gap_ahead_of(chosen, slot.lane)
     and lanes.size == held.lanes.size
     and lanes[slot.lane].items.any(item => item.key == chosen)
     and board.has_room_in(slot.lane)
 
-  prove if is_fair { board.is_gap_ahead_of(chosen, slot.lane) } by {
+  prove if applies { board.is_gap_ahead_of(chosen, slot.lane) } by {
     stays_ahead(held, board, slot.lane, chosen)
   }
 
   outcome = board.handle(:drop)
   proof_only(
-    not is_fair
+    not applies
       or (outcome is :dropped(move) and move.to.lane == slot.lane and move.before == chosen)
   )
 }
 
-// Items that aren't a pile land in the gap that was shown, and no other item jumps as they do.
+// Items that aren't a pile land in the gap that was shown, and no other item jumps as they do. The
+// indexes choose any item as it was shown, and any as it landed.
 fn drop_matches_what_was_shown<K: Key + Copy + Owned>(
   edit board: Board<K>,
   event: Event<K>,
+  shown_index: Size,
+  landed_index: Size,
 ) -> ProofOnly<Bool> {
   claim result
 
@@ -295,32 +305,21 @@ fn drop_matches_what_was_shown<K: Key + Copy + Owned>(
   :dropped(move) = board.handle(event) else return proof_only(true)
   landed = board.placements()
   space = gap else return proof_only(false)
-  prove every before in shown {
-    every after in landed { is_as_shown(before, after, space) }
-  } by {
-    if before.key == after.key { lands_as_shown(held, move, board, space, before, after) }
-  }
+  before = shown.get(shown_index) else return proof_only(true)
+  after = landed.get(landed_index) else return proof_only(true)
+  if before.key != after.key { return proof_only(true) }
 
+  proof lands_as_shown(held, move, board, space, before, after)
   proof_only(
-    every before in shown {
-      every after in landed { is_as_shown(before, after, space) }
-    }
+    if before.is_dragged { is_inside(after.rect, space) } else { after.rect == before.rect }
   )
 }
 
-spec fn is_as_shown<K: Key + Copy + Owned>(
-  before: Placement<K>,
-  after: Placement<K>,
-  gap: Rect,
-) -> Bool {
-  if before.key != after.key { return true }
-  if before.is_dragged { is_inside(after.rect, gap) } else { after.rect == before.rect }
-}
-
 // A pile's gap is as long as the grabbed item, and at that item's own place it's exactly where the
-// item rests, which a cancel shows.
+// item rests, which a cancel shows. The index chooses any item.
 fn pile_gap_stands_for_the_grabbed_item<K: Key + Copy + Owned>(
   edit board: Board<K>,
+  index: Size,
 ) -> ProofOnly<Bool> {
   claim result
 
@@ -330,32 +329,21 @@ fn pile_gap_stands_for_the_grabbed_item<K: Key + Copy + Owned>(
   spec held = board
   _ = board.handle(:cancel)
   rested = board.placements()
-  prove every each in rested {
-    if held.has_grabbed(each.key) {
-      stands_for(gap, each.rect, held.is_own_place(slot), held.options())
-    }
-  } by {
-    if held.has_grabbed(each.key) { pile_gap_fits(held, board, slot, gap, each) }
-  }
+  item = rested.get(index) else return proof_only(true)
+  spec applies = held.has_grabbed(item.key)
+  spec stands_for_it = are_equally_long(gap, item.rect, held.options().axis)
+    and (gap == item.rect or not held.is_own_place(slot))
 
-  proof_only(
-    every each in rested {
-      if held.has_grabbed(each.key) {
-        stands_for(gap, each.rect, held.is_own_place(slot), held.options())
-      }
-    }
-  )
-}
-
-spec fn stands_for(gap: Rect, item: Rect, is_own_place: Bool, options: Options) -> Bool {
-  are_equally_long(gap, item, options.axis) and (gap == item or not is_own_place)
+  prove if applies { stands_for_it } by { pile_gap_fits(held, board, slot, gap, item) }
+  proof_only(not applies or stands_for_it)
 }
 
 // A pile lands between the items that were drawn on either side of its gap. That all of it lands
-// there, in order, is claimed by `handle`.
+// there, in order, is claimed by `handle`. The index chooses any item.
 fn pile_lands_between_its_neighbors<K: Key + Copy + Owned>(
   edit board: Board<K>,
   event: Event<K>,
+  index: Size,
 ) -> ProofOnly<Bool> {
   claim result
 
@@ -366,24 +354,11 @@ fn pile_lands_between_its_neighbors<K: Key + Copy + Owned>(
   spec held = board
   :dropped(move) = board.handle(event) else return proof_only(true)
   space = gap else return proof_only(false)
-  spec landed = board.lanes[move.to.lane].items
-  prove every each in shown {
-    if each.lane == move.to.lane and not each.is_dragged {
-      keeps_its_side(each, space, move, landed, axis)
-    }
-  } by {
-    if each.lane == move.to.lane and not each.is_dragged {
-      pile_lands_as_shown(held, move, board.lanes, space, each)
-    }
-  }
+  neighbor = shown.get(index) else return proof_only(true)
+  if neighbor.lane != move.to.lane or neighbor.is_dragged { return proof_only(true) }
 
-  proof_only(
-    every each in shown {
-      if each.lane == move.to.lane and not each.is_dragged {
-        keeps_its_side(each, space, move, landed, axis)
-      }
-    }
-  )
+  proof pile_lands_as_shown(held, move, board.lanes, space, neighbor)
+  proof_only(keeps_its_side(neighbor, space, move, board.lanes[move.to.lane].items, axis))
 }
 
 // Generic code is only proved for the types that it's called with, so each law and each method that
@@ -397,9 +372,9 @@ fn call_everything<K: Key + Copy + Owned>(
   var board = Board.new(lanes, options)
   _ = board.update(lanes, options)
   _ = board.scroll_requests(16ms)
-  for event in events { _ = drop_matches_what_was_shown(edit board, event) }
-  for event in events { _ = pile_lands_between_its_neighbors(edit board, event) }
-  _ = pile_gap_stands_for_the_grabbed_item(edit board)
+  for event in events { _ = drop_matches_what_was_shown(edit board, event, 0, 0) }
+  for event in events { _ = pile_lands_between_its_neighbors(edit board, event, 0) }
+  _ = pile_gap_stands_for_the_grabbed_item(edit board, 0)
   _ = still_pointer_changes_nothing(edit board, at)
   _ = trembling_changes_nothing(edit board, at, at, [])
   _ = lane_with_room_takes_the_drop(edit board, at, 0)
