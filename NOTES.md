@@ -23,12 +23,12 @@ These are the ones that neither SPEC.md nor README.md gives.
 - A press cancels a drag by keyboard, and does nothing more. A drag by pointer ignores other presses, and every key but cancel.
 - A drop that leaves the items where they were still returns a move.
 - A capacity counts items, whatever their sizes.
-- The board's order is that of the lanes as the caller gave them, and then each lane's own. The order in which items were selected doesn't count.
+- The order in which items were selected doesn't count.
 
 **Choosing the slot**
 - Of two lanes that are equally near, a pointer chooses the later. If the lane that it chooses is full, no other is offered in its place.
 - Distances, including the slack and the reach, are the steps across plus the steps down.
-- The arrows stop at the ends, and one that finds no lane to go to changes nothing. They keep the gap's index, even across a shorter lane.
+- The arrows stop at the ends, and one that finds no lane to go to changes nothing.
 
 **Scrolling**
 - A pointer scrolls toward an edge only once it has moved toward that edge by more than the slack. The only lane that it scrolls is the one that has the gap.
